@@ -1,0 +1,24 @@
+# Notes
+
+## Open questions
+- **Is an address at the start of a heading its "first word"?** We say no. A capital can break an
+  address, so `example.com is down` keeps its small e, and a listed name isn't respelled inside a
+  longer address.
+- **Does a number count as the first word?** We say yes: `10 ways to save`, not `10 Ways to save`.
+- **What about an unlisted `iPhone` at the start?** SPEC.md makes no exception, so it becomes
+  `IPhone`, and is flagged. Listing the name mends it.
+- **What does sentence case do with an unlisted `Paris`?** Only the list says what is a name, so it
+  loses its capital. That's flagged if the capital looked deliberate, but not in a heading where
+  every major word had one.
+- **What if listed names disagree?** Two spellings of one name are refused. Where different names
+  overlap in a heading, the longer one decides the letters that they share.
+
+## Rules that must always hold
+1. Only the case of letters ever changes. Nothing is added, dropped, moved or replaced.
+2. Recasing a result, with the same style and names, changes nothing.
+3. A listed name always gets its listed spelling, even at the start.
+4. Otherwise the first word of a heading or subtitle is capitalized, however small it is.
+5. An address comes back exactly as it was written.
+6. A guess between an acronym and shouting is flagged.
+
+## Other rules
