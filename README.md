@@ -1,0 +1,2 @@
+# headline
+Puts headings into title or sentence case under a house style.

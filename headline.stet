@@ -1,0 +1,3 @@
+// Puts headings into title or sentence case under a house style.
+
+pub module

@@ -1,0 +1,34 @@
+// The case of single characters.
+//
+// A letter has a case here only if changing it can be undone. That leaves out ß, whose capital is
+// two letters, and the likes of µ and the Turkish ı, which would come back as other letters.
+
+import unicode
+
+// Returns `c` with its case taken away. Two characters have the same plain form exactly when they
+// are the same letter.
+pub fn plain(c: Char) -> Char {
+  if c == 'ς' { return 'σ' }
+  lower = unicode.lower_char(c)
+  is_pair = unicode.title_char(lower) == c and unicode.lower_char(lower) == lower
+  if is_pair and lower != 'ς' { lower } else { c }
+}
+
+pub fn is_capital(c: Char) -> Bool { plain(c) != c and c != 'ς' }
+
+// Returns true if `c` isn't a capital, but has one.
+pub fn is_small(c: Char) -> Bool { capital(c) != c }
+
+// Returns the capital of `c`, or `c` itself if it has none.
+pub fn capital(c: Char) -> Char {
+  if is_capital(c) { return c }
+  upper = unicode.title_char(c)
+  if is_capital(upper) and plain(upper) == plain(c) { upper } else { c }
+}
+
+// Returns the small form of `c`. Greek has a second small sigma, for the end of a word.
+pub fn small(c: Char, ends_word: Bool = false) -> Char {
+  if not is_capital(c) { c } else if c == 'Σ' and ends_word { 'ς' } else { plain(c) }
+}
+
+pub fn plain_chars(text: Str) -> List<Char> { text.char_list().map(c => plain(c)) }

@@ -1,0 +1,24 @@
+import unicode
+
+expect capital('a') == 'A' and capital('é') == 'É' and capital('я') == 'Я'
+expect small('A') == 'a' and small('É') == 'é' and small('Я') == 'я'
+expect small('Σ') == 'σ' and small('Σ', ends_word: true) == 'ς' and capital('ς') == 'Σ'
+
+// A digraph starts a word with only its first half in capitals.
+expect capital('ǆ') == 'ǅ'
+
+test "a character whose case can't be changed back is left alone" {
+  c: Char = each('ß', 'µ', 'ı', 'İ', 'ſ', '\u{212a}', '\u{2126}', '7', '-', '語')
+  expect capital(c) == c and small(c) == c
+  expect not is_capital(c) and not is_small(c)
+}
+
+test "no character in Unicode becomes another letter" {
+  set_time_limit(120s)
+  for code in 0..=0x10ffff {
+    c = Char.of(u32(code)) else continue
+    for changed in [plain(c), capital(c), small(c), small(c, ends_word: true)] {
+      if changed != c { expect unicode.fold_char(changed) == unicode.fold_char(c) }
+    }
+  }
+}
