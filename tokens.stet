@@ -1,0 +1,83 @@
+// Cuts a heading into words and what lies between them. It's given plain characters (see
+// letters.plain), so the cuts can't depend on how the heading was capitalized.
+
+import unicode
+
+// An `ending` is the 's of a possessive or the like, and a `mark` is any other single character.
+pub type Kind = word | ending | space | mark(Char)
+
+// `start` and `end` count characters. In `text`, every apostrophe is the straight one.
+pub data Token { kind: Kind, start: Size, end: Size, text: Text }
+
+// The 't of "don't" isn't here, since "don" isn't a word of its own.
+const endings: List<Text> = ["'s", "'d", "'m", "'ll", "'re", "'ve", "(s)", "(es)"]
+const longest_ending = 4
+
+pub fn split(plain: [Char]) -> List<Token> {
+  chars = plain.map(c => standard(c))
+  var tokens = List<Token>(), start = 0
+  while start < chars.size {
+    (kind, end) = next_token(chars, start)
+    tokens.push(Token { kind, start, end, text: Text.from_chars(chars[start..end]) })
+    start = end
+  }
+
+  tokens
+}
+
+// Returns one character for all the ways to type an apostrophe, a hyphen or a space.
+pub fn standard(c: Char) -> Char {
+  match c {
+    '’' | 'ʼ' => '\''
+    '\u{2010}' | '\u{2011}' => '-'
+    else => if c.is_space() { ' ' } else { c }
+  }
+}
+
+fn next_token(chars: [Char], start: Size) -> (Kind, Size) {
+  c = chars[start]
+  if c == ' ' { return (:space, run_end(chars, start, next => next == ' ')) }
+  if starts_word(c) { return (:word, word_end(chars, start)) }
+  if ending_end(chars, start) is some(end) { return (:ending, end) }
+  (:mark(c), start + 1)
+}
+
+fn word_end(chars: [Char], start: Size) -> Size {
+  var end = run_end(chars, start, continues_word)
+  while joins_word(chars, end) { end = run_end(chars, end, continues_word) }
+  end
+}
+
+// Returns true if the punctuation at `at` is inside a word, as in "o'clock".
+fn joins_word(chars: [Char], at: Size) -> Bool {
+  if at + 1 >= chars.size or not starts_word(chars[at + 1]) { return false }
+  chars[at] == '\'' and ending_end(chars, at) is none
+}
+
+fn ending_end(chars: [Char], start: Size) -> Size? {
+  if start == 0 or chars[start] is not '\'' | '(' { return none }
+
+  // A name that takes an ending may stop with a mark, as in "Yahoo!'s".
+  before = chars[start - 1]
+  if not continues_word(before) and before is not '.' | '!' | '+' | '#' | ')' { return none }
+
+  ahead = Text.from_chars(chars[start..].first_items(longest_ending))
+  ending = try endings.first_where(known => ahead.starts_with(known))
+  end = start + ending.size
+  if end < chars.size and continues_word(chars[end]) { none } else { end }
+}
+
+// Returns the end of the run that has the character at `start`, and those after it that `belong`.
+fn run_end(chars: [Char], start: Size, belong: fn(Char) -> Bool) -> Size {
+  var end = start + 1
+  while end < chars.size and belong(chars[end]) { end += 1 }
+  end
+}
+
+fn starts_word(c: Char) -> Bool { unicode.is_letter(c) or unicode.is_digit(c) }
+
+// Accents, soft hyphens and invisible joiners don't end a word.
+fn continues_word(c: Char) -> Bool {
+  if starts_word(c) or c is '\u{ad}' | '\u{200c}' | '\u{200d}' | '\u{2060}' { return true }
+  unicode.category(c) is :nonspacing_mark | :spacing_mark | :enclosing_mark
+}
