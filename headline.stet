@@ -1,3 +1,22 @@
 // Puts headings into title or sentence case under a house style.
 
 pub module
+
+import ./casing
+import ./letters
+import ./plan
+import ./style as styles
+
+pub type Case = styles.Case
+pub type Style = styles.Style
+
+// The small words of a style that doesn't give its own.
+pub const usual_small_words: List<Text> = styles.usual_small_words
+
+pub data Recased { text: Text }
+
+// Returns `heading` in the given style. Only the case of its letters changes.
+pub fn recase(heading: Str, style: Style) -> Recased {
+  pieces = plan.pieces(letters.plain_chars(heading), style)
+  Recased { text: Text.from_chars(casing.apply(pieces, heading.char_list())) }
+}

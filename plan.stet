@@ -1,0 +1,46 @@
+// Chooses a rule for each piece of a heading.
+//
+// Nothing here sees the heading's capitals, so a heading and its result get the same plan. That's
+// half of why recasing a result changes nothing, and casing.stet has the other half.
+
+import ./casing { LetterCase, Piece, Rule }
+import ./structure { Place }
+import ./style { Style, small_word_set }
+import ./tokens { Token }
+
+pub fn pieces(plain: [Char], style: Style) -> List<Piece> {
+  all = tokens.split(plain)
+  places = structure.places(all)
+  small_words = small_word_set(style)
+
+  var found = List<Piece>()
+  for at, token in all {
+    rule: Rule = match token.kind {
+      :word => word_rule(token, places[at], style, small_words.has(token.text))
+      :ending => :fixed(:small, :small)
+      :space | :mark(_) => :fixed(:as_written, :as_written)
+    }
+
+    found.push(Piece { start: token.start, end: token.end, rule })
+  }
+
+  found
+}
+
+fn word_rule(_token: Token, place: Place, style: Style, is_small: Bool) -> Rule {
+  :fixed(first_letter(place, style, is_small), :small)
+}
+
+// Returns the case that an ordinary word starts with.
+fn first_letter(place: Place, style: Style, is_small: Bool) -> LetterCase {
+  if place.start is :certain { return :capital }
+  match style.case {
+    :sentence => :small
+    :title => if is_small and not lifts_small_word(place, style) { :small } else { :capital }
+  }
+}
+
+// Returns true if title case capitalizes even a small word in this place.
+fn lifts_small_word(place: Place, style: Style) -> Bool {
+  place.is_last and style.capitalize_last_word
+}

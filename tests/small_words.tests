@@ -1,0 +1,32 @@
+import headline { Style }
+import ./helpers { sentence, styled, title }
+
+expect title("the lord of the rings") == "The Lord of the Rings"
+expect title("The Lord Of The Rings") == "The Lord of the Rings"
+expect sentence("The Lord Of The Rings") == "The lord of the rings"
+expect sentence("a tale") == "A tale"
+
+// Everything but the letters stays where it was.
+expect title("") == ""
+expect title(" \t…?! ") == " \t…?! "
+expect title("  ¿war   and\npeace?  ") == "  ¿War   and\nPeace?  "
+
+expect title("the dog's bone isn’t what we'll need") == "The Dog's Bone Isn’t What We'll Need"
+expect title("The Dog'S Friend(S)") == "The Dog's Friend(s)"
+expect title("élan and über straße") == "Élan and Über Straße"
+expect sentence("Война И Мир Сегодня").ends_with("мир сегодня")
+
+test "the style says which words are small" {
+  own = Style { small_words: ["With", " vs. "] }
+  expect styled("tea with the cat vs. dog club", own) == "Tea with The Cat vs. Dog Club"
+  expect styled("war and peace", Style { small_words: [] }) == "War And Peace"
+
+  longer = Style { small_words: headline.usual_small_words + ["from"] }
+  expect styled("notes from the road", longer) == "Notes from the Road"
+}
+
+test "the last word is capitalized unless the style says not to" {
+  expect title("something to live for!") == "Something to Live For!"
+  expect styled("a life to live for", Style { capitalize_last_word: false }) == "A Life to Live for"
+  expect sentence("Something To Live For") == "Something to live for"
+}
