@@ -22,3 +22,11 @@
 6. A guess between an acronym and shouting is flagged.
 
 ## Other rules
+- A subtitle starts after `:`, `|`, `?`, `!`, a period that ends a sentence, a leading number such
+  as `1)`, or a lone dash. Two dashes set off an aside, and start nothing. Nor does a colon or a
+  dash between numbers, a semicolon, an ellipsis or a line break.
+- The period after a single letter or a known abbreviation doesn't end a sentence.
+- A quotation after a comma is speech, and starts with a capital. Title case capitalizes the first
+  word of any other quotation too, and sentence case leaves its first letter as it was written.
+- A letter whose case can't be changed and changed back, such as ß, µ or the Turkish ı and İ, is
+  left as it is, even at the start.

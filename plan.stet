@@ -34,13 +34,14 @@ fn word_rule(_token: Token, place: Place, style: Style, is_small: Bool) -> Rule 
 // Returns the case that an ordinary word starts with.
 fn first_letter(place: Place, style: Style, is_small: Bool) -> LetterCase {
   if place.start is :certain { return :capital }
+  if place.is_clipped { return :small }
   match style.case {
-    :sentence => :small
+    :sentence => if place.start is :possible { :as_written } else { :small }
     :title => if is_small and not lifts_small_word(place, style) { :small } else { :capital }
   }
 }
 
 // Returns true if title case capitalizes even a small word in this place.
 fn lifts_small_word(place: Place, style: Style) -> Bool {
-  place.is_last and style.capitalize_last_word
+  place.start is :possible or (place.is_last and style.capitalize_last_word)
 }
