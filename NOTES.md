@@ -30,3 +30,5 @@
   word of any other quotation too, and sentence case leaves its first letter as it was written.
 - A letter whose case can't be changed and changed back, such as ß, µ or the Turkish ı and İ, is
   left as it is, even at the start.
+- In title case, a small word is capitalized at either end of a hyphenated compound, but not in the
+  middle: `Built-In`, `On-Site`, `State-of-the-Art`.

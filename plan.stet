@@ -35,6 +35,7 @@ fn word_rule(_token: Token, place: Place, style: Style, is_small: Bool) -> Rule 
 fn first_letter(place: Place, style: Style, is_small: Bool) -> LetterCase {
   if place.start is :certain { return :capital }
   if place.is_clipped { return :small }
+  if place.follows_hyphen and not style.capitalize_after_hyphen { return :small }
   match style.case {
     :sentence => if place.start is :possible { :as_written } else { :small }
     :title => if is_small and not lifts_small_word(place, style) { :small } else { :capital }
@@ -43,5 +44,6 @@ fn first_letter(place: Place, style: Style, is_small: Bool) -> LetterCase {
 
 // Returns true if title case capitalizes even a small word in this place.
 fn lifts_small_word(place: Place, style: Style) -> Bool {
-  place.start is :possible or (place.is_last and style.capitalize_last_word)
+  is_compound_edge = place.follows_hyphen != place.precedes_hyphen
+  is_compound_edge or place.start is :possible or (place.is_last and style.capitalize_last_word)
 }

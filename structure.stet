@@ -1,4 +1,4 @@
-// Finds a heading's subtitles and quotations, and so where each word stands.
+// Finds a heading's subtitles, quotations and compounds, and so where each word stands.
 
 import unicode
 import ./tokens { Token }
@@ -14,6 +14,10 @@ pub data Place {
   // The word ends the heading, a subtitle or a quotation.
   is_last: Bool = false,
 
+  // A hyphen ties the word to what's before it, or to what's after it.
+  follows_hyphen: Bool = false,
+  precedes_hyphen: Bool = false,
+
   // The word has lost its first letters, as in "rock 'n' roll".
   is_clipped: Bool = false,
 }
@@ -27,7 +31,13 @@ pub fn places(tokens: [Token]) -> List<Place> {
   var next_start: Start = :certain, last_word: Size? = none
   for at, sign in signs(tokens) {
     if tokens[at].kind is :word {
-      found[at] = Place { start: next_start, is_clipped: is_clipped(tokens, at) }
+      found[at] = Place {
+        start: next_start,
+        follows_hyphen: is_hyphen(tokens, at - 1),
+        precedes_hyphen: is_hyphen(tokens, at + 1),
+        is_clipped: is_clipped(tokens, at),
+      }
+
       next_start = :no
       last_word = at
     }
@@ -99,6 +109,15 @@ fn is_dash(tokens: [Token], at: Size) -> Bool {
     '-' => is_spaced or is_double_hyphen(tokens, at)
     else => false
   }
+}
+
+// Nothing has to follow a hyphen, as in "pre- and post-war".
+fn is_hyphen(tokens: [Token], at: Int) -> Bool {
+  mark_at(tokens, at) == '-'
+    and at > 0
+    and not is_space(tokens, at - 1)
+    and mark_at(tokens, at - 1) != '-'
+    and mark_at(tokens, at + 1) != '-'
 }
 
 // With a space on one side only, "--" starts an option such as "--help".

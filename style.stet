@@ -13,6 +13,9 @@ pub data Style {
 
   // Whether title case capitalizes a small word that comes last, as in "Something to Live For".
   capitalize_last_word: Bool = true,
+
+  // Whether title case writes "Well-Known" or "Well-known".
+  capitalize_after_hyphen: Bool = true,
 }
 
 // Articles, and the conjunctions and prepositions of up to three letters that are seldom adverbs.
