@@ -32,3 +32,10 @@
   left as it is, even at the start.
 - In title case, a small word is capitalized at either end of a hyphenated compound, but not in the
   middle: `Built-In`, `On-Site`, `State-of-the-Art`.
+- A word with a digit, an underscore or an inner period (`mp3`, `4K`, `max_size`, `Ph.D.`) stays as
+  written, apart from a capital at the start. Ordinals and decades are lowercase (`21st`, `1990s`).
+  After a leading `2.1`, the next word is treated like the start of a quotation.
+- Single letters joined by periods or `&` are capitals (`U.S.`, `Q&A`), except for `e.g.`, `i.e.`,
+  `a.m.`, `p.m.` and `a.k.a.`
+- `I` is always a capital. Another lone letter never loses its capital, unless it's the article `a`.
+  An `A` after a noun such as `Vitamin` or `Plan`, or before punctuation, isn't taken for that.

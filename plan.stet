@@ -4,6 +4,7 @@
 // half of why recasing a result changes nothing, and casing.stet has the other half.
 
 import ./casing { LetterCase, Piece, Rule }
+import ./forms
 import ./structure { Place }
 import ./style { Style, small_word_set }
 import ./tokens { Token }
@@ -27,13 +28,33 @@ pub fn pieces(plain: [Char], style: Style) -> List<Piece> {
   found
 }
 
-fn word_rule(_token: Token, place: Place, style: Style, is_small: Bool) -> Rule {
-  :fixed(first_letter(place, style, is_small), :small)
+fn word_rule(token: Token, place: Place, style: Style, is_small: Bool) -> Rule {
+  (first, rest): (LetterCase, LetterCase) = match forms.of(token.text) {
+    :ordinary => (first_letter(place, style, is_small), :small)
+    :letter => (lone_letter(token.text, place, style, is_small), :as_written)
+    :initials => (:capital, :capital)
+    :lowercase_initials | :ordinal => (:small, :small)
+    :code => (:as_written, :as_written)
+  }
+
+  :fixed(if place.start is :certain { :capital } else { first }, rest)
 }
 
-// Returns the case that an ordinary word starts with.
+// A letter's case often has a meaning, as in "Plan B" and "the x axis", so sentence case keeps it.
+fn lone_letter(letter: Str, place: Place, style: Style, is_small: Bool) -> LetterCase {
+  usual = first_letter(place, style, is_small)
+  if letter == "i" or usual is :capital { return :capital }
+  if place.is_clipped { return :small }
+
+  is_article = letter == "a"
+    and not place.suits_label
+    and not place.is_last
+    and place.follows_hyphen == place.precedes_hyphen
+  if is_article { usual } else { :as_written }
+}
+
+// Returns the case that an ordinary word starts with, unless it opens a heading or subtitle.
 fn first_letter(place: Place, style: Style, is_small: Bool) -> LetterCase {
-  if place.start is :certain { return :capital }
   if place.is_clipped { return :small }
   if place.follows_hyphen and not style.capitalize_after_hyphen { return :small }
   match style.case {

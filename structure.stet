@@ -5,7 +5,8 @@ import ./tokens { Token }
 import ./vocabulary
 
 // The heading, a subtitle and reported speech have a `certain` start. Another quotation has a
-// `possible` one, since it may be the name of a work or only a phrase.
+// `possible` one, since it may be the name of a work or only a phrase. So does the word after a
+// leading "2.1", which may number a section or be an amount.
 pub type Start = no | possible | certain
 
 pub data Place {
@@ -20,6 +21,9 @@ pub data Place {
 
   // The word has lost its first letters, as in "rock 'n' roll".
   is_clipped: Bool = false,
+
+  // A lone letter here may be a label or an initial, as in "Plan A" and "A. Smith".
+  suits_label: Bool = false,
 }
 
 // What a token means for the words around it.
@@ -36,9 +40,11 @@ pub fn places(tokens: [Token]) -> List<Place> {
         follows_hyphen: is_hyphen(tokens, at - 1),
         precedes_hyphen: is_hyphen(tokens, at + 1),
         is_clipped: is_clipped(tokens, at),
+        suits_label: suits_label(tokens, at),
       }
 
-      next_start = :no
+      is_numbering = at == 0 and starts_with_digit(tokens[at]) and tokens[at].text.has('.')
+      next_start = if is_numbering and is_space(tokens, at + 1) { :possible } else { :no }
       last_word = at
     }
 
@@ -77,7 +83,7 @@ fn sign_at(tokens: [Token], at: Size) -> Sign {
     '|' => true
     '?' | '!' => is_space(tokens, at + 1)
     '.' => ends_sentence(tokens, at)
-    ')' => at == 1 and tokens[0].text.to_u64() is not none  // This is a number as in "1) Setup".
+    ')' => at == 1 and starts_with_digit(tokens[0])  // This is a number as in "1) Setup".
     else => false
   }
 
@@ -94,7 +100,7 @@ fn ends_sentence(tokens: [Token], period: Size) -> Bool {
 
 fn is_abbreviation(token: Token) -> Bool {
   if token.kind is not :word or starts_with_digit(token) { return false }
-  token.end - token.start == 1 or vocabulary.abbreviations.has(token.text)
+  token.end - token.start == 1 or token.text.has('.') or vocabulary.abbreviations.has(token.text)
 }
 
 // A dash of several marks, such as "--", is found at its last one.
@@ -157,6 +163,12 @@ fn follows_quote(tokens: [Token], comma: Int) -> Bool {
 fn is_clipped(tokens: [Token], at: Size) -> Bool {
   word = tokens.get(at) else return false
   mark_at(tokens, at - 1) is some('\'' | '‘') and vocabulary.clipped_words.has(word.text)
+}
+
+fn suits_label(tokens: [Token], at: Size) -> Bool {
+  if mark_at(tokens, at + 1) is some('.' | ',' | ':' | ')' | '+' | '/') { return true }
+  noun = tokens.get(at - 2) else return false
+  is_space(tokens, at - 1) and vocabulary.labeled_nouns.has(noun.text)
 }
 
 fn is_quote(mark: Char) -> Bool {

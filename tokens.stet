@@ -44,14 +44,20 @@ fn next_token(chars: [Char], start: Size) -> (Kind, Size) {
 
 fn word_end(chars: [Char], start: Size) -> Size {
   var end = run_end(chars, start, continues_word)
-  while joins_word(chars, end) { end = run_end(chars, end, continues_word) }
+  while joins_word(chars, start, end) { end = run_end(chars, end, continues_word) }
   end
 }
 
-// Returns true if the punctuation at `at` is inside a word, as in "o'clock".
-fn joins_word(chars: [Char], at: Size) -> Bool {
+// Returns true if the punctuation at `at` is inside the word that begins at `start`, as in
+// "o'clock", "u.s", "max_size" and "at&t", but not "rock&roll".
+fn joins_word(chars: [Char], start: Size, at: Size) -> Bool {
   if at + 1 >= chars.size or not starts_word(chars[at + 1]) { return false }
-  chars[at] == '\'' and ending_end(chars, at) is none
+  match chars[at] {
+    '\'' => ending_end(chars, at) is none
+    '.' | '_' => true
+    '&' => at - start <= 2
+    else => false
+  }
 }
 
 fn ending_end(chars: [Char], start: Size) -> Size? {

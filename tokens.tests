@@ -11,6 +11,8 @@ expect cut("o'dell's we'll") == "o'dell|'s| |we|'ll"
 expect cut("yahoo!'s kids' 's'") == "yahoo|!|'s| |kids|'| |'|s|'"
 expect cut("friend(s) (s)") == "friend|(s)| |(|s|)"
 
+expect cut("u.s. max_size at&t rock&roll") == "u.s|.| |max_size| |at&t| |rock|&|roll"
+
 // A combining accent and a soft hyphen are parts of their word.
 expect cut("re\u{301}su\u{ad}me") == "re\u{301}su\u{ad}me"
 

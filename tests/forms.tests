@@ -1,0 +1,27 @@
+import ./helpers { sentence, title }
+
+// Numbers and codes
+expect title("the 21ST century and the 1990S") == "The 21st Century and the 1990s"
+expect title("from mp3 to 4K on a 5S at 10:30") == "From mp3 to 4K on a 5S at 10:30"
+expect sentence("mp3 Players Set max_Size") == "Mp3 players set max_Size"
+expect sentence("10 Ways To Save") == "10 ways to save"
+expect sentence("2.1 The Start") == "2.1 The start"
+expect sentence("2.5 million people") == "2.5 million people"
+expect title("2.1 the start") == "2.1 The Start"
+
+// Initials
+expect title("the u.s. and the q&a") == "The U.S. and the Q&A"
+expect sentence("Fruit, E.G. Pears, At 9 A.M. Daily") == "Fruit, e.g. pears, at 9 a.m. daily"
+expect sentence("e.g. this") == "E.g. this"
+expect sentence("A Ph.D. At AT&T") == "A Ph.D. at AT&T"
+
+// Lone letters
+expect sentence("What i Know And i'm Told") == "What I know and I'm told"
+expect sentence("Plan B On The x Axis") == "Plan B on the x axis"
+expect title("the e-mail of roe v. wade") == "The E-Mail of Roe v. Wade"
+expect title("How To Build A Boat") == "How to Build a Boat"
+expect title("Vitamin A For Kids") == "Vitamin A for Kids"
+expect title("how to plan a trip") == "How to Plan a Trip"
+expect sentence("The A-List Will Rent-A-Car") == "The A-list will rent-a-car"
+expect sentence("Why She Got An A") == "Why she got an A"
+expect title("poems by A. smith") == "Poems by A. Smith"
