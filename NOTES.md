@@ -39,3 +39,5 @@
   `a.m.`, `p.m.` and `a.k.a.`
 - `I` is always a capital. Another lone letter never loses its capital, unless it's the article `a`.
   An `A` after a noun such as `Vitamin` or `Plan`, or before punctuation, isn't taken for that.
+- An address is a URL, an e-mail address, a `@handle`, a `#tag`, a path that starts with `/`, `./`,
+  `../` or `~/` or has a backslash, or a name that ends in a well-known domain or file extension.

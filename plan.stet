@@ -19,7 +19,7 @@ pub fn pieces(plain: [Char], style: Style) -> List<Piece> {
     rule: Rule = match token.kind {
       :word => word_rule(token, places[at], style, small_words.has(token.text))
       :ending => :fixed(:small, :small)
-      :space | :mark(_) => :fixed(:as_written, :as_written)
+      :address | :space | :mark(_) => :fixed(:as_written, :as_written)
     }
 
     found.push(Piece { start: token.start, end: token.end, rule })

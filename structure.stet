@@ -34,7 +34,7 @@ pub fn places(tokens: [Token]) -> List<Place> {
   var found = List.filled(tokens.size, Place {})
   var next_start: Start = :certain, last_word: Size? = none
   for at, sign in signs(tokens) {
-    if tokens[at].kind is :word {
+    if tokens[at].kind is :word | :address {
       found[at] = Place {
         start: next_start,
         follows_hyphen: is_hyphen(tokens, at - 1),

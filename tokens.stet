@@ -2,9 +2,10 @@
 // letters.plain), so the cuts can't depend on how the heading was capitalized.
 
 import unicode
+import ./addresses
 
 // An `ending` is the 's of a possessive or the like, and a `mark` is any other single character.
-pub type Kind = word | ending | space | mark(Char)
+pub type Kind = word | address | ending | space | mark(Char)
 
 // `start` and `end` count characters. In `text`, every apostrophe is the straight one.
 pub data Token { kind: Kind, start: Size, end: Size, text: Text }
@@ -15,9 +16,22 @@ const longest_ending = 4
 
 pub fn split(plain: [Char]) -> List<Token> {
   chars = plain.map(c => standard(c))
-  var tokens = List<Token>(), start = 0
+  var tokens = List<Token>(), start = 0, checked_to = 0
   while start < chars.size {
-    (kind, end) = next_token(chars, start)
+    // Each stretch is looked at once, or a long one would take quadratic time.
+    var address_end: Size? = none
+    if start >= checked_to {
+      stretch = addresses.stretch_at(chars, start)
+      checked_to = stretch.end
+      if stretch.is_address { address_end = stretch.end }
+    }
+
+    (kind, end) = if address_end is some(at) {
+      (Kind.address, at)
+    } else {
+      next_token(chars, start)
+    }
+
     tokens.push(Token { kind, start, end, text: Text.from_chars(chars[start..end]) })
     start = end
   }
@@ -63,9 +77,9 @@ fn joins_word(chars: [Char], start: Size, at: Size) -> Bool {
 fn ending_end(chars: [Char], start: Size) -> Size? {
   if start == 0 or chars[start] is not '\'' | '(' { return none }
 
-  // A name that takes an ending may stop with a mark, as in "Yahoo!'s".
+  // A name or an address may stop with a mark, as in "Yahoo!'s".
   before = chars[start - 1]
-  if not continues_word(before) and before is not '.' | '!' | '+' | '#' | ')' { return none }
+  if not continues_word(before) and before is not '.' | '!' | '+' | '#' | ')' | '/' { return none }
 
   ahead = Text.from_chars(chars[start..].first_items(longest_ending))
   ending = try endings.first_where(known => ahead.starts_with(known))

@@ -22,4 +22,17 @@ pub const labeled_nouns: Set<Text> = words("""
   phase plan section serie series side table team type vitamin
   """)
 
+// Those that are also common words, such as "in" and "it", are left out. After a period they are
+// as likely to show a missing space.
+pub const top_level_domains: Set<Text> = words("""
+  ai app au biz br ca ch cn co com de dev edu es eu fm fr gov ie info int io jp ly mil net nl nz org
+  pl ru se tv uk xyz za
+  """)
+
+// "js" is left out, since "Node.js" is a name and not a file.
+pub const file_extensions: Set<Text> = words("""
+  cfg cpp css csv doc docx exe gif gz htm html ini jpeg jpg json md mp3 mp4 pdf php png py rs sh sql
+  svg toml txt xls xlsx xml yaml yml zip
+  """)
+
 fn words(text: Str) -> Set<Text> { Set.of(text.words().map(word => copy word)) }

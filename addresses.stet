@@ -1,0 +1,87 @@
+// Finds web and e-mail addresses, handles, paths and file names, whose case may matter.
+
+import unicode
+import ./vocabulary
+
+// A run of characters that is an address as a whole or not at all. It counts characters.
+pub data Stretch { end: Size, is_address: Bool }
+
+// Returns the stretch that begins at `start`, which may be empty. `chars` are plain and standard,
+// as in tokens.split.
+pub fn stretch_at(chars: [Char], start: Size) -> Stretch {
+  if not can_start(chars, start) { return Stretch { end: start, is_address: false } }
+
+  var end = start
+  while end < chars.size and not is_separator(chars, end) { end += 1 }
+
+  if is_link(Text.from_chars(chars[start..end])) {
+    // A link's path and query can hold commas, brackets and the like.
+    while end < chars.size and not ends_link(chars[end]) { end += 1 }
+    return Stretch { end: start + trimmed_size(chars[start..end]), is_address: true }
+  }
+
+  address_end = start + trimmed_size(chars[start..end])
+  is_address = is_other_address(Text.from_chars(chars[start..address_end]))
+  Stretch { end: if is_address { address_end } else { end }, is_address }
+}
+
+fn can_start(chars: [Char], at: Size) -> Bool {
+  if is_alphanumeric(chars[at]) { return true }
+  is_after_word = at > 0 and is_alphanumeric(chars[at - 1])
+  ahead = Text.from_chars(chars[at..].first_items(3))
+  not is_after_word
+    and ["@", "#", "/", "\\", "~/", "./", "../"].any(lead => ahead.starts_with(lead))
+}
+
+fn is_separator(chars: [Char], at: Size) -> Bool {
+  next = chars.get(at + 1) else ' '
+  match chars[at] {
+    ',' | ';' | '(' | ')' | '[' | ']' | '…' | '–' => true
+    '-' => next == '-' and not chars[..at].last_items(2).starts_with(['x', 'n'])  // Punycode
+    ':' => not (next is '/' | '\\' | '0'..='9' or is_mailto(chars[..at]))
+    else => ends_link(chars[at])
+  }
+}
+
+fn is_mailto(before: [Char]) -> Bool { Text.from_chars(before.last_items(6)) == "mailto" }
+
+fn ends_link(c: Char) -> Bool {
+  c is ' ' | '"' | '“' | '”' | '«' | '»' | '<' | '>' | '|' | '`' | '—'
+}
+
+// Leaves out the punctuation and the possessive that belong to the sentence, but never the first
+// character.
+fn trimmed_size(chars: [Char]) -> Size {
+  var size = chars.size
+  while size > 1 and not is_alphanumeric(chars[size - 1]) and chars[size - 1] != '/' { size -= 1 }
+  if size > 2 and chars[size - 2] == '\'' and chars[size - 1] == 's' { size - 2 } else { size }
+}
+
+fn is_link(text: Str) -> Bool {
+  if text.contains("://") or text.starts_with("www.") or text.starts_with("mailto:") { return true }
+  host_end = text.find_in(after_host) else return false
+  has_suffix(text[..host_end], vocabulary.top_level_domains) and host_end + 1 < text.size
+}
+
+const after_host = ascii_set("/:?#")
+
+fn is_other_address(text: Str) -> Bool {
+  if not text.chars.any(c => unicode.is_letter(c)) { return false }
+  (user, host) = text.cut_last('@')
+  is_email_or_handle = host is some(name) and (user.is_empty() or name.has('.'))
+  is_path = text.has('\\') or ["/", "~/", "./", "../"].any(lead => text.starts_with(lead))
+
+  is_email_or_handle
+    or is_path
+    or text.starts_with("#")
+    or has_suffix(text.trim_suffix("/"), vocabulary.top_level_domains)
+    or has_suffix(text, vocabulary.file_extensions)
+}
+
+// Returns true if `text` ends with a name, a period and one of `suffixes`.
+fn has_suffix(text: Str, suffixes: Set<Text>) -> Bool {
+  (name, suffix) = text.cut_last('.')
+  not name.ends_with(".") and suffix is some(found) and suffixes.has(found)
+}
+
+fn is_alphanumeric(c: Char) -> Bool { unicode.is_letter(c) or unicode.is_digit(c) }

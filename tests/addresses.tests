@@ -1,0 +1,43 @@
+import ./helpers { sentence, title }
+
+test "an address is left as it was written" {
+  address = each(
+    "https://Example.com/The-End?of=IT,a(b):c#x",
+    "www.example.museum/a-b",
+    "my-site.co.uk",
+    "EXAMPLE.COM",
+    "example.com/",
+    "example.org:8080/of;The",
+    "xn--bcher-kva.de",
+    "Ann.o'Neil+news@my-mail.example",
+    "mailto:ann@example.com",
+    "@the_Desk",
+    "@ann-lee",
+    "#metoo",
+    "/usr/Local/bin",
+    "~/my-notes",
+    "../up",
+    "c:\\My-files",
+    "src/read-me.md",
+  )
+
+  (open, close) = each(("", ""), ("(", ")"), ("“", "”"), ("'", "'"), ("", ","), ("", "'s"))
+  written = "{open}{address}{close}"
+  expect title("see {written} for more") == "See {written} for More"
+  expect sentence("See {written} For More") == "See {written} for more"
+  expect sentence("{written} Is Down") == "{written} is down"
+}
+
+// The punctuation around an address still does its work.
+expect title("on example.com: a review") == "On example.com: A Review"
+
+expect title("try https://example.com/a. the rest follows")
+  == "Try https://example.com/a. The Rest Follows"
+
+expect title("source:example.com—the facts") == "Source:example.com—The Facts"
+expect title("what to look for in example.com") == "What to Look for in example.com"
+
+// These only look like addresses.
+expect title("the #1 reason and/or cause @ home") == "The #1 Reason and/or Cause @ Home"
+expect title("cats / dogs...net gains") == "Cats / Dogs...Net Gains"
+expect title("node.js-based tools") == "Node.js-Based Tools"
