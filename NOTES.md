@@ -37,7 +37,8 @@
   After a leading `2.1`, the next word is treated like the start of a quotation.
 - Single letters joined by periods or `&` are capitals (`U.S.`, `Q&A`), except for `e.g.`, `i.e.`,
   `a.m.`, `p.m.` and `a.k.a.`
-- `I` is always a capital. Another lone letter never loses its capital, unless it's the article `a`.
-  An `A` after a noun such as `Vitamin` or `Plan`, or before punctuation, isn't taken for that.
+- `I` is always a capital. Another lone letter never loses its capital, unless it's `a` or one of
+  the style's small words other than `v`. Even those keep it after a noun such as `Vitamin` or
+  `Plan`, before punctuation, at either end of a compound, and as the last word.
 - An address is a URL, an e-mail address, a `@handle`, a `#tag`, a path that starts with `/`, `./`,
   `../` or `~/` or has a backslash, or a name that ends in a well-known domain or file extension.

@@ -46,11 +46,13 @@ fn lone_letter(letter: Str, place: Place, style: Style, is_small: Bool) -> Lette
   if letter == "i" or usual is :capital { return :capital }
   if place.is_clipped { return :small }
 
-  is_article = letter == "a"
+  // A capital V is more often a numeral or an initial than it is "versus".
+  may_be_word = letter == "a" or (is_small and letter != "v")
+  is_word = may_be_word
     and not place.suits_label
     and not place.is_last
     and place.follows_hyphen == place.precedes_hyphen
-  if is_article { usual } else { :as_written }
+  if is_word { usual } else { :as_written }
 }
 
 // Returns the case that an ordinary word starts with, unless it opens a heading or subtitle.

@@ -1,4 +1,5 @@
-import ./helpers { sentence, title }
+import headline { Style }
+import ./helpers { sentence, styled, title }
 
 // Numbers and codes
 expect title("the 21ST century and the 1990S") == "The 21st Century and the 1990s"
@@ -25,3 +26,5 @@ expect title("how to plan a trip") == "How to Plan a Trip"
 expect sentence("The A-List Will Rent-A-Car") == "The A-list will rent-a-car"
 expect sentence("Why She Got An A") == "Why she got an A"
 expect title("poems by A. smith") == "Poems by A. Smith"
+expect title("Henry V Returns") == "Henry V Returns"
+expect styled("Ortega Y Gasset", Style { small_words: ["y"] }) == "Ortega y Gasset"
