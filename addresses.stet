@@ -81,7 +81,10 @@ fn is_other_address(text: Str) -> Bool {
 // Returns true if `text` ends with a name, a period and one of `suffixes`.
 fn has_suffix(text: Str, suffixes: Set<Text>) -> Bool {
   (name, suffix) = text.cut_last('.')
-  not name.ends_with(".") and suffix is some(found) and suffixes.has(found)
+  name.chars.last() is some(c)
+    and is_alphanumeric(c)
+    and suffix is some(found)
+    and suffixes.has(found)
 }
 
 fn is_alphanumeric(c: Char) -> Bool { unicode.is_letter(c) or unicode.is_digit(c) }

@@ -4,8 +4,9 @@ import ./letters
 
 pub type LetterCase = capital | small | as_written
 
-// `fixed` gives the case of the first character, and that of the rest.
-pub type Rule = fixed(LetterCase, LetterCase)
+// `fixed` gives the case of the first character, and that of the rest. `listed` gives a name's
+// own spelling of the piece.
+pub type Rule = fixed(LetterCase, LetterCase) | listed(List<Char>)
 
 // A stretch of a heading, counted in characters.
 pub data Piece { start: Size, end: Size, rule: Rule }
@@ -25,13 +26,23 @@ fn recase_piece(rule: Rule, chars: [Char]) -> List<Char> {
 
 // `c` is at position `at` in a piece of `size` characters.
 fn recase_char(rule: Rule, c: Char, at: Int, size: Int) -> Char {
-  case = match rule {
-    :fixed(first, rest) => if at == 0 { first } else { rest }
+  match rule {
+    :fixed(first, rest) => in_case(if at == 0 { first } else { rest }, c, at > 0 and at == size - 1)
+    :listed(spelling) => {
+      // The heading keeps its own kind of apostrophe, hyphen or space.
+      if spelling.get(at) is some(listed) and letters.plain(listed) == letters.plain(c) {
+        listed
+      } else {
+        c
+      }
+    }
   }
+}
 
+fn in_case(case: LetterCase, c: Char, ends_word: Bool) -> Char {
   match case {
     :capital => letters.capital(c)
-    :small => letters.small(c, ends_word: at > 0 and at == size - 1)
+    :small => letters.small(c, ends_word)
     :as_written => c
   }
 }

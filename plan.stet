@@ -5,18 +5,21 @@
 
 import ./casing { LetterCase, Piece, Rule }
 import ./forms
+import ./names { Names, spellings }
 import ./structure { Place }
 import ./style { Style, small_word_set }
 import ./tokens { Token }
 
-pub fn pieces(plain: [Char], style: Style) -> List<Piece> {
+pub fn pieces(plain: [Char], style: Style, names: Names) -> List<Piece> {
   all = tokens.split(plain)
-  places = structure.places(all)
+  listed = spellings(names, all)
+  places = structure.places(all, listed.map(spelling => spelling is not none))
   small_words = small_word_set(style)
 
   var found = List<Piece>()
   for at, token in all {
     rule: Rule = match token.kind {
+      _ if listed[at] is some(spelling) => :listed(spelling)
       :word => word_rule(token, places[at], style, small_words.has(token.text))
       :ending => :fixed(:small, :small)
       :address | :space | :mark(_) => :fixed(:as_written, :as_written)

@@ -29,11 +29,12 @@ pub data Place {
 // What a token means for the words around it.
 type Sign = nothing | divider | dash | opening_quote(Start) | closing_quote
 
-// Returns a place for each token. Only those of words mean anything.
-pub fn places(tokens: [Token]) -> List<Place> {
+// Returns a place for each token. Only those of words mean anything. `is_named` says which tokens
+// are parts of listed names, whose punctuation divides nothing, as in "Yahoo! and the Web".
+pub fn places(tokens: [Token], is_named: [Bool]) -> List<Place> {
   var found = List.filled(tokens.size, Place {})
   var next_start: Start = :certain, last_word: Size? = none
-  for at, sign in signs(tokens) {
+  for at, sign in signs(tokens, is_named) {
     if tokens[at].kind is :word | :address {
       found[at] = Place {
         start: next_start,
@@ -57,8 +58,9 @@ pub fn places(tokens: [Token]) -> List<Place> {
   found
 }
 
-fn signs(tokens: [Token]) -> List<Sign> {
-  var found = List.filled_by(tokens.size, at => sign_at(tokens, at))
+fn signs(tokens: [Token], is_named: [Bool]) -> List<Sign> {
+  var found =
+    List.filled_by(tokens.size, at => if is_named[at] { Sign.nothing } else { sign_at(tokens, at) })
 
   // A lone dash starts a subtitle, but two between the same dividers set off an aside.
   var dashes = List<Size>()

@@ -1,11 +1,17 @@
-import headline { Style }
+import headline { Names, Style }
 
 // Recases a heading, and also checks that recasing the result changes nothing.
-pub fn styled(heading: Str, style: Style) -> Text {
-  once = headline.recase(heading, style).text
-  expect headline.recase(once, style).text == once
+pub fn styled(heading: Str, style: Style, list: [Text] = []) -> Text {
+  names = Names.of(list) catch e { panic("{e}") }
+  once = headline.recase(heading, style, names).text
+  expect headline.recase(once, style, names).text == once
   once
 }
 
-pub fn title(heading: Str) -> Text { styled(heading, Style { case: :title }) }
-pub fn sentence(heading: Str) -> Text { styled(heading, Style { case: :sentence }) }
+pub fn title(heading: Str, names: [Text] = []) -> Text {
+  styled(heading, Style { case: :title }, names)
+}
+
+pub fn sentence(heading: Str, names: [Text] = []) -> Text {
+  styled(heading, Style { case: :sentence }, names)
+}

@@ -1,0 +1,54 @@
+import headline { Conflict, Names }
+import ./helpers { sentence, title }
+
+test "a listed name gets its spelling wherever it is, however it was written" {
+  name = each(
+    "iPhone",
+    "van Gogh",
+    "NASA",
+    "C++",
+    ".NET",
+    "Yahoo!",
+    "AT&T",
+    "npm",
+    "Amazon.com",
+    "will.i.am",
+    "Coca-Cola",
+    "The Who",
+    "O'Brien",
+    "Web 2.0",
+    "U.S. Steel",
+    "@Home",
+    "Οδός",
+  )
+  written = each(copy name, name.lower_ascii(), name.upper_ascii())
+  expect title("{written} and the rest", [name]) == "{name} and the Rest"
+  expect title("news: {written}'S year", [name]) == "News: {name}'s Year"
+  expect sentence("All About “{written}”", [name]) == "All about “{name}”"
+}
+
+expect sentence("the anti-nato vote", ["NATO"]) == "The anti-NATO vote"
+expect sentence("on c#/.net", ["C#", ".NET"]) == "On C#/.NET"
+expect sentence("ΟΔΌΣ", ["Οδός"]) == "Οδός"
+
+// Only whole words match.
+expect sentence("why pineapples don't grow", ["Apple", "Don"]) == "Why pineapples don't grow"
+expect sentence("a new yorker", ["New York"]) == "A new yorker"
+expect sentence("see github.com/GITHUB", ["GitHub"]) == "See github.com/GITHUB"
+
+// The heading keeps its own spaces, apostrophes and accents.
+expect sentence("in new \u{a0}york", ["New York"]) == "In New \u{a0}York"
+expect sentence("at mcdonald’s", ["McDonald's"]) == "At McDonald’s"
+expect sentence("on beyonce\u{301}", ["Beyoncé"]) == "On Beyonce\u{301}"
+expect sentence("on beyoncé", ["Beyonce\u{301}"]) == "On Beyoncé"
+
+test "overlapping names all apply, and the longest settles a disagreement" {
+  list: List<Text> = ["New York", "York Times", "van Gogh", "Van Gogh Museum"]
+  names = each(list, list.reversed())
+  expect sentence("the new york times", names) == "The New York Times"
+  expect sentence("van gogh at the van gogh museum", names) == "van Gogh at the Van Gogh Museum"
+}
+
+// Blank entries and repeats are harmless, but two spellings of a name are refused.
+expect title("the ebay way", ["", " ", " eBay\n", "eBay"]) == "The eBay Way"
+expect Names.of(["eBay", "NASA", "Ebay"]) fails Conflict { first: "eBay", second: "Ebay" }
