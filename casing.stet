@@ -1,48 +1,44 @@
 // Carries out a plan. This is the only module that changes a heading's letters.
 
 import ./letters
+import ./plan { LetterCase, Piece, Rule, Word }
+import ./shouting { Verdict }
 
-pub type LetterCase = capital | small | as_written
-
-// `fixed` gives the case of the first character, and that of the rest. `listed` gives a name's
-// own spelling of the piece.
-pub type Rule = fixed(LetterCase, LetterCase) | listed(List<Char>)
-
-// A stretch of a heading, counted in characters.
-pub data Piece { start: Size, end: Size, rule: Rule }
-
-pub fn apply(pieces: [Piece], chars: [Char]) -> List<Char> {
+pub fn apply(pieces: [Piece], verdicts: [Verdict], chars: [Char]) -> List<Char> {
   var recased = List<Char>()
-  for piece in pieces {
-    recased.append(recase_piece(piece.rule, chars[piece.start..piece.end]))
+  for at, piece in pieces {
+    written = chars[piece.start..piece.end]
+    recased.append(recase_piece(piece.rule, verdicts[at].keeps_capitals, written))
   }
 
   recased
 }
 
-fn recase_piece(rule: Rule, chars: [Char]) -> List<Char> {
-  List.filled_by(chars.size, at => recase_char(rule, chars[at], at, chars.size))
+fn recase_piece(rule: Rule, keeps_capitals: Bool, chars: [Char]) -> List<Char> {
+  List.filled_by(chars.size, at => recase_char(rule, keeps_capitals, chars[at], at, chars.size))
 }
 
 // `c` is at position `at` in a piece of `size` characters.
-fn recase_char(rule: Rule, c: Char, at: Int, size: Int) -> Char {
-  match rule {
-    :fixed(first, rest) => in_case(if at == 0 { first } else { rest }, c, at > 0 and at == size - 1)
-    :listed(spelling) => {
-      // The heading keeps its own kind of apostrophe, hyphen or space.
-      if spelling.get(at) is some(listed) and letters.plain(listed) == letters.plain(c) {
-        listed
-      } else {
-        c
-      }
-    }
+fn recase_char(rule: Rule, keeps_capitals: Bool, c: Char, at: Int, size: Int) -> Char {
+  case = match rule {
+    :listed(spelling) => return as_listed(spelling.get(at), c)
+    :fixed(first, rest) => if at == 0 { first } else { rest }
+    :word(word) => case_in_word(word, keeps_capitals, at == 0)
+  }
+
+  match case {
+    :capital => letters.capital(c)
+    :small => letters.small(c, ends_word: at > 0 and at == size - 1)
+    :as_written => c
   }
 }
 
-fn in_case(case: LetterCase, c: Char, ends_word: Bool) -> Char {
-  match case {
-    :capital => letters.capital(c)
-    :small => letters.small(c, ends_word)
-    :as_written => c
-  }
+fn case_in_word(word: Word, keeps_capitals: Bool, is_first: Bool) -> LetterCase {
+  if is_first and word.opens { return :capital }
+  if keeps_capitals { :as_written } else if is_first { word.first } else { :small }
+}
+
+// The heading keeps its own kind of apostrophe, hyphen or space.
+fn as_listed(listed: Char?, c: Char) -> Char {
+  if listed is some(wanted) and letters.plain(wanted) == letters.plain(c) { wanted } else { c }
 }

@@ -12,6 +12,19 @@ pub type Form =
   | ordinal             // 21st, 1990s
   | code                // mp3, max_size, ph.d, or a word in a script that has no capitals
 
+// What an ordinary word's spelling suggests that it is, if it's found in capitals.
+pub type Look =
+  | common           // very
+  | acronym          // nato, bbc, xiv
+  | unpronounceable  // fbi
+  | twin             // who, which is also an acronym
+  | short            // Nothing is known of it, but it's short enough for an acronym.
+  | long
+
+// Longer acronyms are rare enough to be listed.
+const longest_likely_acronym = 5
+
+const vowels = ascii_set("aeiouy")
 const joiners = ascii_set(".&")
 
 // `word` is a token's text.
@@ -33,7 +46,30 @@ pub fn of(word: Str) -> Form {
   if letter_count(word) == 1 { :letter } else { :ordinary }
 }
 
-pub fn letter_count(word: Str) -> Int { word.chars.filter(c => unicode.is_letter(c)).size }
+pub fn look(word: Str) -> Look {
+  if vocabulary.acronym_twins.has(word) { return :twin }
+  if vocabulary.common_words.has(word) or word.ends_with("n't") { return :common }
+  if vocabulary.acronyms.has(word) or is_numeral(word) { return :acronym }
+
+  is_english = word.bytes.all(byte => byte.is_letter())
+  first_vowel = word.find_in(vowels)
+  if is_english and first_vowel is none { return :acronym }
+  if letter_count(word) > longest_likely_acronym { return :long }
+
+  if is_english and first_vowel is some(at) and at > 1 and not vocabulary.onsets.has(word[..at]) {
+    :unpronounceable
+  } else {
+    :short
+  }
+}
+
+// Roman numerals from L up are left out, since they spell words such as "mix".
+fn is_numeral(word: Str) -> Bool {
+  units = word[word.skip(0, "x")..]
+  ["", "i", "ii", "iii", "iv", "v", "vi", "vii", "viii", "ix"].any(known => units == known)
+}
+
+fn letter_count(word: Str) -> Int { word.chars.filter(c => unicode.is_letter(c)).size }
 
 fn is_ordinal(word: Str) -> Bool {
   (digits, ending) = unicode.split_prefix_where(word, c => unicode.is_digit(c))

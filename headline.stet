@@ -6,6 +6,7 @@ import ./casing
 import ./letters
 import ./names as name_lists
 import ./plan
+import ./shouting
 import ./style as styles
 
 pub type Case = styles.Case
@@ -21,5 +22,7 @@ pub data Recased { text: Text }
 // Returns `heading` in the given style. Only the case of its letters changes.
 pub fn recase(heading: Str, style: Style, names: Names = Names.empty()) -> Recased {
   pieces = plan.pieces(letters.plain_chars(heading), style, names)
-  Recased { text: Text.from_chars(casing.apply(pieces, heading.char_list())) }
+  written = heading.char_list()
+  verdicts = shouting.judge(pieces, written)
+  Recased { text: Text.from_chars(casing.apply(pieces, verdicts, written)) }
 }

@@ -1,14 +1,36 @@
 // Chooses a rule for each piece of a heading.
 //
 // Nothing here sees the heading's capitals, so a heading and its result get the same plan. That's
-// half of why recasing a result changes nothing, and casing.stet has the other half.
+// half of why recasing a result changes nothing, and shouting.stet has the other half.
 
-import ./casing { LetterCase, Piece, Rule }
-import ./forms
+import ./forms { Look }
 import ./names { Names, spellings }
 import ./structure { Place }
 import ./style { Style, small_word_set }
 import ./tokens { Token }
+
+pub type LetterCase = capital | small | as_written
+
+pub type Rule =
+  // The case of the first character, and that of the rest.
+  | fixed(LetterCase, LetterCase)
+  // A name's own spelling of the piece.
+  | listed(List<Char>)
+  // A word whose capitals, if it has any after its first letter, have to be judged.
+  | word(Word)
+
+pub data Word {
+  look: Look,
+
+  // The case of its first letter, if it turns out to be an ordinary word.
+  first: LetterCase,
+
+  // It's the first word of the heading or a subtitle.
+  opens: Bool,
+}
+
+// A stretch of a heading, counted in characters.
+pub data Piece { start: Size, end: Size, rule: Rule }
 
 pub fn pieces(plain: [Char], style: Style, names: Names) -> List<Piece> {
   all = tokens.split(plain)
@@ -32,15 +54,19 @@ pub fn pieces(plain: [Char], style: Style, names: Names) -> List<Piece> {
 }
 
 fn word_rule(token: Token, place: Place, style: Style, is_small: Bool) -> Rule {
+  opens = place.start is :certain
   (first, rest): (LetterCase, LetterCase) = match forms.of(token.text) {
-    :ordinary => (first_letter(place, style, is_small), :small)
+    :ordinary => {
+      look: Look = if is_small { :common } else { forms.look(token.text) }
+      return :word(Word { look, first: first_letter(place, style, is_small), opens })
+    }
     :letter => (lone_letter(token.text, place, style, is_small), :as_written)
     :initials => (:capital, :capital)
     :lowercase_initials | :ordinal => (:small, :small)
     :code => (:as_written, :as_written)
   }
 
-  :fixed(if place.start is :certain { :capital } else { first }, rest)
+  :fixed(if opens { :capital } else { first }, rest)
 }
 
 // A letter's case often has a meaning, as in "Plan B" and "the x axis", so sentence case keeps it.

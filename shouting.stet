@@ -1,0 +1,72 @@
+// Judges whether a word's capitals are its own, as an acronym's are, or shouting.
+//
+// For a result to be stable, a word that keeps its capitals has to keep them a second time. So the
+// evidence of shouting is only ever capitals after a word's first letter, which recasing may take
+// away but never adds.
+
+import ./forms { Look }
+import ./letters
+import ./plan { Piece, Rule }
+
+// How a piece was written. A `quiet` word has no capital after its first letter.
+pub type Shape = not_judged | quiet | mixed | all_capitals
+
+pub data Verdict { shape: Shape, is_amid_shouting: Bool, keeps_capitals: Bool }
+
+// Returns a verdict for each piece.
+pub fn judge(pieces: [Piece], chars: [Char]) -> List<Verdict> {
+  shapes = pieces.map(piece => shape_of(piece.rule, chars[piece.start..piece.end]))
+  is_all_shouted = is_shouted(pieces, shapes)
+  List.filled_by(pieces.size, at => {
+    shape = shapes[at]
+    is_amid_shouting = is_all_shouted or is_beside_shouting(pieces, shapes, at)
+    keeps = pieces[at].rule is :word(word) and keeps_capitals(shape, word.look, is_amid_shouting)
+    Verdict { shape, is_amid_shouting, keeps_capitals: keeps }
+  })
+}
+
+table keeps_capitals(shape: Shape, look: Look, is_amid_shouting: Bool) -> Bool {
+  :not_judged or :quiet | _                            | _     => false
+  _                     | :common                      | _     => false
+  :mixed                | _                            | _     => true
+  :all_capitals         | :acronym or :unpronounceable | _     => true
+  :all_capitals         | :twin or :short              | false => true
+  :all_capitals         | _                            | _     => false
+}
+
+fn shape_of(rule: Rule, chars: [Char]) -> Shape {
+  :word(word) = rule else return :not_judged
+  if chars.is_empty() or not chars[1..].any(c => letters.is_capital(c)) { return :quiet }
+
+  // A first word is about to get a capital, so "iOS" is judged there as "IOS" would be.
+  starts_small = letters.is_small(chars[0]) and not word.opens
+  if starts_small or chars[1..].any(c => letters.is_small(c)) { :mixed } else { :all_capitals }
+}
+
+// A heading is shouted if no word is quiet, and at least two in capitals aren't plainly acronyms.
+fn is_shouted(pieces: [Piece], shapes: [Shape]) -> Bool {
+  var loud_words = 0
+  for at, shape in shapes {
+    if shape is :quiet { return false }
+    if shape is :all_capitals
+        and pieces[at].rule is :word(word)
+        and word.look is not :acronym | :unpronounceable {
+      loud_words += 1
+    }
+  }
+
+  loud_words >= 2
+}
+
+// Returns true if a word that's plainly shouted is one space or one mark from the piece at `at`.
+// Anything more, such as the colon in "BREAKING: US wins", is where shouting tends to stop.
+fn is_beside_shouting(pieces: [Piece], shapes: [Shape], at: Int) -> Bool {
+  is_plainly_shouted(pieces, shapes, at - 2) or is_plainly_shouted(pieces, shapes, at + 2)
+}
+
+fn is_plainly_shouted(pieces: [Piece], shapes: [Shape], at: Int) -> Bool {
+  0 <= at < pieces.size
+    and shapes[at] is :all_capitals
+    and pieces[at].rule is :word(word)
+    and word.look is :common | :long
+}

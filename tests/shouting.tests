@@ -1,0 +1,37 @@
+import ./helpers { sentence, title }
+
+// Among lowercase words, a short unknown word is an acronym, and a common or long one is shouting.
+expect title("why the FBI and UNESCO met ISRO") == "Why the FBI and UNESCO Met ISRO"
+expect sentence("this is VERY good and ASTONISHING") == "This is very good and astonishing"
+expect sentence("WHO warns the US") == "WHO warns the US"
+expect sentence("please DON'T shout") == "Please don't shout"
+
+// In a shouted heading, a word has to earn its capitals.
+expect title("THE LORD OF THE RINGS") == "The Lord of the Rings"
+expect title("NASA'S DEAL WITH THE BBC AND FBI") == "NASA's Deal With the BBC and FBI"
+expect sentence("HENRY VIII: WHO WAS HE?") == "Henry VIII: Who was he?"
+expect sentence("OWLS HUNT VOLES") == "Owls hunt voles"
+expect sentence("MR. FOX ON COVID-19") == "Mr. fox on COVID-19"
+expect title("ΝΕΟΣ ΚΟΣΜΟΣ") == "Νεος Κοσμος"
+expect title("ВОЙНА И МИР") == "Война И Мир"
+expect title("NGOs WARN OF FAMINE") == "NGOs Warn of Famine"
+
+// Shouting reaches the next word, but not past punctuation.
+expect sentence("a HUGE OWL lands") == "A huge owl lands"
+expect sentence("BREAKING: US wins") == "Breaking: US wins"
+
+// Acronyms alone don't make a heading shouted, even once the rest has become capitals.
+expect title("ISRO") == "ISRO"
+expect title("NASA, ISRO, FBI") == "NASA, ISRO, FBI"
+expect title("ISRO a") == "ISRO A"
+
+// Capitals inside a word
+expect sentence("Why YouTube And eBay Like mRNA") == "Why YouTube and eBay like mRNA"
+expect title("THe cAPS lOCK of tHE iPhone") == "The cAPS lOCK of the iPhone"
+expect title("iPhone sales: eBay wins") == "IPhone Sales: EBay Wins"
+expect title("iOS UPDATE") == "IOS Update"
+expect title("a nasa plan") == "A Nasa Plan"
+
+// A listed name is no evidence either way.
+expect sentence("OWLS LIKE iphone APPS", ["iPhone"]) == "Owls like iPhone apps"
+expect sentence("ISRO HUNTS VOLES", ["ISRO"]) == "ISRO hunts voles"
