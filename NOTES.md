@@ -8,8 +8,8 @@
 - **What about an unlisted `iPhone` at the start?** SPEC.md makes no exception, so it becomes
   `IPhone`, and is flagged. Listing the name mends it.
 - **What does sentence case do with an unlisted `Paris`?** Only the list says what is a name, so it
-  loses its capital. That's flagged if the capital looked deliberate, but not in a heading where
-  every major word had one.
+  loses its capital, and is flagged. A common word such as `Bill` is flagged only if the heading
+  wasn't written in title case.
 - **What if listed names disagree?** Two spellings of one name are refused. Where different names
   overlap in a heading, the longer one decides the letters that they share.
 
@@ -19,7 +19,7 @@
 3. A listed name always gets its listed spelling, even at the start.
 4. Otherwise the first word of a heading or subtitle is capitalized, however small it is.
 5. An address comes back exactly as it was written.
-6. A guess between an acronym and shouting is flagged.
+6. A guess between an acronym and shouting is flagged. A long word amid shouting isn't a guess.
 
 ## Other rules
 - A subtitle starts after `:`, `|`, `?`, `!`, a period that ends a sentence, a leading number such
@@ -51,3 +51,4 @@
   beside a word that's plainly shouted, or in a heading that's all in capitals.
 - A lowercase acronym (`nasa`) isn't put into capitals unless it's listed.
 - A word with capitals inside it (`YouTube`, `NGOs`) stays as written, unless it's a common word.
+- Flags describe one call. Recasing a result gives the same text, but may flag other words.

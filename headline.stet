@@ -3,6 +3,7 @@
 pub module
 
 import ./casing
+import ./doubts
 import ./letters
 import ./names as name_lists
 import ./plan
@@ -13,16 +14,23 @@ pub type Case = styles.Case
 pub type Style = styles.Style
 pub type Names = name_lists.Names
 pub type Conflict = name_lists.Conflict
+pub type Doubt = doubts.Doubt
+pub type Reason = doubts.Reason
 
 // The small words of a style that doesn't give its own.
 pub const usual_small_words: List<Text> = styles.usual_small_words
 
-pub data Recased { text: Text }
+// `doubts` has the words whose case was a guess, in order.
+pub data Recased { text: Text, doubts: List<Doubt> }
 
 // Returns `heading` in the given style. Only the case of its letters changes.
 pub fn recase(heading: Str, style: Style, names: Names = Names.empty()) -> Recased {
   pieces = plan.pieces(letters.plain_chars(heading), style, names)
   written = heading.char_list()
   verdicts = shouting.judge(pieces, written)
-  Recased { text: Text.from_chars(casing.apply(pieces, verdicts, written)) }
+  recased = casing.apply(pieces, verdicts, written)
+  Recased {
+    text: Text.from_chars(recased),
+    doubts: doubts.find(pieces, verdicts, written, recased, style.case),
+  }
 }

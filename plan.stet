@@ -3,11 +3,11 @@
 // Nothing here sees the heading's capitals, so a heading and its result get the same plan. That's
 // half of why recasing a result changes nothing, and shouting.stet has the other half.
 
-import ./forms { Look }
+import ./forms { Form, Look }
 import ./names { Names, spellings }
 import ./structure { Place }
 import ./style { Style, small_word_set }
-import ./tokens { Token }
+import ./tokens
 
 pub type LetterCase = capital | small | as_written
 
@@ -29,8 +29,8 @@ pub data Word {
   opens: Bool,
 }
 
-// A stretch of a heading, counted in characters.
-pub data Piece { start: Size, end: Size, rule: Rule }
+// A stretch of a heading, counted in characters. Only a word has a `form`.
+pub data Piece { start: Size, end: Size, form: Form?, rule: Rule }
 
 pub fn pieces(plain: [Char], style: Style, names: Names) -> List<Piece> {
   all = tokens.split(plain)
@@ -40,27 +40,31 @@ pub fn pieces(plain: [Char], style: Style, names: Names) -> List<Piece> {
 
   var found = List<Piece>()
   for at, token in all {
-    rule: Rule = match token.kind {
-      _ if listed[at] is some(spelling) => :listed(spelling)
-      :word => word_rule(token, places[at], style, small_words.has(token.text))
-      :ending => :fixed(:small, :small)
-      :address | :space | :mark(_) => :fixed(:as_written, :as_written)
+    form: Form? = if token.kind is :word { forms.of(token.text) } else { none }
+    rule: Rule = if listed[at] is some(spelling) {
+      :listed(spelling)
+    } else if form is some(known) {
+      word_rule(token.text, known, places[at], style, small_words.has(token.text))
+    } else if token.kind is :ending {
+      :fixed(:small, :small)
+    } else {
+      :fixed(:as_written, :as_written)
     }
 
-    found.push(Piece { start: token.start, end: token.end, rule })
+    found.push(Piece { start: token.start, end: token.end, form, rule })
   }
 
   found
 }
 
-fn word_rule(token: Token, place: Place, style: Style, is_small: Bool) -> Rule {
+fn word_rule(text: Str, form: Form, place: Place, style: Style, is_small: Bool) -> Rule {
   opens = place.start is :certain
-  (first, rest): (LetterCase, LetterCase) = match forms.of(token.text) {
+  (first, rest): (LetterCase, LetterCase) = match form {
     :ordinary => {
-      look: Look = if is_small { :common } else { forms.look(token.text) }
+      look: Look = if is_small { :common } else { forms.look(text) }
       return :word(Word { look, first: first_letter(place, style, is_small), opens })
     }
-    :letter => (lone_letter(token.text, place, style, is_small), :as_written)
+    :letter => (lone_letter(text, place, style, is_small), :as_written)
     :initials => (:capital, :capital)
     :lowercase_initials | :ordinal => (:small, :small)
     :code => (:as_written, :as_written)

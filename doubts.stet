@@ -1,0 +1,115 @@
+// Finds the words whose case was a guess.
+
+import ./forms { Form }
+import ./letters
+import ./plan { Piece, Word }
+import ./shouting { Verdict }
+import ./style { Case }
+
+pub table Reason      | message: Str {
+  kept_as_acronym     | "kept as an acronym, but may be shouting"
+  lowered_as_shouting | "lowered as shouting, but may be an acronym"
+  possible_name       | "written like a name, but isn't listed"
+  lost_capital        | "lost its capital, which is wrong if it's a name"
+  possible_start      | "left as written, but may or may not start a sentence or a title"
+  possible_label      | "kept as a label or an initial, but may be a small word"
+  possible_address    | "may be an address or an abbreviation"
+}
+
+// `start` and `end` are byte offsets in the recased heading, and `word` is what lies between them.
+pub data Doubt { word: Text, start: Size, end: Size, reason: Reason }
+
+// One piece, before and after.
+data Change { written: [Char], recased: [Char] }
+
+pub fn find(
+  pieces: [Piece],
+  verdicts: [Verdict],
+  written: [Char],
+  recased: [Char],
+  case: Case,
+) -> List<Doubt> {
+  capitals_stand_out = pieces.any(piece => is_lowercase_major_word(piece, written))
+  var doubts = List<Doubt>(), start = 0
+  for at, piece in pieces {
+    change = Change {
+      written: written[piece.start..piece.end],
+      recased: recased[piece.start..piece.end],
+    }
+
+    reason: Reason? = match piece.rule {
+      :listed(_) => none
+      :fixed(first, _) => about_form(piece.form, first is :as_written, change)
+      :word(word) => about_capitals(word, verdicts[at], change)
+        else about_first_letter(word, change, case, capitals_stand_out)
+    }
+
+    end = start + change.recased.sum(c => c.utf8_size())
+    if reason is some(found) {
+      doubts.push(Doubt { word: Text.from_chars(change.recased), start, end, reason: found })
+    }
+
+    start = end
+  }
+
+  doubts
+}
+
+// A writer who left such a word in lowercase wasn't using title case, and so meant each capital.
+fn is_lowercase_major_word(piece: Piece, written: [Char]) -> Bool {
+  :word(word) = piece.rule else return false
+  is_major = word.look is not :common or piece.end - piece.start > longest_minor_word
+  is_major and written[piece.start..piece.end].all(c => letters.is_small(c))
+}
+
+// Many styles of title case leave "with" and "from" in lowercase.
+const longest_minor_word = 4
+
+fn about_capitals(word: Word, verdict: Verdict, change: Change) -> Reason? {
+  guess: Reason = if verdict.keeps_capitals { :kept_as_acronym } else { :lowered_as_shouting }
+  match verdict.shape {
+    :not_judged | :quiet => none
+    _ if verdict.keeps_capitals and change.gained_capital() => :possible_name
+    :mixed => if verdict.keeps_capitals and not is_plural_acronym(change.written) {
+      :possible_name
+    } else {
+      none
+    }
+    :all_capitals => match word.look {
+      :common | :acronym => none
+      :twin | :short => guess
+      :unpronounceable => if verdict.is_amid_shouting { guess } else { none }
+      :long => if verdict.is_amid_shouting { none } else { guess }
+    }
+  }
+}
+
+fn is_plural_acronym(chars: [Char]) -> Bool {
+  chars.size > 2 and chars.last() == 's' and chars.count(c => letters.is_small(c)) == 1
+}
+
+fn about_first_letter(word: Word, change: Change, case: Case, capitals_stand_out: Bool) -> Reason? {
+  if word.first is :as_written and not word.opens { return :possible_start }
+  if case is :title or not change.lost_capital() { return none }
+
+  is_deliberate = capitals_stand_out and change.written.count(c => letters.is_capital(c)) == 1
+  if is_deliberate { :possible_name } else if word.look is :common { none } else { :lost_capital }
+}
+
+fn about_form(form: Form?, is_left_alone: Bool, change: Change) -> Reason? {
+  match try form {
+    :letter => if is_left_alone and change.written[0] is 'A' | 'V' { :possible_label } else { none }
+    :code if change.written.has('.') and change.written.any(c => letters.is_small(c)) =>
+      :possible_address
+    :code => if change.gained_capital() { :possible_name } else { none }
+    :ordinary | :initials | :lowercase_initials | :ordinal => none
+  }
+}
+
+fn Change.gained_capital(self) -> Bool {
+  letters.is_small(@written[0]) and letters.is_capital(@recased[0])
+}
+
+fn Change.lost_capital(self) -> Bool {
+  letters.is_capital(@written[0]) and letters.is_small(@recased[0])
+}

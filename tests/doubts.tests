@@ -1,0 +1,39 @@
+import headline { Case, Doubt, Names, Style }
+
+fn flags(heading: Str, case: Case = :title, list: [Text] = []) -> Text {
+  names = Names.of(list) catch e { panic("{e}") }
+  doubts = headline.recase(heading, Style { case }, names).doubts
+  doubts.map(doubt => "{doubt.word} {doubt.reason.name}").join(", ")
+}
+
+// Nothing is flagged when the rules leave no doubt.
+expect flags("the FBI, NATO and the NGOs: a VERY long story at example.com") == ""
+expect flags("SENATE PASSES THE BILL") == ""
+expect flags("The Best Of Times", :sentence) == ""
+expect flags("ISRO and iphone", :title, ["ISRO", "iPhone"]) == ""
+
+// Acronym or shouting
+expect flags("WHO meets ISRO") == "WHO kept_as_acronym, ISRO kept_as_acronym"
+expect flags("WHO MEETS ISRO") == "Who lowered_as_shouting, Isro lowered_as_shouting"
+expect flags("the UNPROFOR years") == "Unprofor lowered_as_shouting"
+expect flags("FBI MAKES ARRESTS") == "FBI kept_as_acronym"
+
+// Names that aren't listed
+expect flags("why YouTube won") == "YouTube possible_name"
+expect flags("iPhone sales: iOS wins") == "IPhone possible_name, IOS possible_name"
+expect flags("x86 is back") == "X86 possible_name"
+expect flags("Senator thanks Bill", :sentence) == "bill possible_name"
+expect flags("A Trip to Paris", :sentence) == "paris lost_capital"
+expect flags("A TRIP TO LONDON", :sentence) == "london lost_capital"
+
+// Words that were left as written
+expect flags(`on "The road"`, :sentence) == "The possible_start"
+expect flags(`on "the road"`) == ""
+expect flags("How To Plan A Trip") == "A possible_label"
+expect flags("the end.start of 2.5 days") == "end.start possible_address"
+
+test "a doubt's offsets are in the result, even where a letter's size has changed" {
+  recased = headline.recase("ⱥn ISRO day", Style {})
+  expect recased.text == "Ⱥn ISRO Day"
+  expect recased.doubts == [Doubt { word: "ISRO", start: 4, end: 8, reason: :kept_as_acronym }]
+}
