@@ -46,9 +46,9 @@ pub fn of(word: Str) -> Form {
   if letter_count(word) == 1 { :letter } else { :ordinary }
 }
 
-pub fn look(word: Str) -> Look {
+pub fn look(word: Str, is_small: Bool) -> Look {
   if vocabulary.acronym_twins.has(word) { return :twin }
-  if vocabulary.common_words.has(word) or word.ends_with("n't") { return :common }
+  if is_small or vocabulary.common_words.has(word) or word.ends_with("n't") { return :common }
   if vocabulary.acronyms.has(word) or is_numeral(word) { return :acronym }
 
   is_english = word.bytes.all(byte => byte.is_letter())

@@ -61,7 +61,7 @@ fn word_rule(text: Str, form: Form, place: Place, style: Style, is_small: Bool) 
   opens = place.start is :certain
   (first, rest): (LetterCase, LetterCase) = match form {
     :ordinary => {
-      look: Look = if is_small { :common } else { forms.look(text) }
+      look = forms.look(text, is_small)
       return :word(Word { look, first: first_letter(place, style, is_small), opens })
     }
     :letter => (lone_letter(text, place, style, is_small), :as_written)

@@ -37,3 +37,9 @@ test "a doubt's offsets are in the result, even where a letter's size has change
   expect recased.text == "Ⱥn ISRO Day"
   expect recased.doubts == [Doubt { word: "ISRO", start: 4, end: 8, reason: :kept_as_acronym }]
 }
+
+test "a style's small word may still be an acronym" {
+  recased = headline.recase("the US and us all", Style { small_words: ["us"] })
+  expect recased.text == "The US And us All"
+  expect recased.doubts.map(doubt => doubt.word) == ["US"]
+}

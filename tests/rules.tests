@@ -1,0 +1,113 @@
+// The rules in NOTES.md, tried on generated headings. Nothing here calls the package's internals.
+
+import headline { Names, Style }
+import unicode
+
+const words: List<Text> = [
+  "a", "i", "of", "the", "us", "who", "very", "owl", "isro", "fbi", "nasa", "astonishing", "don't",
+  "owl's", "mp3", "u.s", "e.g", "q&a", "ph.d", "x_y", "élan", "straße", "οδός", "ǆem", "plan",
+]
+
+const gaps: List<Text> = [
+  " ", " ", " ", "-", ", ", ": ", ". ", "? ", " \"", "\" ", " '", "' ", "—", " - ", " (", ") ", "/",
+  "", "\n", ".", "@", "'s ",
+]
+
+const names: List<Text> = ["iPhone", "van Gogh", "NASA", "C++", "Yahoo!", "npm", "Node.js"]
+
+// In `scrambled`, each bit says whether a letter is a capital.
+type Writing = lower | upper | capitalized | scrambled(u16)
+data Part { word: u8, writing: Writing, gap: u8 }
+
+fn pick(choices: [Text], choice: u8) -> Text { choices[Int(choice) % choices.size] }
+
+fn write(word: Str, writing: Writing) -> Text {
+  var text = ""
+  for at, c in word.char_list() {
+    is_capital = match writing {
+      :lower => false
+      :upper => true
+      :capitalized => at == 0
+      :scrambled(capitals) => (capitals >> (at % 16)) & 1 == 1
+    }
+
+    text.push_char(if is_capital { unicode.upper_char(c) } else { unicode.lower_char(c) })
+  }
+
+  text
+}
+
+fn heading_of(parts: [Part]) -> Text {
+  choices = words + names
+  parts.map(part => write(pick(choices, part.word), part.writing) + pick(gaps, part.gap)).join("")
+}
+
+fn name_list(list: [Text]) -> Names {
+  Names.of(list) catch e { panic("{e}") }
+}
+
+fn check_any_heading(heading: Str, style: Style, listed: Names) {
+  once = headline.recase(heading, style, listed)
+  expect unicode.fold_simple(once.text) == unicode.fold_simple(heading)
+  expect headline.recase(once.text, style, listed).text == once.text
+  for doubt in once.doubts { expect once.text[doubt.start..doubt.end] == doubt.word }
+}
+
+test "only case changes, and a result is stable" (parts: List<Part>, style: Style) {
+  usual = Style { ..style, small_words: headline.usual_small_words }
+  check_any_heading(heading_of(parts), each(style, usual), name_list(names))
+}
+
+test "the same holds of any text and any name" (a: Text, name: Text, b: Text, style: Style) {
+  check_any_heading(a + unicode.upper(name) + b, style, name_list([name]))
+}
+
+test "a listed name gets its spelling" (
+  before: List<Part>,
+  name: Part,
+  after: List<Part>,
+  style: Style,
+) {
+  spelling = pick(names, name.word)
+  lead = if before.is_empty() { "" } else { heading_of(before) + " " }
+  heading = "{lead}{write(spelling, name.writing)} {heading_of(after)}"
+  recased = headline.recase(heading, style, name_list(names)).text
+  expect recased.char_list()[lead.char_count()..].starts_with(spelling.char_list())
+}
+
+test "a first word is capitalized" (
+  before: List<Part>,
+  first: Part,
+  after: List<Part>,
+  style: Style,
+) {
+  word = pick(words.filter(known => known != "nasa"), first.word)
+  lead = if before.is_empty() { "" } else { heading_of(before) + ": " }
+  heading = "{lead}{write(word, first.writing)} {heading_of(after)}"
+  recased = headline.recase(heading, style, name_list(names)).text
+  expect not unicode.is_lower(recased.char_list()[lead.char_count()])
+}
+
+test "an address is left alone" (
+  before: List<Part>,
+  writing: Writing,
+  after: List<Part>,
+  style: Style,
+) {
+  address = write(each("https://a.example/the-iphone?of=npm", "van.gogh@nasa.gov"), writing)
+  heading = "{heading_of(before)} {address} {heading_of(after)}"
+  expect headline.recase(heading, style, name_list(names)).text.contains(address)
+}
+
+test "an unknown short word in capitals is flagged" (
+  before: List<Part>,
+  after: List<Part>,
+  style: Style,
+) {
+  heading = "{heading_of(before)} JAXA {heading_of(after)}"
+  doubts = headline.recase(heading, style, name_list(names)).doubts
+
+  // A style can make the word known.
+  is_small = style.small_words.any(word => word.trim().trim_suffix(".").lower_ascii() == "jaxa")
+  expect doubts.any(doubt => doubt.word.lower_ascii() == "jaxa") == not is_small
+}
