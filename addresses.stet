@@ -27,7 +27,7 @@ pub fn stretch_at(chars: [Char], start: Size) -> Stretch {
 
 fn can_start(chars: [Char], at: Size) -> Bool {
   if is_alphanumeric(chars[at]) { return true }
-  is_after_word = at > 0 and is_alphanumeric(chars[at - 1])
+  is_after_word = at > 0 and (is_alphanumeric(chars[at - 1]) or chars[at - 1] is ')' | '”')
   ahead = Text.from_chars(chars[at..].first_items(3))
   not is_after_word
     and ["@", "#", "/", "\\", "~/", "./", "../"].any(lead => ahead.starts_with(lead))

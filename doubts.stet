@@ -79,6 +79,7 @@ fn about_capitals(word: Word, verdict: Verdict, change: Change) -> Reason? {
       :common | :acronym => none
       :twin | :short => guess
       :unpronounceable => if verdict.is_amid_shouting { guess } else { none }
+      :long if change.written.any(c => c is '\'' | '’') => :possible_name  // O'BRIEN
       :long => if verdict.is_amid_shouting { none } else { guess }
     }
   }

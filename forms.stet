@@ -50,6 +50,7 @@ pub fn look(word: Str, is_small: Bool) -> Look {
   if vocabulary.acronym_twins.has(word) { return :twin }
   if is_small or vocabulary.common_words.has(word) or word.ends_with("n't") { return :common }
   if vocabulary.acronyms.has(word) or is_numeral(word) { return :acronym }
+  if is_common_plural(word) { return :common }
 
   is_english = word.bytes.all(byte => byte.is_letter())
   first_vowel = word.find_in(vowels)
@@ -61,6 +62,11 @@ pub fn look(word: Str, is_small: Bool) -> Look {
   } else {
     :short
   }
+}
+
+// A stem of two letters would make "ISS" the plural of "is".
+fn is_common_plural(word: Str) -> Bool {
+  word.strip_suffix("s") is some(stem) and stem.size > 2 and vocabulary.common_words.has(stem)
 }
 
 // Roman numerals from L up are left out, since they spell words such as "mix".

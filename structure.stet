@@ -83,7 +83,7 @@ fn sign_at(tokens: [Token], at: Size) -> Sign {
   divides = match mark {
     ':' => not is_between_numbers(tokens, at)
     '|' => true
-    '?' | '!' => is_space(tokens, at + 1)
+    '?' | '!' => tokens.get(at + 1)?.kind is some(:space | :word)
     '.' => ends_sentence(tokens, at)
     ')' => at == 1 and starts_with_digit(tokens[0])  // This is a number as in "1) Setup".
     else => false

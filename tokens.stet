@@ -51,7 +51,10 @@ pub fn standard(c: Char) -> Char {
 fn next_token(chars: [Char], start: Size) -> (Kind, Size) {
   c = chars[start]
   if c == ' ' { return (:space, run_end(chars, start, next => next == ' ')) }
-  if starts_word(c) { return (:word, word_end(chars, start)) }
+
+  // The likes of the Hawaiian ʻ have no case, so the letter after one takes the capital.
+  is_modifier = unicode.category(c) is :modifier_letter
+  if starts_word(c) and not is_modifier { return (:word, word_end(chars, start)) }
   if ending_end(chars, start) is some(end) { return (:ending, end) }
   (:mark(c), start + 1)
 }

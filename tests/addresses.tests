@@ -41,3 +41,4 @@ expect title("what to look for in example.com") == "What to Look for in example.
 expect title("the #1 reason and/or cause @ home") == "The #1 Reason and/or Cause @ Home"
 expect title("cats / dogs...net gains") == "Cats / Dogs...Net Gains"
 expect title("node.js-based tools") == "Node.js-Based Tools"
+expect title("friend(s)/family") == "Friend(s)/Family"

@@ -9,6 +9,7 @@ fn flags(heading: Str, case: Case = :title, list: [Text] = []) -> Text {
 // Nothing is flagged when the rules leave no doubt.
 expect flags("the FBI, NATO and the NGOs: a VERY long story at example.com") == ""
 expect flags("SENATE PASSES THE BILL") == ""
+expect flags("THE BEST BOOKS") == ""
 expect flags("The Best Of Times", :sentence) == ""
 expect flags("ISRO and iphone", :title, ["ISRO", "iPhone"]) == ""
 
@@ -21,6 +22,7 @@ expect flags("FBI MAKES ARRESTS") == "FBI kept_as_acronym"
 // Names that aren't listed
 expect flags("why YouTube won") == "YouTube possible_name"
 expect flags("iPhone sales: iOS wins") == "IPhone possible_name, IOS possible_name"
+expect flags("O'BRIEN WINS") == "O'brien possible_name"
 expect flags("x86 is back") == "X86 possible_name"
 expect flags("Senator thanks Bill", :sentence) == "bill possible_name"
 expect flags("A Trip to Paris", :sentence) == "paris lost_capital"

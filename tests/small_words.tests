@@ -30,3 +30,5 @@ test "the last word is capitalized unless the style says not to" {
   expect styled("a life to live for", Style { capitalize_last_word: false }) == "A Life to Live for"
   expect sentence("Something To Live For") == "Something to live for"
 }
+
+expect sentence("ʻokina use") == "ʻOkina use"

@@ -1,7 +1,8 @@
 import ./helpers { sentence, title }
 
 test "the first word of a subtitle is capitalized, however small" {
-  divider = each(": ", ":", "? ", "! ", ". ", " | ", " - ", " – ", "—", " — ", "--", " -- ", ": (")
+  divider =
+    each(": ", ":", "? ", "?", "! ", ". ", " | ", " - ", " – ", "—", " — ", "--", " -- ", ": (")
   expect title("the dune{divider}a review of it") == "The Dune{divider}A Review of It"
   expect sentence("The Dune{divider}a Long Review") == "The dune{divider}A long review"
 }
