@@ -1,12 +1,18 @@
 // Carries out a plan. This is the only module that changes a heading's letters.
 
 import ./letters
-import ./plan { LetterCase, Piece, Rule, Word }
+import ./plan { LetterCase, Piece, Rule, Word, covers }
 import ./shouting { Verdict }
 
 pub fn apply(pieces: [Piece], verdicts: [Verdict], chars: [Char]) -> List<Char> {
+  proved require covers(pieces, chars.size)
+  claim letters.same_letters(result, chars)
+
   var recased = List<Char>()
   for at, piece in pieces {
+    invariant recased.size == (if at == 0 { 0 } else { pieces[at - 1].end })
+    invariant letters.same_letters(recased, chars[..recased.size])
+
     written = chars[piece.start..piece.end]
     recased.append(recase_piece(piece.rule, verdicts[at].keeps_capitals, written))
   }
@@ -15,11 +21,15 @@ pub fn apply(pieces: [Piece], verdicts: [Verdict], chars: [Char]) -> List<Char> 
 }
 
 fn recase_piece(rule: Rule, keeps_capitals: Bool, chars: [Char]) -> List<Char> {
+  claim letters.same_letters(result, chars)
+
   List.filled_by(chars.size, at => recase_char(rule, keeps_capitals, chars[at], at, chars.size))
 }
 
 // `c` is at position `at` in a piece of `size` characters.
 fn recase_char(rule: Rule, keeps_capitals: Bool, c: Char, at: Int, size: Int) -> Char {
+  claim letters.plain(result) == letters.plain(c)
+
   case = match rule {
     :listed(spelling) => return as_listed(spelling.get(at), c)
     :fixed(first, rest) => if at == 0 { first } else { rest }

@@ -8,6 +8,8 @@ import unicode
 // Returns `c` with its case taken away. Two characters have the same plain form exactly when they
 // are the same letter.
 pub fn plain(c: Char) -> Char {
+  claim result == c or result == unicode.lower_char(c) or (c == 'ς' and result == 'σ')
+
   if c == 'ς' { return 'σ' }
   lower = unicode.lower_char(c)
   is_pair = unicode.title_char(lower) == c and unicode.lower_char(lower) == lower
@@ -21,6 +23,8 @@ pub fn is_small(c: Char) -> Bool { capital(c) != c }
 
 // Returns the capital of `c`, or `c` itself if it has none.
 pub fn capital(c: Char) -> Char {
+  claim plain(result) == plain(c)
+
   if is_capital(c) { return c }
   upper = unicode.title_char(c)
   if is_capital(upper) and plain(upper) == plain(c) { upper } else { c }
@@ -28,7 +32,14 @@ pub fn capital(c: Char) -> Char {
 
 // Returns the small form of `c`. Greek has a second small sigma, for the end of a word.
 pub fn small(c: Char, ends_word: Bool = false) -> Char {
+  claim plain(result) == plain(c) and not is_capital(result)
+
   if not is_capital(c) { c } else if c == 'Σ' and ends_word { 'ς' } else { plain(c) }
 }
 
 pub fn plain_chars(text: Str) -> List<Char> { text.char_list().map(c => plain(c)) }
+
+// The two lists differ in nothing but case.
+pub spec fn same_letters(a: [Char], b: [Char]) -> Bool {
+  a.size == b.size and every at in 0..a.size { plain(a[at]) == plain(b[at]) }
+}

@@ -32,7 +32,16 @@ pub data Word {
 // A stretch of a heading, counted in characters. Only a word has a `form`.
 pub data Piece { start: Size, end: Size, form: Form?, rule: Rule }
 
+// The pieces follow each other, with no gaps, from 0 to `size`.
+pub spec fn covers(all: [Piece], size: Int) -> Bool {
+  size == (if all.size == 0 { 0 } else { all[all.size - 1].end }) and every at, piece in all {
+    piece.start == (if at == 0 { 0 } else { all[at - 1].end }) and piece.start <= piece.end <= size
+  }
+}
+
 pub fn pieces(plain: [Char], style: Style, names: Names) -> List<Piece> {
+  claim covers(result, plain.size)
+
   all = tokens.split(plain)
   listed = spellings(names, all)
   places = structure.places(all, listed.map(spelling => spelling is not none))
@@ -40,6 +49,11 @@ pub fn pieces(plain: [Char], style: Style, names: Names) -> List<Piece> {
 
   var found = List<Piece>()
   for at, token in all {
+    invariant found.size == at
+    invariant every done in 0..at {
+      found[done].start == all[done].start and found[done].end == all[done].end
+    }
+
     form: Form? = if token.kind is :word { forms.of(token.text) } else { none }
     rule: Rule = if listed[at] is some(spelling) {
       :listed(spelling)

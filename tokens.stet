@@ -14,10 +14,21 @@ pub data Token { kind: Kind, start: Size, end: Size, text: Text }
 const endings: List<Text> = ["'s", "'d", "'m", "'ll", "'re", "'ve", "(s)", "(es)"]
 const longest_ending = 4
 
+// The tokens follow each other, with no gaps, from 0 to `size`.
+pub spec fn covers(all: [Token], size: Int) -> Bool {
+  size == (if all.size == 0 { 0 } else { all[all.size - 1].end }) and every at, token in all {
+    token.start == (if at == 0 { 0 } else { all[at - 1].end }) and token.start <= token.end <= size
+  }
+}
+
 pub fn split(plain: [Char]) -> List<Token> {
+  claim covers(result, plain.size)
+
   chars = plain.map(c => standard(c))
   var tokens = List<Token>(), start = 0, checked_to = 0
   while start < chars.size {
+    invariant start <= chars.size and covers(tokens, start)
+
     // Each stretch is looked at once, or a long one would take quadratic time.
     var address_end: Size? = none
     if start >= checked_to {
