@@ -7,17 +7,42 @@ import ./shouting { Verdict }
 pub fn apply(pieces: [Piece], verdicts: [Verdict], chars: [Char]) -> List<Char> {
   proved require covers(pieces, chars.size)
   claim letters.same_letters(result, chars)
+  claim every at, piece in pieces {
+    follows_rule(piece, verdicts[at].keeps_capitals, chars, result)
+  }
 
   var recased = List<Char>()
   for at, piece in pieces {
     invariant recased.size == (if at == 0 { 0 } else { pieces[at - 1].end })
     invariant letters.same_letters(recased, chars[..recased.size])
+    invariant every done in 0..at {
+      pieces[done].end <= recased.size
+        and follows_rule(pieces[done], verdicts[done].keeps_capitals, chars, recased)
+    }
 
     written = chars[piece.start..piece.end]
     recased.append(recase_piece(piece.rule, verdicts[at].keeps_capitals, written))
   }
 
   recased
+}
+
+// Within `piece`, `after` is what its rule makes of `before`.
+pub spec fn follows_rule(
+  piece: Piece,
+  keeps_capitals: Bool,
+  before: [Char],
+  after: [Char],
+) -> Bool {
+  piece.end <= before.size and piece.end <= after.size and every at in piece.start..piece.end {
+    after[at] == recase_char(
+      piece.rule,
+      keeps_capitals,
+      before[at],
+      at - piece.start,
+      piece.end - piece.start,
+    )
+  }
 }
 
 fn recase_piece(rule: Rule, keeps_capitals: Bool, chars: [Char]) -> List<Char> {
@@ -27,7 +52,7 @@ fn recase_piece(rule: Rule, keeps_capitals: Bool, chars: [Char]) -> List<Char> {
 }
 
 // `c` is at position `at` in a piece of `size` characters.
-fn recase_char(rule: Rule, keeps_capitals: Bool, c: Char, at: Int, size: Int) -> Char {
+pub fn recase_char(rule: Rule, keeps_capitals: Bool, c: Char, at: Int, size: Int) -> Char {
   claim letters.plain(result) == letters.plain(c)
 
   case = match rule {

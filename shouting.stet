@@ -15,7 +15,14 @@ pub data Verdict { shape: Shape, is_amid_shouting: Bool, keeps_capitals: Bool }
 
 // Returns a verdict for each piece.
 pub fn judge(pieces: [Piece], chars: [Char]) -> List<Verdict> {
-  shapes = pieces.map(piece => shape_of(piece.rule, chars[piece.start..piece.end]))
+  judge_shapes(pieces, shapes_of(pieces, chars))
+}
+
+pub fn shapes_of(pieces: [Piece], chars: [Char]) -> List<Shape> {
+  pieces.map(piece => shape_of(piece.rule, chars[piece.start..piece.end]))
+}
+
+pub fn judge_shapes(pieces: [Piece], shapes: [Shape]) -> List<Verdict> {
   is_all_shouted = is_shouted(pieces, shapes)
   List.filled_by(pieces.size, at => {
     shape = shapes[at]
@@ -34,7 +41,7 @@ table keeps_capitals(shape: Shape, look: Look, is_amid_shouting: Bool) -> Bool {
   :all_capitals         | _                            | _     => false
 }
 
-fn shape_of(rule: Rule, chars: [Char]) -> Shape {
+pub fn shape_of(rule: Rule, chars: [Char]) -> Shape {
   :word(word) = rule else return :not_judged
   if chars.is_empty() or not chars[1..].any(c => letters.is_capital(c)) { return :quiet }
 
@@ -45,6 +52,10 @@ fn shape_of(rule: Rule, chars: [Char]) -> Shape {
 
 // A heading is shouted if no word is quiet, and at least two in capitals aren't plainly acronyms.
 fn is_shouted(pieces: [Piece], shapes: [Shape]) -> Bool {
+  claim if result {
+    every shape in shapes { shape is not :quiet }
+  }
+
   var loud_words = 0
   for at, shape in shapes {
     if shape is :quiet { return false }

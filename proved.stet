@@ -1,0 +1,110 @@
+// The proof that recasing a result changes nothing. No caller imports this file.
+
+import ./casing { follows_rule, recase_char }
+import ./headline { Names, Style }
+import ./letters
+import ./plan { Piece, Rule, covers }
+import ./shouting { Shape, Verdict, judge, judge_shapes, shape_of, shapes_of }
+
+// Recases a heading twice, and reports whether the second time changed nothing.
+pub fn result_is_stable(heading: Str, style: Style, names: Names) -> Bool {
+  claim result
+
+  once = headline.recase(heading, style, names).text
+  twice = headline.recase(once, style, names).text
+
+  spec written = heading.char_list()
+  spec pieces = plan.pieces(letters.plain_chars(heading), style, names)
+  prove letters.plain_chars(once) == letters.plain_chars(heading)
+  prove once.char_list() == casing.apply(pieces, judge(pieces, written), written)
+  prove twice.char_list() == casing.apply(pieces, judge(pieces, once.char_list()), once.char_list())
+  proof second_pass_changes_nothing(pieces, written, once.char_list(), twice.char_list())
+  prove twice.char_list() == once.char_list()
+  twice == once
+}
+
+proof fn second_pass_changes_nothing(
+  pieces: [Piece],
+  written: [Char],
+  once: [Char],
+  twice: [Char],
+) {
+  require covers(pieces, written.size), once.size == written.size, twice.size == written.size
+  require judge(pieces, written) returns _, judge(pieces, once) returns _
+  require every at, piece in pieces {
+    follows_rule(piece, judge(pieces, written)[at].keeps_capitals, written, once)
+  }
+
+  require every at, piece in pieces {
+    follows_rule(piece, judge(pieces, once)[at].keeps_capitals, once, twice)
+  }
+
+  claim twice == once
+
+  spec first = judge(pieces, written)
+  spec before = shapes_of(pieces, written)
+  spec after = shapes_of(pieces, once)
+  prove every at, piece in pieces { after[at] == calmed(before[at], first[at].keeps_capitals) } by {
+    shape_after_recasing(piece, first[at].keeps_capitals, written, once)
+  }
+
+  verdicts_stand(pieces, before, after)
+  prove every at, piece in pieces {
+    every i in piece.start..piece.end { twice[i] == once[i] }
+  } by {
+    piece_is_stable(piece, first[at].keeps_capitals, written, once, twice)
+  }
+
+  equal_in_every_piece(pieces, twice, once, pieces.size)
+}
+
+// A word's shape once it has been recased.
+spec fn calmed(shape: Shape, keeps_capitals: Bool) -> Shape {
+  if keeps_capitals or shape is :not_judged { shape } else { :quiet }
+}
+
+proof fn shape_after_recasing(piece: Piece, keeps_capitals: Bool, before: [Char], after: [Char]) {
+  require piece.start <= piece.end, follows_rule(piece, keeps_capitals, before, after)
+  claim shape_of(piece.rule, after[piece.start..piece.end])
+    == calmed(shape_of(piece.rule, before[piece.start..piece.end]), keeps_capitals)
+}
+
+// A second pass finds no more shouting than the first, so it lets the same words keep their
+// capitals.
+proof fn verdicts_stand(pieces: [Piece], before: [Shape], after: [Shape]) {
+  require before.size == pieces.size, after.size == pieces.size
+  require judge_shapes(pieces, before) returns _, judge_shapes(pieces, after) returns _
+  require every at in 0..pieces.size {
+    after[at] == calmed(before[at], judge_shapes(pieces, before)[at].keeps_capitals)
+  }
+
+  claim every at in 0..pieces.size {
+    judge_shapes(pieces, after)[at].keeps_capitals
+      == judge_shapes(pieces, before)[at].keeps_capitals
+  }
+}
+
+proof fn piece_is_stable(
+  piece: Piece,
+  keeps_capitals: Bool,
+  written: [Char],
+  once: [Char],
+  twice: [Char],
+) {
+  require follows_rule(piece, keeps_capitals, written, once),
+    follows_rule(piece, keeps_capitals, once, twice)
+  claim every at in piece.start..piece.end { twice[at] == once[at] }
+}
+
+proof fn equal_in_every_piece(pieces: [Piece], a: [Char], b: [Char], count: Int) {
+  require covers(pieces, a.size), b.size == a.size, 0 <= count <= pieces.size
+  require every piece in pieces {
+    every at in piece.start..piece.end { a[at] == b[at] }
+  }
+
+  claim if count > 0 {
+    every at in 0..pieces[count - 1].end { a[at] == b[at] }
+  }
+
+  if count > 0 { equal_in_every_piece(pieces, a, b, count - 1) }
+}
