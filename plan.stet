@@ -7,7 +7,7 @@ import ./forms { Form, Look }
 import ./names { Names, spellings }
 import ./structure { Place }
 import ./style { Style, small_word_set }
-import ./tokens
+import ./tokens { Token }
 
 pub type LetterCase = capital | small | as_written
 
@@ -39,8 +39,24 @@ pub spec fn covers(all: [Piece], size: Int) -> Bool {
   }
 }
 
+// A name comes before every other rule. Otherwise an address is left alone, and a first word gets a
+// capital.
+pub spec fn suits(piece: Piece, token: Token, listed: List<Char>?, place: Place) -> Bool {
+  if piece.start != token.start or piece.end != token.end { return false }
+  if listed is some(spelling) { return piece.rule is :listed(own) and own == spelling }
+  if token.kind is :address { return piece.rule is :fixed(:as_written, :as_written) }
+  if token.kind is not :word or place.start is not :certain { return true }
+  piece.rule is :fixed(:capital, _) or (piece.rule is :word(word) and word.opens)
+}
+
 pub fn pieces(plain: [Char], style: Style, names: Names) -> List<Piece> {
+  spec split = tokens.split(plain)
+  spec named = spellings(names, split)
+  spec placed = structure.places(split, named.map(spelling => spelling is not none))
+
   claim covers(result, plain.size)
+  claim result.size == split.size
+  claim every at, piece in result { suits(piece, split[at], named[at], placed[at]) }
 
   all = tokens.split(plain)
   listed = spellings(names, all)
@@ -50,9 +66,7 @@ pub fn pieces(plain: [Char], style: Style, names: Names) -> List<Piece> {
   var found = List<Piece>()
   for at, token in all {
     invariant found.size == at
-    invariant every done in 0..at {
-      found[done].start == all[done].start and found[done].end == all[done].end
-    }
+    invariant every done in 0..at { suits(found[done], all[done], listed[done], places[done]) }
 
     form: Form? = if token.kind is :word { forms.of(token.text) } else { none }
     rule: Rule = if listed[at] is some(spelling) {

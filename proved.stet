@@ -1,10 +1,85 @@
-// The proof that recasing a result changes nothing. No caller imports this file.
+// The proofs of the rules in NOTES.md that span several modules. No caller imports this file.
 
 import ./casing { follows_rule, recase_char }
 import ./headline { Names, Style }
 import ./letters
+import ./names { spellings }
 import ./plan { Piece, Rule, covers }
 import ./shouting { Shape, Verdict, judge, judge_shapes, shape_of, shapes_of }
+import ./structure { Place }
+import ./tokens { Token }
+
+// Whatever was found to be a name, a first word or an address comes out as one, and no other rule
+// overrides that.
+pub proof fn findings_are_honored(heading: Str, style: Style, names: Names) {
+  require headline.recase(heading, style, names) returns _
+
+  spec written = heading.char_list()
+  spec recased = headline.recase(heading, style, names).text.char_list()
+  spec all = tokens.split(letters.plain_chars(heading))
+  spec listed = spellings(names, all)
+  spec places = structure.places(all, listed.map(spelling => spelling is not none))
+
+  claim every index, token in all {
+    is_honored(token, listed[index], places[index], written, recased)
+  }
+
+  spec pieces = plan.pieces(letters.plain_chars(heading), style, names)
+  spec verdicts = judge(pieces, written)
+  prove recased == casing.apply(pieces, verdicts, written)
+  prove every index, token in all {
+    is_honored(token, listed[index], places[index], written, recased)
+  } by {
+    piece_is_honored(
+      pieces[index],
+      verdicts[index].keeps_capitals,
+      token,
+      listed[index],
+      places[index],
+      written,
+      recased,
+    )
+  }
+}
+
+spec fn is_honored(
+  token: Token,
+  listed: List<Char>?,
+  place: Place,
+  written: [Char],
+  recased: [Char],
+) -> Bool {
+  if token.end > written.size or token.end > recased.size { return false }
+  every at in token.start..token.end {
+    if listed is some(spelling) {
+      // An apostrophe, a hyphen or a space may be of another kind than the name's.
+      if spelling.get(at - token.start) is some(c)
+          and letters.plain(c) == letters.plain(written[at]) {
+        recased[at] == c
+      }
+    } else if token.kind is :address {
+      recased[at] == written[at]
+    } else {
+      if token.kind is :word and place.start is :certain and at == token.start {
+        recased[at] == letters.capital(written[at])
+      }
+    }
+  }
+}
+
+proof fn piece_is_honored(
+  piece: Piece,
+  keeps_capitals: Bool,
+  token: Token,
+  listed: List<Char>?,
+  place: Place,
+  written: [Char],
+  recased: [Char],
+) {
+  require plan.suits(piece, token, listed, place),
+    follows_rule(piece, keeps_capitals, written, recased)
+  claim is_honored(token, listed, place, written, recased)
+}
 
 // Recases a heading twice, and reports whether the second time changed nothing.
 pub fn result_is_stable(heading: Str, style: Style, names: Names) -> Bool {

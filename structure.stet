@@ -32,9 +32,21 @@ type Sign = nothing | divider | dash | opening_quote(Start) | closing_quote
 // Returns a place for each token. Only those of words mean anything. `is_named` says which tokens
 // are parts of listed names, whose punctuation divides nothing, as in "Yahoo! and the Web".
 pub fn places(tokens: [Token], is_named: [Bool]) -> List<Place> {
+  claim result.size == tokens.size
+
+  // The heading's first word is always found.
+  claim if tokens.find_where(token => token.kind is :word | :address) is some(first) {
+    result[first].start is :certain
+  }
+
   var found = List.filled(tokens.size, Place {})
   var next_start: Start = :certain, last_word: Size? = none
   for at, sign in signs(tokens, is_named) {
+    invariant found.size == tokens.size
+    invariant if tokens.find_where(token => token.kind is :word | :address) is some(first) {
+      if at <= first { next_start is :certain } else { found[first].start is :certain }
+    }
+
     if tokens[at].kind is :word | :address {
       found[at] = Place {
         start: next_start,
