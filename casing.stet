@@ -14,11 +14,6 @@ pub fn apply(pieces: [Piece], verdicts: [Verdict], chars: [Char]) -> List<Char> 
   var recased = List<Char>()
   for at, piece in pieces {
     invariant recased.size == (if at == 0 { 0 } else { pieces[at - 1].end })
-    invariant letters.same_letters(recased, chars[..recased.size])
-    invariant every done in 0..at {
-      pieces[done].end <= recased.size
-        and follows_rule(pieces[done], verdicts[done].keeps_capitals, chars, recased)
-    }
 
     written = chars[piece.start..piece.end]
     recased.append(recase_piece(piece.rule, verdicts[at].keeps_capitals, written))

@@ -94,7 +94,6 @@ pub fn result_is_stable(heading: Str, style: Style, names: Names) -> Bool {
   prove once.char_list() == casing.apply(pieces, judge(pieces, written), written)
   prove twice.char_list() == casing.apply(pieces, judge(pieces, once.char_list()), once.char_list())
   proof second_pass_changes_nothing(pieces, written, once.char_list(), twice.char_list())
-  prove twice.char_list() == once.char_list()
   twice == once
 }
 

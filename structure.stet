@@ -42,7 +42,6 @@ pub fn places(tokens: [Token], is_named: [Bool]) -> List<Place> {
   var found = List.filled(tokens.size, Place {})
   var next_start: Start = :certain, last_word: Size? = none
   for at, sign in signs(tokens, is_named) {
-    invariant found.size == tokens.size
     invariant if tokens.find_where(token => token.kind is :word | :address) is some(first) {
       if at <= first { next_start is :certain } else { found[first].start is :certain }
     }

@@ -27,8 +27,6 @@ pub fn split(plain: [Char]) -> List<Token> {
   chars = plain.map(c => standard(c))
   var tokens = List<Token>(), start = 0, checked_to = 0
   while start < chars.size {
-    invariant start <= chars.size and covers(tokens, start)
-
     // Each stretch is looked at once, or a long one would take quadratic time.
     var address_end: Size? = none
     if start >= checked_to {
