@@ -111,3 +111,10 @@ test "an unknown short word in capitals is flagged" (
   is_small = style.small_words.any(word => word.trim().trim_suffix(".").lower_ascii() == "jaxa")
   expect doubts.any(doubt => doubt.word.lower_ascii() == "jaxa") == not is_small
 }
+
+// Each of these would take minutes if a scan went back over the text for every character.
+test "a very long heading is recased" {
+  set_time_limit(120s)
+  unit = each("a", "#", "a-", "a.", "'s", "\"", "AB ", "van ", "a:")
+  check_any_heading("a" + unit.repeat(100_000 / unit.size), Style {}, name_list(names))
+}
