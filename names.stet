@@ -21,7 +21,7 @@ Conflict is Shown {
 pub fn Names.empty() -> Names { Names { children: Map(), spellings: Map() } }
 
 // Blank entries, repeats and the space around a name are ignored.
-pub fn Names.of(list: [Text]) -> Names fails Conflict {
+pub fn Names.of(list: [Str]) -> Names fails Conflict {
   var names = Names.empty()
   for listed in list {
     // An accent can be part of its letter or follow it, and a heading may have either.

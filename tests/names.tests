@@ -52,3 +52,8 @@ test "overlapping names all apply, and the longest settles a disagreement" {
 // Blank entries and repeats are harmless, but two spellings of a name are refused.
 expect title("the ebay way", ["", " ", " eBay\n", "eBay"]) == "The eBay Way"
 expect Names.of(["eBay", "NASA", "Ebay"]) fails Conflict { first: "eBay", second: "Ebay" }
+
+test "a list can come straight from the lines of a file" {
+  names = Names.of("eBay\r\n\r\nvan Gogh\r\n".lines())
+  expect headline.recase("van gogh on ebay", headline.Style {}, names).text == "van Gogh on eBay"
+}
