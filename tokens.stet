@@ -27,6 +27,8 @@ pub fn split(plain: [Char]) -> List<Token> {
   chars = plain.map(c => standard(c))
   var tokens = List<Token>(), start = 0, checked_to = 0
   while start < chars.size {
+    decreases chars.size - start
+
     // Each stretch is looked at once, or a long one would take quadratic time.
     var address_end: Size? = none
     if start >= checked_to {
@@ -70,7 +72,12 @@ fn next_token(chars: [Char], start: Size) -> (Kind, Size) {
 
 fn word_end(chars: [Char], start: Size) -> Size {
   var end = run_end(chars, start, continues_word)
-  while joins_word(chars, start, end) { end = run_end(chars, end, continues_word) }
+  while joins_word(chars, start, end) {
+    decreases chars.size - end
+
+    end = run_end(chars, end, continues_word)
+  }
+
   end
 }
 
