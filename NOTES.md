@@ -11,7 +11,8 @@
   loses its capital, and is flagged. A common word such as `Bill` is flagged only if the heading
   wasn't written in title case.
 - **What if listed names disagree?** Two spellings of one name are refused. Where different names
-  overlap in a heading, the longer one decides the letters that they share.
+  overlap in a heading, the longer one decides the letters that they share, or the earlier one if
+  they're equally long.
 
 ## Rules that must always hold
 1. Only the case of letters ever changes. Nothing is added, dropped, moved or replaced.

@@ -16,6 +16,7 @@ test "an address is left as it was written" {
     "#metoo",
     "/usr/Local/bin",
     "~/my-notes",
+    "./configure",
     "../up",
     "c:\\My-files",
     "src/read-me.md",

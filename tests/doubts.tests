@@ -16,6 +16,8 @@ expect flags("ISRO and iphone", :title, ["ISRO", "iPhone"]) == ""
 // Acronym or shouting
 expect flags("WHO meets ISRO") == "WHO kept_as_acronym, ISRO kept_as_acronym"
 expect flags("WHO MEETS ISRO") == "Who lowered_as_shouting, Isro lowered_as_shouting"
+expect flags("US TO BAN IMPORTS") == "Us lowered_as_shouting"
+expect flags("the US bans imports") == "US kept_as_acronym"
 expect flags("the UNPROFOR years") == "Unprofor lowered_as_shouting"
 expect flags("FBI MAKES ARRESTS") == "FBI kept_as_acronym"
 

@@ -31,6 +31,12 @@ expect sentence("the anti-nato vote", ["NATO"]) == "The anti-NATO vote"
 expect sentence("on c#/.net", ["C#", ".NET"]) == "On C#/.NET"
 expect sentence("ΟΔΌΣ", ["Οδός"]) == "Οδός"
 
+test "a name is found before each kind of ending" {
+  ending = each("'s", "'d", "'m", "'ll", "'re", "'ve", "’d", "'d've", "(s)", "(es)")
+  written = each(copy ending, ending.upper_ascii())
+  expect title("ebay{written} be glad", ["eBay"]) == "eBay{ending} Be Glad"
+}
+
 // Only whole words match.
 expect sentence("why pineapples don't grow", ["Apple", "Don"]) == "Why pineapples don't grow"
 expect sentence("a new yorker", ["New York"]) == "A new yorker"
@@ -48,6 +54,13 @@ test "overlapping names all apply, and the longest settles a disagreement" {
   expect sentence("the new york times", names) == "The New York Times"
   expect sentence("van gogh at the van gogh museum", names) == "van Gogh at the Van Gogh Museum"
 }
+
+test "of two overlapping names that are equally long, the earlier in the heading wins" {
+  list: List<Text> = ["AB CD", "cd ef"]
+  expect title("ab cd ef", each(list, list.reversed())) == "AB CD ef"
+}
+
+expect title("ab cd efg", ["AB CD", "cd efg"]) == "AB cd efg"
 
 // Blank entries and repeats are harmless, but two spellings of a name are refused.
 expect title("the ebay way", ["", " ", " eBay\n", "eBay"]) == "The eBay Way"

@@ -16,7 +16,9 @@ expect title("ΝΕΟΣ ΚΟΣΜΟΣ") == "Νεος Κοσμος"
 expect title("ВОЙНА И МИР") == "Война И Мир"
 expect title("NGOs WARN OF FAMINE") == "NGOs Warn of Famine"
 
-// Shouting reaches the next word, but not past punctuation.
+// Shouting reaches the word on either side, but not past punctuation.
+expect title("an OWL ATTACKS") == "An Owl Attacks"
+expect title("an OWL, ATTACKED") == "An OWL, Attacked"
 expect sentence("a HUGE OWL lands") == "A huge owl lands"
 expect sentence("BREAKING: US wins") == "Breaking: US wins"
 

@@ -16,6 +16,14 @@ expect title("The Dog'S Friend(S)") == "The Dog's Friend(s)"
 expect title("élan and über straße") == "Élan and Über Straße"
 expect sentence("Война И Мир Сегодня").ends_with("мир сегодня")
 
+test "the usual style has just these small words" {
+  small = "a an and as at but by for in nor of on or per the to v via vs"
+  expect headline.usual_small_words.join(" ") == small
+  expect title("miles {small} hour") == "Miles {small} Hour"
+}
+
+expect title("miles per hour") == "Miles per Hour"
+
 test "the style says which words are small" {
   own = Style { small_words: ["With", " vs. "] }
   expect styled("tea with the cat vs. dog club", own) == "Tea with The Cat vs. Dog Club"

@@ -21,12 +21,36 @@ expect sentence("the war—and the peace—that made us") == "The war—and the 
 expect sentence("war, 1914 – 1918 – a history") == "War, 1914 – 1918 – A history"
 expect sentence("using --help well") == "Using --help well"
 
+// Dashes only pair up within one subtitle.
+expect title("war - a history: peace - a hope") == "War - A History: Peace - A Hope"
+expect title("war - a lie - and peace: hope - a tale") == "War - a Lie - and Peace: Hope - A Tale"
+
+// A short word isn't an abbreviation unless it's a known one.
+expect title("let it go. a memoir") == "Let It Go. A Memoir"
+expect title("plan B. the sequel") == "Plan B. the Sequel"
+expect title("the u.s. and the rest") == "The U.S. and the Rest"
+
+test "a colon or a dash divides unless there's a number on both sides" {
+  mark = each(":", " : ", " - ", " – ", "—")
+  expect title("what to look for{mark}10 tips") == "What to Look For{mark}10 Tips"
+  expect title("the top 10{mark}a list") == "The Top 10{mark}A List"
+  expect title("from 9{mark}10 - a diary") == "From 9{mark}10 - A Diary"
+  expect title("a 9{mark}10 win - a lie - and more") == "A 9{mark}10 Win - a Lie - and More"
+}
+
 test "title case treats a quotation as a title of its own" {
   (open, close) = each(("\"", "\""), ("“", "”"), ("'", "'"), ("‘", "’"), ("„", "“"), ("«", "»"))
   expect title("notes on {open}a life to live for{close} and more")
     == "Notes on {open}A Life to Live For{close} and More"
 }
 
+test "a quotation can open straight after a bracket, a dash or another quote" {
+  before = each(" (", " [", "–", " -", " \"", " “")
+  expect title("notes{before}'a life' here") == "Notes{before}'A Life' Here"
+}
+
+expect title(`notes ["a life"] here`) == `Notes ["A Life"] Here`
+expect title(`notes—"a life"—and more`) == `Notes—"A Life"—and More`
 expect title(`"why me?" and other questions`) == `"Why Me?" and Other Questions`
 expect title(`"we won." a look back`) == `"We Won." A Look Back`
 
