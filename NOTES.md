@@ -26,7 +26,11 @@
 - A subtitle starts after `:`, `|`, `?`, `!`, a period that ends a sentence, a leading number such
   as `1)`, or a lone dash. Two dashes set off an aside, and start nothing. Nor does a colon or a
   dash between numbers, a semicolon, an ellipsis or a line break.
-- The period after a single letter or a known abbreviation doesn't end a sentence.
+- A dash is `—`, a `–` or `-` with a space on both sides, or a `--` with one on both or neither.
+  The space around a heading makes no difference, and hyphens at its start aren't a dash.
+- `?` and `!` only start a subtitle before a space or a word, and a period only before a space or a
+  closing quote and a space. The period after a single letter, a known abbreviation or a word with
+  an inner period (`Ph.D.`) doesn't end a sentence.
 - A quotation after a comma is speech, and starts with a capital. Title case capitalizes the first
   word of any other quotation too, and sentence case leaves its first letter as it was written.
 - A letter whose case can't be changed and changed back, such as ß, µ or the Turkish ı and İ, is

@@ -55,7 +55,7 @@ pub fn places(tokens: [Token], is_named: [Bool]) -> List<Place> {
         suits_label: suits_label(tokens, at),
       }
 
-      is_numbering = at == 0 and starts_with_digit(tokens[at]) and tokens[at].text.has('.')
+      is_numbering = is_leading_number(tokens, at) and tokens[at].text.has('.')
       next_start = if is_numbering and is_space(tokens, at + 1) { :possible } else { :no }
       last_word = at
     }
@@ -96,7 +96,7 @@ fn sign_at(tokens: [Token], at: Size) -> Sign {
     '|' => true
     '?' | '!' => tokens.get(at + 1)?.kind is some(:space | :word)
     '.' => ends_sentence(tokens, at)
-    ')' => at == 1 and starts_with_digit(tokens[0])  // This is a number as in "1) Setup".
+    ')' => is_leading_number(tokens, at - 1)  // This is a number as in "1) Setup".
     else => false
   }
 
@@ -133,15 +133,16 @@ fn is_dash(tokens: [Token], at: Size) -> Bool {
 // Nothing has to follow a hyphen, as in "pre- and post-war".
 fn is_hyphen(tokens: [Token], at: Int) -> Bool {
   mark_at(tokens, at) == '-'
-    and at > 0
+    and not is_first(tokens, at)
     and not is_space(tokens, at - 1)
     and mark_at(tokens, at - 1) != '-'
     and mark_at(tokens, at + 1) != '-'
 }
 
-// With a space on one side only, "--" starts an option such as "--help".
+// At the start, or with a space on one side only, "--" starts an option such as "--help".
 fn is_double_hyphen(tokens: [Token], second: Size) -> Bool {
   mark_at(tokens, second - 1) == '-'
+    and not is_first(tokens, second - 1)
     and is_space(tokens, second - 2) == is_space(tokens, second + 1)
 }
 
@@ -156,7 +157,7 @@ fn is_between_numbers(tokens: [Token], at: Size) -> Bool {
 
 // Languages and keyboards disagree on which quote opens, so this goes by what's beside it.
 fn quote_sign(tokens: [Token], at: Size) -> Sign {
-  is_after_gap = at == 0
+  is_after_gap = is_first(tokens, at)
     or is_space(tokens, at - 1)
     or mark_at(tokens, at - 1) is some('(' | '[' | ':' | '—' | '–' | '-' | '"' | '“')
   if not is_after_gap { return :closing_quote }
@@ -188,11 +189,22 @@ fn is_quote(mark: Char) -> Bool {
   mark is '"' | '\'' | '“' | '”' | '„' | '‘' | '‚' | '«' | '»' | '‹' | '›'
 }
 
+fn is_leading_number(tokens: [Token], at: Int) -> Bool {
+  is_first(tokens, at) and starts_with_digit(tokens[at])
+}
+
 fn starts_with_digit(token: Token) -> Bool {
   token.text.chars.first() is some(c) and unicode.is_digit(c)
 }
 
-fn is_space(tokens: [Token], at: Int) -> Bool { tokens.get(at)?.kind is some(:space) }
+// The space around a heading means nothing, so these two ignore it.
+fn is_first(tokens: [Token], at: Int) -> Bool {
+  at == (if tokens.first()?.kind is some(:space) { 1 } else { 0 })
+}
+
+fn is_space(tokens: [Token], at: Int) -> Bool {
+  0 < at < tokens.size - 1 and tokens[at].kind is :space
+}
 
 fn mark_at(tokens: [Token], at: Int) -> Char? {
   if tokens.get(at)?.kind is some(:mark(mark)) { mark } else { none }

@@ -9,6 +9,7 @@ expect sentence("10 Ways To Save") == "10 ways to save"
 expect sentence("2.1 The Start") == "2.1 The start"
 expect sentence("2.5 million people") == "2.5 million people"
 expect title("2.1 the start") == "2.1 The Start"
+expect title(" 2.1 the start") == " 2.1 The Start"
 
 // Initials
 expect title("the u.s. and the q&a") == "The U.S. and the Q&A"

@@ -2,49 +2,7 @@
 
 import headline { Names, Style }
 import unicode
-
-const words: List<Text> = [
-  "a", "i", "of", "the", "us", "who", "very", "owl", "isro", "fbi", "nasa", "astonishing", "don't",
-  "owl's", "mp3", "u.s", "e.g", "q&a", "ph.d", "x_y", "élan", "straße", "οδός", "ǆem", "plan",
-]
-
-const gaps: List<Text> = [
-  " ", " ", " ", "-", ", ", ": ", ". ", "? ", " \"", "\" ", " '", "' ", "—", " - ", " (", ") ", "/",
-  "", "\n", ".", "@", "'s ",
-]
-
-const names: List<Text> = ["iPhone", "van Gogh", "NASA", "C++", "Yahoo!", "npm", "Node.js"]
-
-// In `scrambled`, each bit says whether a letter is a capital.
-type Writing = lower | upper | capitalized | scrambled(u16)
-data Part { word: u8, writing: Writing, gap: u8 }
-
-fn pick(choices: [Text], choice: u8) -> Text { choices[Int(choice) % choices.size] }
-
-fn write(word: Str, writing: Writing) -> Text {
-  var text = ""
-  for at, c in word.char_list() {
-    is_capital = match writing {
-      :lower => false
-      :upper => true
-      :capitalized => at == 0
-      :scrambled(capitals) => (capitals >> (at % 16)) & 1 == 1
-    }
-
-    text.push_char(if is_capital { unicode.upper_char(c) } else { unicode.lower_char(c) })
-  }
-
-  text
-}
-
-fn heading_of(parts: [Part]) -> Text {
-  choices = words + names
-  parts.map(part => write(pick(choices, part.word), part.writing) + pick(gaps, part.gap)).join("")
-}
-
-fn name_list(list: [Text]) -> Names {
-  Names.of(list) catch e { panic("{e}") }
-}
+import ./generated { Part, Writing, heading_of, name_list, names, pick, words, write }
 
 fn check_any_heading(heading: Str, style: Style, listed: Names) {
   once = headline.recase(heading, style, listed)
@@ -86,6 +44,30 @@ test "a first word is capitalized" (
   heading = "{lead}{write(word, first.writing)} {heading_of(after)}"
   recased = headline.recase(heading, style, name_list(names)).text
   expect not unicode.is_lower(recased.char_list()[lead.char_count()])
+}
+
+test "the first word after each kind of subtitle's mark is capitalized" (
+  before: List<Part>,
+  first: Part,
+  after: List<Part>,
+  style: Style,
+) {
+  // The colons keep a dash from pairing up with one of the generated ones.
+  mark =
+    each(":", " | ", "|", "? ", "! ", "?! ", ". ", ".” ", " - ", " – ", "—", " ― ", "--", " -- ")
+  opener = pick(["", "(", "“", "¿", "* "], first.gap)
+  word = pick(words.filter(known => known != "nasa"), first.word)
+  lead = "{heading_of(before)} news: the end{mark}{opener}"
+  heading = "{lead}{write(word, first.writing)} : {heading_of(after)}"
+  recased = headline.recase(heading, style, name_list(names)).text
+  expect unicode.is_letter(recased.char_list()[lead.char_count()])
+  expect not unicode.is_lower(recased.char_list()[lead.char_count()])
+}
+
+test "the space around a heading makes no difference" (parts: List<Part>, style: Style) {
+  heading = each("", "1) ", "2.1 ", "- ", "-", "--", "'") + heading_of(parts).trim()
+  bare = headline.recase(heading, style, name_list(names)).text
+  expect headline.recase(" \t{heading} \n", style, name_list(names)).text == " \t{bare} \n"
 }
 
 test "an address is left alone" (

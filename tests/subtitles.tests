@@ -11,6 +11,8 @@ expect title("what dreams are made of: a memoir") == "What Dreams Are Made Of: A
 expect sentence("1984: a novel") == "1984: A novel"
 expect sentence("1. the start") == "1. The start"
 expect sentence("1) the start") == "1) The start"
+expect sentence("  1) the start") == "  1) The start"
+expect sentence("step 1) the start") == "Step 1) the start"
 expect sentence("(the start)") == "(The start)"
 
 // Punctuation that doesn't start a subtitle
@@ -20,6 +22,9 @@ expect sentence("wait... and see") == "Wait... and see"
 expect sentence("the war—and the peace—that made us") == "The war—and the peace—that made us"
 expect sentence("war, 1914 – 1918 – a history") == "War, 1914 – 1918 – A history"
 expect sentence("using --help well") == "Using --help well"
+expect sentence("--help — a guide") == "--Help — A guide"
+expect sentence("  - dune - a review") == "  - Dune - A review"
+expect sentence("on i-- and i++") == "On I-- and I++"
 
 // Dashes only pair up within one subtitle.
 expect title("war - a history: peace - a hope") == "War - A History: Peace - A Hope"
