@@ -1,6 +1,7 @@
 // Finds web and e-mail addresses, handles, paths and file names, whose case may matter.
 
 import unicode
+import ./letters
 import ./vocabulary
 
 // A run of characters that is an address as a whole or not at all. It counts characters.
@@ -38,7 +39,8 @@ fn is_separator(chars: [Char], at: Size) -> Bool {
   match chars[at] {
     ',' | ';' | '(' | ')' | '[' | ']' | '…' | '–' => true
     '-' => next == '-' and not chars[..at].last_items(2).starts_with(['x', 'n'])  // Punycode
-    ':' => not (next is '/' | '\\' | '0'..='9' or is_mailto(chars[..at]))
+    ':' if next == '/' => chars.get(at + 2) != '/'  // A path follows, and not the rest of a URL.
+    ':' => not (next is '\\' | '0'..='9' or is_mailto(chars[..at]))
     else => ends_link(chars[at])
   }
 }
@@ -82,7 +84,7 @@ fn is_other_address(text: Str) -> Bool {
 fn has_suffix(text: Str, suffixes: Set<Text>) -> Bool {
   (name, suffix) = text.cut_last('.')
   name.chars.last() is some(c)
-    and is_alphanumeric(c)
+    and (is_alphanumeric(c) or letters.is_accent(c))
     and suffix is some(found)
     and suffixes.has(found)
 }

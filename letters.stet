@@ -37,6 +37,11 @@ pub fn small(c: Char, ends_word: Bool = false) -> Char {
   if not is_capital(c) { c } else if c == 'Σ' and ends_word { 'ς' } else { plain(c) }
 }
 
+// Returns true if `c` is a mark that combines with the letter before it.
+pub fn is_accent(c: Char) -> Bool {
+  unicode.category(c) is :nonspacing_mark | :spacing_mark | :enclosing_mark
+}
+
 pub fn plain_chars(text: Str) -> List<Char> { text.char_list().map(c => plain(c)) }
 
 // The two lists differ in nothing but case.

@@ -1,6 +1,7 @@
 // Finds a heading's subtitles, quotations and compounds, and so where each word stands.
 
 import unicode
+import ./letters
 import ./tokens { Token }
 import ./vocabulary
 
@@ -113,7 +114,8 @@ fn ends_sentence(tokens: [Token], period: Size) -> Bool {
 
 fn is_abbreviation(token: Token) -> Bool {
   if token.kind is not :word or starts_with_digit(token) { return false }
-  token.end - token.start == 1 or token.text.has('.') or vocabulary.abbreviations.has(token.text)
+  is_one_letter = token.text.chars.filter(c => not letters.is_accent(c)).size == 1
+  is_one_letter or token.text.has('.') or vocabulary.abbreviations.has(token.text)
 }
 
 // A dash of several marks, such as "--", is found at its last one.

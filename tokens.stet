@@ -3,6 +3,7 @@
 
 import unicode
 import ./addresses
+import ./letters
 
 // An `ending` is the 's of a possessive or the like, and a `mark` is any other single character.
 pub type Kind = word | address | ending | space | mark(Char)
@@ -118,5 +119,5 @@ fn starts_word(c: Char) -> Bool { unicode.is_letter(c) or unicode.is_digit(c) }
 // Accents, soft hyphens and invisible joiners don't end a word.
 fn continues_word(c: Char) -> Bool {
   if starts_word(c) or c is '\u{ad}' | '\u{200c}' | '\u{200d}' | '\u{2060}' { return true }
-  unicode.category(c) is :nonspacing_mark | :spacing_mark | :enclosing_mark
+  letters.is_accent(c)
 }

@@ -9,6 +9,8 @@ test "an address is left as it was written" {
     "example.com/",
     "example.org:8080/of;The",
     "xn--bcher-kva.de",
+    "café.fr",
+    "cafe\u{301}.fr",
     "Ann.o'Neil+news@my-mail.example",
     "mailto:ann@example.com",
     "@the_Desk",
@@ -36,6 +38,8 @@ expect title("try https://example.com/a. the rest follows")
   == "Try https://example.com/a. The Rest Follows"
 
 expect title("source:example.com—the facts") == "Source:example.com—The Facts"
+expect title("source:/usr/local") == "Source:/usr/local"
+expect title("see C:/users/ann") == "See C:/users/ann"
 expect title("what to look for in example.com") == "What to Look for in example.com"
 
 // These only look like addresses.

@@ -33,6 +33,8 @@ expect title("war - a lie - and peace: hope - a tale") == "War - a Lie - and Pea
 // A short word isn't an abbreviation unless it's a known one.
 expect title("let it go. a memoir") == "Let It Go. A Memoir"
 expect title("plan B. the sequel") == "Plan B. the Sequel"
+expect sentence("by É. de vries") == "By É. de vries"
+expect sentence("by E\u{301}. de vries") == "By E\u{301}. de vries"
 expect title("the u.s. and the rest") == "The U.S. and the Rest"
 
 test "a colon or a dash divides unless there's a number on both sides" {
