@@ -70,3 +70,6 @@ test "a list can come straight from the lines of a file" {
   names = Names.of("eBay\r\n\r\nvan Gogh\r\n".lines())
   expect headline.recase("van gogh on ebay", headline.Style {}, names).text == "van Gogh on eBay"
 }
+
+expect "{Conflict { first: "eBay", second: "Ebay" }}"
+  == "the names eBay and Ebay differ only in case"
