@@ -4,11 +4,11 @@ import unicode
 import ./letters
 import ./tokens { Token }
 
-// A trie of plain characters, so that the time to search a heading doesn't depend on how many names
-// there are. Nodes are numbered, and the root is 0.
+// A trie of keys (see key_of), so that the time to search a heading doesn't depend on how many
+// names there are. Nodes are numbered, and the root is 0.
 pub type Names { children: Map<(Size, Char), Size>, spellings: Map<Size, Spelling> }
 
-// `chars` has one space between its words.
+// `chars` is `listed` in its standard form.
 type Spelling { listed: Text, chars: List<Char> }
 
 // Two entries are the same name with different capitals, so they can't both be honored.
@@ -23,16 +23,28 @@ pub fn Names.empty() -> Names { Names { children: Map(), spellings: Map() } }
 // Blank entries, repeats and the space around a name are ignored.
 pub fn Names.of(list: [Str]) -> Names fails Conflict {
   var names = Names.empty()
-  for listed in list {
-    // An accent can be part of its letter or follow it, and a heading may have either.
-    for form in [copy listed, unicode.nfc(listed), unicode.nfd(listed)] { names.add(listed, form) }
-  }
-
+  for listed in list { names.add(listed) }
   names
 }
 
-fn Names.add(edit self, listed: Str, form: Str) {
-  chars = unicode.words(form).list().join(" ").char_list().map(c => tokens.standard(c))
+// Returns a name with one space between its words, and each accent after its letter.
+pub fn standard_form(listed: Str) -> List<Char> {
+  unicode.words(unicode.nfd(listed)).join(" ").char_list().map(c => tokens.standard(c))
+}
+
+// Returns what a name has to have in a token's place, apart from case. An accent can be part of its
+// letter or follow it, and one heading may have both kinds.
+pub fn key_of(token: Token) -> List<Char> {
+  if token.kind is :space { return [' '] }
+  if token.text.is_ascii() {
+    token.text.char_list()
+  } else {
+    letters.plain_chars(unicode.nfd(token.text))
+  }
+}
+
+fn Names.add(edit self, listed: Str) {
+  chars = standard_form(listed)
   if chars.is_empty() { return }
 
   var node = 0
@@ -48,15 +60,16 @@ fn Names.add(edit self, listed: Str, form: Str) {
 // Returns, for each token that's part of a name, how the name spells it. A name has to cover whole
 // tokens. Where names overlap, the longest decides, and then the earliest.
 pub fn spellings(names: Names, all: [Token]) -> List<List<Char>?> {
+  keys = all.map(token => key_of(token))
   var found: List<List<Char>?> = List.filled(all.size, none)
   var name_sizes = List.filled(all.size, 0)
   for first in 0..all.size {
-    (count, name) = longest_name(names, all[first..]) else continue
+    (count, name) = longest_name(names, keys[first..]) else continue
     var offset = 0
     for at in first..first + count {
-      size = if all[at].kind is :space { 1 } else { all[at].end - all[at].start }
+      size = keys[at].size
       if name.size > name_sizes[at] {
-        found[at] = copy name[offset..offset + size]
+        found[at] = fit(name[offset..offset + size], all[at])
         name_sizes[at] = name.size
       }
 
@@ -68,13 +81,29 @@ pub fn spellings(names: Names, all: [Token]) -> List<List<Char>?> {
 }
 
 // Returns the longest name that `ahead` starts with, and how many tokens it covers.
-fn longest_name(names: Names, ahead: [Token]) -> (Size, List<Char>)? {
+fn longest_name(names: Names, ahead: [List<Char>]) -> (Size, List<Char>)? {
   var node = 0, longest: (Size, List<Char>)? = none
-  for at, token in ahead {
-    text: Str = if token.kind is :space { " " } else { token.text }
-    for c in text.chars { node = names.children.get((node, c)) else return longest }
+  for at, key in ahead {
+    for c in key { node = names.children.get((node, c)) else return longest }
     if names.spellings.get(node) is some(spelling) { longest = (at + 1, spelling.chars) }
   }
 
   longest
+}
+
+// Returns a token's part of a name, with its accents encoded as the token's are.
+fn fit(part: [Char], token: Token) -> List<Char> {
+  if token.kind is :space or part.size == token.end - token.start { return copy part }
+
+  var fitted = List<Char>(), offset = 0
+  for c in token.text.chars {
+    size = unicode.nfd("{c}").char_count()
+    listed = part[offset]
+    fitted.push(
+      if size == 1 { listed } else if letters.is_capital(listed) { letters.capital(c) } else { c }
+    )
+    offset += size
+  }
+
+  fitted
 }

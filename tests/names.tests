@@ -1,4 +1,5 @@
 import headline { Conflict, Names }
+import unicode
 import ./helpers { sentence, title }
 
 test "a listed name gets its spelling wherever it is, however it was written" {
@@ -47,6 +48,33 @@ expect sentence("in new \u{a0}york", ["New York"]) == "In New \u{a0}York"
 expect sentence("at mcdonald’s", ["McDonald's"]) == "At McDonald’s"
 expect sentence("on beyonce\u{301}", ["Beyoncé"]) == "On Beyonce\u{301}"
 expect sentence("on beyoncé", ["Beyonce\u{301}"]) == "On Beyoncé"
+
+expect sentence("on ce\u{301}cile corbé", ["Cécile Corbé"]) == "On Ce\u{301}cile Corbé"
+expect sentence("on élisée\u{301}", ["ÉliSÉÉ"]) == "On ÉliSÉE\u{301}"
+expect sentence("ON İZMIR AND I\u{307}ZMIR", ["İzmir"]) == "On İzmir and I\u{307}zmir"
+expect sentence("on 한국kbs", ["한국KBS"]) == "On 한국KBS"
+
+test "Vietnamese keyboards may compose one of a letter's accents and not the other" {
+  ways: List<Text> = ["ệ", "ê\u{323}", "ẹ\u{302}", "e\u{323}\u{302}", "e\u{302}\u{323}"]
+  (listed, written) = (each(ways), each(ways))
+  expect sentence("in vi{written}t nam", ["Vi{listed}t Nam"]) == "In Vi{written}t Nam"
+}
+
+test "a name is found around any character that has two encodings" {
+  set_time_limit(120s)
+
+  // Hangul's syllables are all alike, and there are no such characters above these.
+  for code in 0xa0..0x2fa20 {
+    if 0xac40 <= code < 0xd7a0 { continue }
+    c = Char.of(u32(code)) else continue
+    apart = unicode.nfd("{c}")
+    if apart == "{c}" or not unicode.is_letter(c) { continue }
+
+    lower = unicode.lower_char(c)
+    small = if unicode.title_char(lower) == c { lower } else { c }
+    expect sentence("x{small}x{apart}x", ["x{apart}X{c}X"]) == "x{c}X{apart}X"
+  }
+}
 
 test "overlapping names all apply, and the longest settles a disagreement" {
   list: List<Text> = ["New York", "York Times", "van Gogh", "Van Gogh Museum"]
