@@ -1,12 +1,18 @@
 // Names with fixed spellings, and where they appear in a heading.
 
+part proofs/trie
+
 import unicode
 import ./letters
 import ./tokens { Token }
 
 // A trie of keys (see key_of), so that the time to search a heading doesn't depend on how many
 // names there are. Nodes are numbered, and the root is 0.
-pub type Names { children: Map<(Size, Char), Size>, spellings: Map<Size, Spelling> }
+pub type Names { children: Edges, spellings: Map<Size, Spelling> }
+  claim is_tree(@children)
+  claim every node, spelling in @spellings { walk(@children, folded(spelling.chars)) == node }
+
+type Edges = Map<(Size, Char), Size>
 
 // `chars` is `listed` in its standard form.
 type Spelling { listed: Text, chars: List<Char> }
@@ -18,12 +24,55 @@ Conflict is Shown {
   fn text(self) -> Text { "the names {@first} and {@second} differ only in case" }
 }
 
+// `name` is one of these names, in its standard form.
+pub spec fn Names.has(self, name: [Char]) -> Bool {
+  any _, spelling in @spellings { spelling.chars == name }
+}
+
+pub spec fn folded(name: [Char]) -> [Char] { name.map(c => letters.plain(c)) }
+
 pub fn Names.empty() -> Names { Names { children: Map(), spellings: Map() } }
 
 // Blank entries, repeats and the space around a name are ignored.
 pub fn Names.of(list: [Str]) -> Names fails Conflict {
+  // No entry is lost, and no name is made up.
+  claim if succeeds {
+    every listed in list {
+      standard_form(listed).is_empty() or result.has(standard_form(listed))
+    }
+  }
+
+  claim if succeeds {
+    every name: List<Char> {
+      if result.has(name) {
+        any listed in list { standard_form(listed) == name }
+      }
+    }
+  }
+
+  // A list is only refused for two entries that differ in nothing but case.
+  claim if fails {
+    any a in list {
+      any b in list { clash(standard_form(a), standard_form(b)) }
+    }
+  }
+
   var names = Names.empty()
-  for listed in list { names.add(listed) }
+  for at, listed in list {
+    invariant every done in list[..at] {
+      standard_form(done).is_empty() or names.has(standard_form(done))
+    }
+
+    invariant every name: List<Char> {
+      if names.has(name) {
+        any done in list[..at] { standard_form(done) == name }
+      }
+    }
+
+    chars = standard_form(listed)
+    if not chars.is_empty() { names.add(listed, chars) }
+  }
+
   names
 }
 
@@ -43,18 +92,48 @@ pub fn key_of(token: Token) -> List<Char> {
   }
 }
 
-fn Names.add(edit self, listed: Str) {
-  chars = standard_form(listed)
-  if chars.is_empty() { return }
+spec fn clash(a: [Char], b: [Char]) -> Bool { a != b and folded(a) == folded(b) }
 
-  var node = 0
-  for c in chars {
-    unused = @children.size + 1
-    node = @children.get_or_insert((node, letters.plain(c)), unused)
+fn Names.add(edit self, listed: Str, chars: [Char]) {
+  claim if succeeds { @has(chars) }
+  claim if succeeds {
+    every name: List<Char> { @has(name) == (name == chars or (old self).has(name)) }
+  }
+
+  claim if fails {
+    any _, known in (old self).spellings { clash(known.chars, chars) }
+  }
+
+  spec before = @children
+  node = add_path(edit @children, chars)
+  prove every at, spelling in @spellings { walk(@children, folded(spelling.chars)) == at } by {
+    paths_stay(before, @children, folded(spelling.chars))
   }
 
   known = @spellings.get_or_insert(node, Spelling { listed, chars })
+  proof one_path_to_a_node(@children, folded(known.chars), folded(chars))
   if known.chars != chars { fail Conflict { first: known.listed, second: listed } }
+}
+
+// Returns the node for a name, and adds any that are missing on the way to it.
+fn add_path(edit children: Edges, name: [Char]) -> Size {
+  proved require is_tree(children)
+  claim is_tree(children) and grew(old children, children)
+  claim walk(children, folded(name)) == result
+
+  var node = 0
+  for at, c in name {
+    invariant is_tree(children) and grew(old children, children)
+    invariant walk(children, folded(name[..at])) == node
+
+    spec before = children
+    unused = children.size + 1
+    node = children.get_or_insert((node, letters.plain(c)), unused)
+    proof paths_stay(before, children, folded(name[..at]))
+    prove folded(name[..at + 1]) == folded(name[..at]) + [letters.plain(c)]
+  }
+
+  node
 }
 
 // Returns, for each token that's part of a name, how the name spells it. A name has to cover whole
