@@ -10,6 +10,8 @@ pub data Stretch { end: Size, is_address: Bool }
 // Returns the stretch that begins at `start`, which may be empty. `chars` are plain and standard,
 // as in tokens.split.
 pub fn stretch_at(chars: [Char], start: Size) -> Stretch {
+  claim if result.is_address { start < result.end <= chars.size }
+
   if not can_start(chars, start) { return Stretch { end: start, is_address: false } }
 
   var end = start

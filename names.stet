@@ -10,7 +10,9 @@ import ./tokens { Token }
 // names there are. Nodes are numbered, and the root is 0.
 pub type Names { children: Edges, spellings: Map<Size, Spelling> }
   claim is_tree(@children)
-  claim every node, spelling in @spellings { walk(@children, folded(spelling.chars)) == node }
+  claim every node, spelling in @spellings {
+    spelling.chars.size > 0 and walk(@children, folded(spelling.chars)) == node
+  }
 
 type Edges = Map<(Size, Char), Size>
 
@@ -84,6 +86,12 @@ pub fn standard_form(listed: Str) -> List<Char> {
 // Returns what a name has to have in a token's place, apart from case. An accent can be part of its
 // letter or follow it, and one heading may have both kinds.
 pub fn key_of(token: Token) -> List<Char> {
+  claim if token.kind is :space {
+    result == [' ']
+  } else if token.text.is_ascii() {
+    result == token.text.char_list()
+  }
+
   if token.kind is :space { return [' '] }
   if token.text.is_ascii() {
     token.text.char_list()
@@ -95,6 +103,7 @@ pub fn key_of(token: Token) -> List<Char> {
 spec fn clash(a: [Char], b: [Char]) -> Bool { a != b and folded(a) == folded(b) }
 
 fn Names.add(edit self, listed: Str, chars: [Char]) {
+  proved require chars.size > 0
   claim if succeeds { @has(chars) }
   claim if succeeds {
     every name: List<Char> { @has(name) == (name == chars or (old self).has(name)) }
@@ -136,38 +145,197 @@ fn add_path(edit children: Edges, name: [Char]) -> Size {
   node
 }
 
-// Returns, for each token that's part of a name, how the name spells it. A name has to cover whole
-// tokens. Where names overlap, the longest decides, and then the earliest.
+// The keys from `first` to just before `end`, as one list.
+pub spec fn joined(keys: [List<Char>], first: Int, end: Int) -> [Char] {
+  if first < end and 0 < end <= keys.size {
+    joined(keys, first, end - 1) + keys[end - 1]
+  } else {
+    []
+  }
+}
+
+// Apart from case, the tokens from `first` to just before `end` spell `name`.
+pub spec fn appears(name: [Char], keys: [List<Char>], first: Int, end: Int) -> Bool {
+  0 <= first < end <= keys.size and folded(name) == joined(keys, first, end)
+}
+
+// A name that's on the tokens from `first` to just before `end`. One of those tokens has the part
+// of it that starts at `offset`.
+pub data Match { name: [Char], first: Size, end: Size, offset: Size }
+
+// `found` is a listed name that really appears in a run of tokens with the one at `at`.
+pub spec fn is_real(found: Match, names: Names, keys: [List<Char>], at: Int) -> Bool {
+  names.has(found.name)
+    and appears(found.name, keys, found.first, found.end)
+    and found.first <= at < found.end
+    and found.offset == joined(keys, found.first, at).size
+}
+
+// `found` is longer than a name of this size that starts at `first`, or as long and no later.
+pub spec fn beats(found: Match?, size: Int, first: Int) -> Bool {
+  found is some(best)
+    and (best.name.size > size or (best.name.size == size and best.first <= first))
+}
+
+// Returns, for each token that's part of a name, how the name spells it.
 pub fn spellings(names: Names, all: [Token]) -> List<List<Char>?> {
+  spec winners = matches(names, all.map(token => key_of(token)))
+
+  claim result.size == all.size
+  claim every at, spelling in result { (spelling is none) == (winners[at] is none) }
+  claim every at, token in all {
+    if winners[at] is some(best) and key_of(token).size == token.end - token.start {
+      result[at] is some(spelling)
+        and spelling.size == token.end - token.start
+        and every i, c in spelling { best.name.get(best.offset + i) == c }
+    }
+  }
+
   keys = all.map(token => key_of(token))
-  var found: List<List<Char>?> = List.filled(all.size, none)
-  var name_sizes = List.filled(all.size, 0)
-  for first in 0..all.size {
-    (count, name) = longest_name(names, keys[first..]) else continue
+  found = matches(names, keys)
+  List.filled_by(all.size, at => {
+    best = try found[at]
+    fit(best.name[best.offset..best.offset + keys[at].size], all[at])
+  })
+}
+
+// Returns the name that each token is part of. A name has to cover whole tokens. Where names
+// overlap, the longest decides, and then the earliest.
+pub fn matches(names: Names, keys: [List<Char>]) -> List<Match?> {
+  claim never panics
+  claim result.size == keys.size
+  claim every at, found in result {
+    if found is some(best) { is_real(best, names, keys, at) }
+  }
+
+  // No name is missed.
+  claim every name: List<Char> {
+    every first in 0..keys.size {
+      every end in 0..=keys.size {
+        if names.has(name) and appears(name, keys, first, end) {
+          every at in first..end { beats(result[at], name.size, first) }
+        }
+      }
+    }
+  }
+
+  var found: List<Match?> = List.filled(keys.size, none)
+  for first in 0..keys.size {
+    invariant found.size == keys.size
+    invariant every at, known in found {
+      if known is some(best) { is_real(best, names, keys, at) and best.first < first }
+    }
+
+    invariant every name: List<Char> {
+      every start in 0..first {
+        every end in 0..=keys.size {
+          if names.has(name) and appears(name, keys, start, end) {
+            every at in start..end { beats(found[at], name.size, start) }
+          }
+        }
+      }
+    }
+
+    (end, name) = longest_name(names, keys, first) else continue
+    spec before = found
     var offset = 0
-    for at in first..first + count {
-      size = keys[at].size
-      if name.size > name_sizes[at] {
-        found[at] = fit(name[offset..offset + size], all[at])
-        name_sizes[at] = name.size
+    for at in first..end {
+      invariant found.size == keys.size and offset == joined(keys, first, at).size
+      invariant every i in 0..keys.size {
+        if first <= i < at and name.size > (before[i]?.name.size else 0) {
+          found[i] is some(best)
+            and best.name == name
+            and best.first == first
+            and best.end == end
+            and best.offset == joined(keys, first, i).size
+        } else {
+          found[i] == before[i]
+        }
       }
 
-      offset += size
+      if name.size > (found[at]?.name.size else 0) {
+        found[at] = Match { name, first, end, offset }
+      }
+
+      proof part_of_joined(keys, first, at, end)
+      offset += keys[at].size
     }
   }
 
   found
 }
 
-// Returns the longest name that `ahead` starts with, and how many tokens it covers.
-fn longest_name(names: Names, ahead: [List<Char>]) -> (Size, List<Char>)? {
-  var node = 0, longest: (Size, List<Char>)? = none
-  for at, key in ahead {
-    for c in key { node = names.children.get((node, c)) else return longest }
-    if names.spellings.get(node) is some(spelling) { longest = (at + 1, spelling.chars) }
+// Returns the end of the longest name that starts at the token `first`, and that name.
+fn longest_name(names: Names, keys: [List<Char>], first: Size) -> (Size, [Char])? {
+  from names
+  claim if result is some((end, name)) {
+    names.has(name) and appears(name, keys, first, end) and name.size > 0
+  }
+
+  claim every name: List<Char> {
+    every end in 0..=keys.size {
+      if names.has(name) and appears(name, keys, first, end) {
+        result is some((last, longest)) and end <= last and name.size <= longest.size
+      }
+    }
+  }
+
+  var node = 0, longest: (Size, [Char])? = none
+  for at in first..keys.size {
+    invariant walk(names.children, joined(keys, first, at)) == node
+    invariant if longest is some((end, name)) {
+      names.has(name)
+        and appears(name, keys, first, end)
+        and end <= at
+        and name.size <= joined(keys, first, at).size
+    }
+
+    invariant every name: List<Char> {
+      every end in 0..=at {
+        if names.has(name) and appears(name, keys, first, end) {
+          longest is some((last, best)) and end <= last and name.size <= best.size
+        }
+      }
+    }
+
+    next = follow(names.children, node, keys[at])
+    proof walks_on(names.children, joined(keys, first, at), keys[at])
+    prove if next is none {
+      every end in at + 1..=keys.size { walk(names.children, joined(keys, first, end)) is none }
+    } by {
+      dead_end(names.children, keys, first, at + 1)
+    }
+
+    node = next else break
+    prove walk(names.children, joined(keys, first, at + 1)) == node
+    prove every name: List<Char> {
+      if names.has(name) and appears(name, keys, first, at + 1) {
+        names.spellings.get(node) is some(spelling) and spelling.chars == name
+      }
+    }
+
+    prove if longest is some((_, best)) { best.size <= joined(keys, first, at + 1).size }
+    if names.spellings.get(node) is some(spelling) {
+      proof one_path_to_a_node(names.children, folded(spelling.chars), joined(keys, first, at + 1))
+      longest = (at + 1, spelling.chars[..])
+    }
   }
 
   longest
+}
+
+fn follow(children: Edges, start: Size, key: [Char]) -> Size? {
+  claim result == walk_from(children, start, key)
+
+  var node = start
+  for at, c in key {
+    invariant walk_from(children, start, key[..at]) == node
+
+    proof stays_lost(children, start, key, at + 1)
+    node = try children.get((node, c))
+  }
+
+  node
 }
 
 // Returns a token's part of a name, with its accents encoded as the token's are.

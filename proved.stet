@@ -3,11 +3,96 @@
 import ./casing { follows_rule, recase_char }
 import ./headline { Names, Style }
 import ./letters
-import ./names { spellings }
+import ./names as name_lists { appears, joined, key_of, matches, spellings, standard_form }
 import ./plan { Piece, Rule, covers }
 import ./shouting { Shape, Verdict, judge, judge_shapes, shape_of, shapes_of }
 import ./structure { Place }
 import ./tokens { Token }
+
+// Wherever whole tokens spell an entry of the list, each of them gets that entry's capitals, unless
+// it's also in a longer name, or in an earlier one that's as long.
+pub proof fn listed_name_gets_its_spelling(
+  heading: Str,
+  style: Style,
+  list: [Str],
+  names: Names,
+  entry: Size,
+  first: Size,
+  end: Size,
+  at: Size,
+) {
+  require Names.of(list) returns built and identical(built, names)
+  require headline.recase(heading, style, names) returns _, entry < list.size
+
+  spec written = heading.char_list()
+  spec recased = headline.recase(heading, style, names).text.char_list()
+  spec all = tokens.split(letters.plain_chars(heading))
+  spec keys = all.map(token => key_of(token))
+  spec name = standard_form(list[entry])
+
+  require spellings(names, all) returns _  // recase makes this call itself.
+  require appears(name, keys, first, end), first <= at < end
+  require every other in list {
+    is_no_rival(standard_form(other), keys, at, name.size, first)
+  }
+
+  // The token has no accent that's part of its letter.
+  require keys[at] == all[at].text.char_list()
+
+  spec token = all[at]
+  spec offset = joined(keys, first, at).size
+
+  // The heading keeps its own kind of apostrophe, hyphen or space.
+  claim every i in token.start..token.end {
+    if tokens.standard(letters.plain(written[i])) == letters.plain(written[i]) {
+      name.get(offset + i - token.start) == recased[i]
+    }
+  }
+
+  findings_are_honored(heading, style, names)
+  name_lists.part_of_joined(keys, first, at, end)
+  prove names.has(name)
+  prove every other: List<Char> {
+    if names.has(other) { is_no_rival(other, keys, at, name.size, first) }
+  }
+
+  prove name_lists.beats(matches(names, keys)[at], name.size, first)
+  if matches(names, keys)[at] is some(best) {
+    prove name_lists.is_real(best, names, keys, at)
+    prove is_no_rival(best.name, keys, at, name.size, first)
+    prove best.name.size == name.size and best.first == first
+    name_lists.same_place_same_name(names, keys, first, name, end, best.name, best.end)
+  }
+
+  prove tokens.is_cut_from(token, letters.plain_chars(heading))
+  prove keys[at].size == token.end - token.start
+  prove offset + keys[at].size <= name.size
+  prove every i in 0..keys[at].size { letters.plain(name[offset + i]) == keys[at][i] }
+  prove every i in 0..keys[at].size {
+    keys[at][i] == tokens.standard(letters.plain(written[token.start + i]))
+  }
+
+  spec spelling = spellings(names, all)[at] else []
+  prove spellings(names, all)[at] == spelling and spelling.size == keys[at].size
+  prove every i in 0..spelling.size { spelling[i] == name[offset + i] }
+  prove every i in token.start..token.end {
+    if letters.plain(spelling[i - token.start]) == letters.plain(written[i]) {
+      recased[i] == spelling[i - token.start]
+    }
+  }
+}
+
+// Wherever `other` covers the token at `at`, it's shorter than `size`, or as long and no earlier
+// than `first`.
+spec fn is_no_rival(other: [Char], keys: [List<Char>], at: Int, size: Int, first: Int) -> Bool {
+  every start in 0..=at {
+    every end in at + 1..=keys.size {
+      if appears(other, keys, start, end) {
+        other.size < size or (other.size == size and start >= first)
+      }
+    }
+  }
+}
 
 // Whatever was found to be a name, a first word or an address comes out as one, and no other rule
 // overrides that.

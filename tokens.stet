@@ -22,13 +22,21 @@ pub spec fn covers(all: [Token], size: Int) -> Bool {
   }
 }
 
+// A token isn't empty, and its text is its own stretch of the heading.
+pub spec fn is_cut_from(token: Token, plain: [Char]) -> Bool {
+  token.start < token.end <= plain.size
+    and token.text.char_list() == plain[token.start..token.end].map(c => standard(c))
+}
+
 pub fn split(plain: [Char]) -> List<Token> {
   claim covers(result, plain.size)
+  claim every token in result { is_cut_from(token, plain) }
 
   chars = plain.map(c => standard(c))
   var tokens = List<Token>(), start = 0, checked_to = 0
   while start < chars.size {
     decreases chars.size - start
+    invariant every token in tokens { is_cut_from(token, plain) }
 
     // Each stretch is looked at once, or a long one would take quadratic time.
     var address_end: Size? = none
@@ -44,6 +52,7 @@ pub fn split(plain: [Char]) -> List<Token> {
       next_token(chars, start)
     }
 
+    prove start < end
     tokens.push(Token { kind, start, end, text: Text.from_chars(chars[start..end]) })
     start = end
   }
@@ -61,6 +70,8 @@ pub fn standard(c: Char) -> Char {
 }
 
 fn next_token(chars: [Char], start: Size) -> (Kind, Size) {
+  claim start < result.1 <= chars.size
+
   c = chars[start]
   if c == ' ' { return (:space, run_end(chars, start, next => next == ' ')) }
 

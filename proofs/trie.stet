@@ -3,9 +3,11 @@
 part of names
 
 // The node that `key` leads to from the root.
-spec fn walk(children: Edges, key: [Char]) -> Size? {
-  last = key.last() else return 0
-  node = try walk(children, key[..key.size - 1])
+spec fn walk(children: Edges, key: [Char]) -> Size? { walk_from(children, 0, key) }
+
+spec fn walk_from(children: Edges, start: Size, key: [Char]) -> Size? {
+  last = key.last() else return start
+  node = try walk_from(children, start, key[..key.size - 1])
   children.get((node, last))
 }
 
@@ -35,4 +37,65 @@ proof fn one_path_to_a_node(children: Edges, a: [Char], b: [Char]) {
   if a.size > 0 and b.size > 0 {
     one_path_to_a_node(children, a[..a.size - 1], b[..b.size - 1])
   }
+}
+
+proof fn walks_on(children: Edges, a: [Char], b: [Char]) {
+  claim walk(children, a + b)
+    == if walk(children, a) is some(node) { walk_from(children, node, b) } else { none }
+
+  if b.size > 0 {
+    walks_on(children, a, b[..b.size - 1])
+    prove (a + b)[..a.size + b.size - 1] == a + b[..b.size - 1]
+  }
+}
+
+proof fn stays_lost(children: Edges, start: Size, key: [Char], count: Int) {
+  require 0 <= count <= key.size
+  claim if walk_from(children, start, key[..count]) is none {
+    walk_from(children, start, key) is none
+  }
+
+  if count < key.size { stays_lost(children, start, key[..key.size - 1], count) }
+}
+
+// Once some tokens lead out of the trie, no more of them lead back.
+proof fn dead_end(children: Edges, keys: [List<Char>], first: Int, lost: Int) {
+  require 0 <= first < lost, walk(children, joined(keys, first, lost)) is none
+  claim every end in lost..=keys.size { walk(children, joined(keys, first, end)) is none }
+  decreases keys.size - lost
+
+  if lost < keys.size {
+    walks_on(children, joined(keys, first, lost), keys[lost])
+    dead_end(children, keys, first, lost + 1)
+  }
+}
+
+// Each token's key is found in a run that has the token.
+pub proof fn part_of_joined(keys: [List<Char>], first: Int, at: Int, end: Int) {
+  require 0 <= first <= at < end <= keys.size
+  claim (joined(keys, first, at) + keys[at]).is_prefix_of(joined(keys, first, end))
+
+  if at + 1 < end { part_of_joined(keys, first, at, end - 1) }
+}
+
+pub proof fn same_place_same_name(
+  names: Names,
+  keys: [List<Char>],
+  first: Int,
+  a: [Char],
+  a_end: Int,
+  b: [Char],
+  b_end: Int,
+) {
+  require names.has(a), appears(a, keys, first, a_end)
+  require names.has(b), appears(b, keys, first, b_end), a.size == b.size
+  claim a == b
+
+  if a_end <= b_end {
+    part_of_joined(keys, first, a_end - 1, b_end)
+  } else {
+    part_of_joined(keys, first, b_end - 1, a_end)
+  }
+
+  prove folded(a) == folded(b)
 }
