@@ -1,5 +1,7 @@
 // Finds a heading's subtitles, quotations and compounds, and so where each word stands.
 
+part proofs/subtitle_marks
+
 import unicode
 import ./letters
 import ./tokens { Token }
@@ -33,18 +35,47 @@ type Sign = nothing | divider | dash | opening_quote(Start) | closing_quote
 // Returns a place for each token. Only those of words mean anything. `is_named` says which tokens
 // are parts of listed names, whose punctuation divides nothing, as in "Yahoo! and the Web".
 pub fn places(tokens: [Token], is_named: [Bool]) -> List<Place> {
+  proved require is_named.size == tokens.size
   claim result.size == tokens.size
 
-  // The heading's first word is always found.
-  claim if tokens.find_where(token => token.kind is :word | :address) is some(first) {
-    result[first].start is :certain
+  // The first word of the heading, and of each subtitle, is always found.
+  claim every word in 0..tokens.size {
+    if is_first_word(tokens, is_named, word) { result[word].start is :certain }
+  }
+
+  // No other word is taken for one, except at the start of a quotation.
+  claim every word in 0..tokens.size {
+    if result[word].start is :certain {
+      is_first_word(tokens, is_named, word) or follows_a_quote(tokens, word)
+    }
   }
 
   var found = List.filled(tokens.size, Place {})
   var next_start: Start = :certain, last_word: Size? = none
+  spec var last = -1
   for at, sign in signs(tokens, is_named) {
-    invariant if tokens.find_where(token => token.kind is :word | :address) is some(first) {
-      if at <= first { next_start is :certain } else { found[first].start is :certain }
+    invariant found.size == tokens.size and -1 <= last < at
+    invariant last == -1 or tokens[last].kind is :word | :address
+    invariant every between in last + 1..at { tokens[between].kind is not :word | :address }
+    invariant if last == -1 { next_start is :certain }
+    invariant every mark in last + 1..at {
+      if starts_subtitle(tokens, is_named, mark) { next_start is :certain }
+    }
+
+    invariant if next_start is :certain and last >= 0 {
+      any mark in last + 1..at {
+        starts_subtitle(tokens, is_named, mark) or has_quote(tokens, mark)
+      }
+    }
+
+    invariant every word in 0..at {
+      if is_first_word(tokens, is_named, word) { found[word].start is :certain }
+    }
+
+    invariant every word in 0..tokens.size {
+      if found[word].start is :certain {
+        is_first_word(tokens, is_named, word) or follows_a_quote(tokens, word)
+      }
     }
 
     if tokens[at].kind is :word | :address {
@@ -59,6 +90,7 @@ pub fn places(tokens: [Token], is_named: [Bool]) -> List<Place> {
       is_numbering = is_leading_number(tokens, at) and tokens[at].text.has('.')
       next_start = if is_numbering and is_space(tokens, at + 1) { :possible } else { :no }
       last_word = at
+      spec last = at
     }
 
     if sign is :divider { next_start = :certain }
@@ -71,15 +103,53 @@ pub fn places(tokens: [Token], is_named: [Bool]) -> List<Place> {
 }
 
 fn signs(tokens: [Token], is_named: [Bool]) -> List<Sign> {
+  proved require is_named.size == tokens.size
+  claim result.size == tokens.size
+  claim every at, sign in result { (sign is :divider) == starts_subtitle(tokens, is_named, at) }
+  claim every at, sign in result {
+    if sign is :opening_quote(_) { has_quote(tokens, at) }
+  }
+
+  claim every at, sign in result {
+    if sign is not :nothing { tokens[at].kind is :mark(_) }
+  }
+
   var found =
     List.filled_by(tokens.size, at => if is_named[at] { Sign.nothing } else { sign_at(tokens, at) })
 
   // A lone dash starts a subtitle, but two between the same dividers set off an aside.
   var dashes = List<Size>()
-  for at in 0..=found.size {
+  spec marks = found
+  prove every at, sign in marks {
+    (sign is :divider) == is_free_stop(tokens, is_named, at)
+      and (sign is :dash) == is_free_dash(tokens, is_named, at)
+  }
+
+  spec var start = 0
+  for at in 0..found.size + 1 {
+    invariant found.size == tokens.size and 0 <= start <= at
+    invariant start == 0 or start == tokens.size + 1 or is_free_stop(tokens, is_named, start - 1)
+    invariant if at == tokens.size + 1 { start == at }
+    invariant every i in start..at { not is_free_stop(tokens, is_named, i) }
+    invariant every dash in dashes { start <= dash < at and is_free_dash(tokens, is_named, dash) }
+    invariant every i in start..at {
+      if is_free_dash(tokens, is_named, i) { dashes.has(i) }
+    }
+
+    invariant dashes.size < 2 or dashes[0] < dashes[1]
+    invariant every i in 0..tokens.size {
+      found[i]
+        == if i < start and is_lone_dash(tokens, is_named, i) { Sign.divider } else { marks[i] }
+    }
+
     if at == found.size or found[at] is :divider {
+      prove every i in start..at {
+        is_lone_dash(tokens, is_named, i) == (dashes.size == 1 and dashes[0] == i)
+      }
+
       if dashes.size == 1 { found[dashes[0]] = :divider }
       dashes.clear()
+      spec start = at + 1
     } else if found[at] is :dash {
       dashes.push(at)
     }
@@ -89,13 +159,18 @@ fn signs(tokens: [Token], is_named: [Bool]) -> List<Sign> {
 }
 
 fn sign_at(tokens: [Token], at: Size) -> Sign {
+  claim (result is :divider) == has_stop(tokens, at)
+  claim (result is :dash) == has_dash(tokens, at)
+  claim if result is :opening_quote(_) { has_quote(tokens, at) }
+  claim result is :nothing or tokens[at].kind is :mark(_)
+
   :mark(mark) = tokens[at].kind else return :nothing
   if is_quote(mark) { return quote_sign(tokens, at) }
 
   divides = match mark {
     ':' => not is_between_numbers(tokens, at)
     '|' => true
-    '?' | '!' => tokens.get(at + 1)?.kind is some(:space | :word)
+    '?' | '!' => is_space(tokens, at + 1) or tokens.get(at + 1)?.kind is some(:word)
     '.' => ends_sentence(tokens, at)
     ')' => is_leading_number(tokens, at - 1)  // This is a number as in "1) Setup".
     else => false
@@ -114,7 +189,7 @@ fn ends_sentence(tokens: [Token], period: Size) -> Bool {
 
 fn is_abbreviation(token: Token) -> Bool {
   if token.kind is not :word or starts_with_digit(token) { return false }
-  is_one_letter = token.text.chars.filter(c => not letters.is_accent(c)).size == 1
+  is_one_letter = token.text.char_list().count(c => not letters.is_accent(c)) == 1
   is_one_letter or token.text.has('.') or vocabulary.abbreviations.has(token.text)
 }
 
