@@ -24,6 +24,7 @@ pub fn is_small(c: Char) -> Bool { capital(c) != c }
 // Returns the capital of `c`, or `c` itself if it has none.
 pub fn capital(c: Char) -> Char {
   claim plain(result) == plain(c)
+  claim if c is 'a'..='z' | 'A'..='Z' { result is 'A'..='Z' }
 
   if is_capital(c) { return c }
   upper = unicode.title_char(c)
@@ -33,6 +34,7 @@ pub fn capital(c: Char) -> Char {
 // Returns the small form of `c`. Greek has a second small sigma, for the end of a word.
 pub fn small(c: Char, ends_word: Bool = false) -> Char {
   claim plain(result) == plain(c) and not is_capital(result)
+  claim if c is 'a'..='z' | 'A'..='Z' { result is 'a'..='z' }
 
   if not is_capital(c) { c } else if c == 'Σ' and ends_word { 'ς' } else { plain(c) }
 }

@@ -22,3 +22,16 @@ test "no character in Unicode becomes another letter" {
     }
   }
 }
+
+test "every letter in Unicode whose case can be changed back has both cases" {
+  set_time_limit(120s)
+  for code in 0..=0x10ffff {
+    lower = Char.of(u32(code)) else continue
+    upper = unicode.title_char(lower)
+    if upper == lower or unicode.lower_char(upper) != lower { continue }
+
+    expect capital(lower) == upper and capital(upper) == upper
+    expect small(upper) == lower and small(lower) == lower
+    expect is_small(lower) and not is_small(upper) and is_capital(upper) and not is_capital(lower)
+  }
+}

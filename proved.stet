@@ -94,6 +94,25 @@ spec fn is_no_rival(other: [Char], keys: [List<Char>], at: Int, size: Int, first
   }
 }
 
+// The first word of the heading, and the first after each mark that starts a subtitle, gets its
+// capital under every style, unless it's part of a name.
+pub proof fn first_word_is_capitalized(heading: Str, style: Style, names: Names, word: Size) {
+  require headline.recase(heading, style, names) returns _
+
+  spec written = heading.char_list()
+  spec recased = headline.recase(heading, style, names).text.char_list()
+  spec all = tokens.split(letters.plain_chars(heading))
+  spec is_named = spellings(names, all).map(spelling => spelling is not none)
+
+  require spellings(names, all) returns _  // recase makes this call itself.
+  require word < all.size, structure.is_first_word(all, is_named, word)
+  require all[word].kind is :word, not is_named[word]
+
+  claim recased[all[word].start] == letters.capital(written[all[word].start])
+
+  findings_are_honored(heading, style, names)
+}
+
 // Whatever was found to be a name, a first word or an address comes out as one, and no other rule
 // overrides that.
 pub proof fn findings_are_honored(heading: Str, style: Style, names: Names) {
