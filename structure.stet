@@ -82,7 +82,7 @@ pub fn places(tokens: [Token], is_named: [Bool]) -> List<Place> {
       found[at] = Place {
         start: next_start,
         follows_hyphen: is_hyphen(tokens, at - 1),
-        precedes_hyphen: is_hyphen(tokens, at + 1),
+        precedes_hyphen: is_hyphen(tokens, after_endings(tokens, at)),
         is_clipped: is_clipped(tokens, at),
         suits_label: suits_label(tokens, at),
       }
@@ -214,6 +214,13 @@ fn is_hyphen(tokens: [Token], at: Int) -> Bool {
     and not is_space(tokens, at - 1)
     and mark_at(tokens, at - 1) != '-'
     and mark_at(tokens, at + 1) != '-'
+}
+
+// Returns the position of what follows a word and any ending that it has, such as 's.
+fn after_endings(tokens: [Token], word: Size) -> Int {
+  var next = word + 1
+  while next < tokens.size and tokens[next].kind is :ending { next += 1 }
+  next
 }
 
 // At the start, or with a space on one side only, "--" starts an option such as "--help".

@@ -6,6 +6,7 @@ expect title("the built-in and on-site tools") == "The Built-In and On-Site Tool
 expect title("the in- and out-patient bull's-eye") == "The In- and Out-Patient Bull's-Eye"
 expect title("my son\u{2011}in\u{2011}law") == "My Son\u{2011}in\u{2011}Law"
 expect sentence("Well-Known State-Of-The-Art Plans") == "Well-known state-of-the-art plans"
+expect title("the in's-and-out's of it") == "The In's-and-Out's of It"
 
 // A slash or a dash doesn't make a compound.
 expect title("cats and/or dogs, input/output") == "Cats and/or Dogs, Input/Output"
