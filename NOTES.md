@@ -44,7 +44,8 @@
   `a.m.`, `p.m.` and `a.k.a.`
 - `I` is always a capital. Another lone letter never loses its capital, unless it's `a` or one of
   the style's small words other than `v`. Even those keep it after a noun such as `Vitamin` or
-  `Plan`, before punctuation, at either end of a compound, and as the last word.
+  `Plan`, straight before punctuation (`A's`, `A*`), at either end of a compound, and as the last
+  word.
 - An address is a URL, an e-mail address, a `@handle`, a `#tag`, a path that starts with `/`, `./`,
   `../` or `~/` or has a backslash, or a name that ends in a well-known domain or file extension.
 - A name matches whole words, with or without an ending such as `'s`, so a plural needs its own

@@ -263,8 +263,10 @@ fn is_clipped(tokens: [Token], at: Size) -> Bool {
   mark_at(tokens, at - 1) is some('\'' | '‘') and vocabulary.clipped_words.has(word.text)
 }
 
+// An article has a space after it, or a hyphen, as in "Rent-a-Car".
 fn suits_label(tokens: [Token], at: Size) -> Bool {
-  if mark_at(tokens, at + 1) is some('.' | ',' | ':' | ')' | '+' | '/') { return true }
+  is_before_punctuation = tokens.get(at + 1)?.kind is some(:mark(_) | :ending)
+  if is_before_punctuation and not is_hyphen(tokens, at + 1) { return true }
   noun = tokens.get(at - 2) else return false
   is_space(tokens, at - 1) and vocabulary.labeled_nouns.has(noun.text)
 }

@@ -29,3 +29,13 @@ expect sentence("Why She Got An A") == "Why she got an A"
 expect title("poems by A. smith") == "Poems by A. Smith"
 expect title("Henry V Returns") == "Henry V Returns"
 expect styled("Ortega Y Gasset", Style { small_words: ["y"] }) == "Ortega y Gasset"
+
+test "a capital A straight before punctuation is a label, and not the article" {
+  after = each("'s", "’s", "(s)", ".", ",", ";", ")", "]", "+", "*", "/", "–", "…", "%")
+  expect title("We Got An A{after} And More") == "We Got an A{after} and More"
+  expect sentence("We Got An A{after} And More") == "We got an A{after} and more"
+}
+
+expect title("An A—Not A B—Wins") == "An A—Not a B—Wins"
+expect title("An A--Not A B--Wins") == "An A--Not a B--Wins"
+expect title(`Take A "Break" Now`) == `Take a "Break" Now`
