@@ -2,7 +2,7 @@
 
 import ./forms { Form }
 import ./letters
-import ./plan { Piece, Word }
+import ./plan { Piece, Word, covers }
 import ./shouting { Verdict }
 import ./style { Case }
 
@@ -22,6 +22,22 @@ pub data Doubt { word: Text, start: Size, end: Size, reason: Reason }
 // One piece, before and after.
 data Change { written: [Char], recased: [Char] }
 
+// The piece is a word in capitals that could be an acronym or shouting: it's known as both, or it's
+// short and unknown, or it's long and nothing near it is shouted.
+pub spec fn is_guess(piece: Piece, verdict: Verdict) -> Bool {
+  piece.rule is :word(word)
+    and verdict.shape is :all_capitals
+    and (word.look is :twin | :short or (word.look is :long and not verdict.is_amid_shouting))
+}
+
+// One of `doubts` has the piece's text, and its offset in bytes.
+pub spec fn is_flagged(piece: Piece, recased: [Char], doubts: [Doubt]) -> Bool {
+  piece.start <= piece.end <= recased.size and any doubt in doubts {
+    doubt.word.char_list() == recased[piece.start..piece.end]
+      and doubt.start == recased[..piece.start].sum(c => c.utf8_size())
+  }
+}
+
 pub fn find(
   pieces: [Piece],
   verdicts: [Verdict],
@@ -29,9 +45,20 @@ pub fn find(
   recased: [Char],
   case: Case,
 ) -> List<Doubt> {
+  proved require covers(pieces, recased.size), verdicts.size == pieces.size
+  claim every at, piece in pieces {
+    if is_guess(piece, verdicts[at]) { is_flagged(piece, recased, result) }
+  }
+
   capitals_stand_out = pieces.any(piece => is_lowercase_major_word(piece, written))
   var doubts = List<Doubt>(), start = 0
   for at, piece in pieces {
+    invariant start
+      == recased[..if at == 0 { 0 } else { pieces[at - 1].end }].sum(c => c.utf8_size())
+    invariant every done in 0..at {
+      if is_guess(pieces[done], verdicts[done]) { is_flagged(pieces[done], recased, doubts) }
+    }
+
     change = Change {
       written: written[piece.start..piece.end],
       recased: recased[piece.start..piece.end],

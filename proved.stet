@@ -1,6 +1,7 @@
 // The proofs of the rules in NOTES.md that span several modules. No caller imports this file.
 
 import ./casing { follows_rule, recase_char }
+import ./doubts { is_flagged, is_guess }
 import ./headline { Names, Style }
 import ./letters
 import ./names as name_lists { appears, joined, key_of, matches, spellings, standard_form }
@@ -183,6 +184,19 @@ proof fn piece_is_honored(
   require plan.suits(piece, token, listed, place),
     follows_rule(piece, keeps_capitals, written, recased)
   claim is_honored(token, listed, place, written, recased)
+}
+
+// Each word in capitals that could be an acronym or shouting is among the result's doubts.
+pub proof fn guess_is_flagged(heading: Str, style: Style, names: Names) {
+  require headline.recase(heading, style, names) returns _
+
+  spec recased = headline.recase(heading, style, names)
+  spec pieces = plan.pieces(letters.plain_chars(heading), style, names)
+  spec verdicts = judge(pieces, heading.char_list())
+
+  claim every at, piece in pieces {
+    if is_guess(piece, verdicts[at]) { is_flagged(piece, recased.text.char_list(), recased.doubts) }
+  }
 }
 
 // Recases a heading twice, and reports whether the second time changed nothing.
