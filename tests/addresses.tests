@@ -13,13 +13,18 @@ test "an address is left as it was written" {
     "cafe\u{301}.fr",
     "Ann.o'Neil+news@my-mail.example",
     "mailto:ann@example.com",
+    "mailto:ann,bo?subject=the(end)x",
+    "route66.com",
     "@the_Desk",
     "@ann-lee",
     "#metoo",
+    "@a",
+    "#2024vote",
     "/usr/Local/bin",
     "~/my-notes",
     "./configure",
     "../up",
+    "\\\\my-server",
     "c:\\My-files",
     "src/read-me.md",
   )
@@ -30,6 +35,26 @@ test "an address is left as it was written" {
   expect sentence("See {written} For More") == "See {written} for more"
   expect sentence("{written} Is Down") == "{written} is down"
 }
+
+test "a path is found straight after a quote, a bracket or a dash" {
+  path = each("/etc", "./run", "../up", "~/notes", "\\share")
+  before = each("“", "[", "—", ",")
+  expect title("see{before}{path} now") == "See{before}{path} Now"
+}
+
+test "a mark ends a file's name, even with no space after it" {
+  mark = each(",", ";", "(", ")", "[", "]", "…", "–")
+  expect title("see notes{mark}read.md{mark}then go") == "See Notes{mark}read.md{mark}Then Go"
+}
+
+test "a quote, an angle bracket, a bar or a dash ends even a URL" {
+  mark = each("\"", "“", "”", "«", "»", "<", ">", "|", "`", "—")
+  expect title("see https://a.example/b{mark}then go") == "See https://a.example/b{mark}Then Go"
+}
+
+// A path's first marks aren't the sentence's punctuation.
+expect sentence("Run ./x Then ../y Now") == "Run ./x then ../y now"
+expect title("copy ../a to ./b") == "Copy ../a to ./b"
 
 // The punctuation around an address still does its work.
 expect title("on example.com: a review") == "On example.com: A Review"
@@ -47,3 +72,6 @@ expect title("the #1 reason and/or cause @ home") == "The #1 Reason and/or Cause
 expect title("cats / dogs...net gains") == "Cats / Dogs...Net Gains"
 expect title("node.js-based tools") == "Node.js-Based Tools"
 expect title("friend(s)/family") == "Friend(s)/Family"
+expect title("“friends”/family") == "“Friends”/Family"
+expect title("top 10/best buys") == "Top 10/Best Buys"
+expect sentence("@A'S Year") == "@A's year"
