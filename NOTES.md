@@ -53,8 +53,9 @@
   Punctuation that's part of a listed name starts no subtitle.
 - An all-capital word keeps its capitals if it's a familiar acronym, a Roman numeral in I, V and X,
   has no vowel, or is short and can't start an English word (`FBI`). It loses them if it's a common
-  word, a small word or longer than five letters. Any other keeps them unless it's amid shouting:
-  beside a word that's plainly shouted, or in a heading that's all in capitals.
+  word, a small word or longer than five letters. Any other, and any that's known to go both ways
+  (`WHO`, `US`, `XI`), keeps them unless it's amid shouting: beside a word that's plainly shouted,
+  or in a heading that's all in capitals.
 - A lowercase acronym (`nasa`) isn't put into capitals unless it's listed.
 - A word with capitals inside it (`YouTube`, `NGOs`) stays as written, unless it's a common word.
 - Flags describe one call. Recasing a result gives the same text, but may flag other words.

@@ -5,6 +5,7 @@ import ./helpers { sentence, styled, title }
 expect title("the 21ST century and the 1990S") == "The 21st Century and the 1990s"
 expect title("from mp3 to 4K on a 5S at 10:30") == "From mp3 to 4K on a 5S at 10:30"
 expect sentence("mp3 Players Set max_Size") == "Mp3 players set max_Size"
+expect title("set max_size to 東京ABC") == "Set max_size to 東京ABC"
 expect sentence("10 Ways To Save") == "10 ways to save"
 expect sentence("2.1 The Start") == "2.1 The start"
 expect sentence("2.5 million people") == "2.5 million people"
@@ -39,3 +40,7 @@ test "a capital A straight before punctuation is a label, and not the article" {
 expect title("An A—Not A B—Wins") == "An A—Not a B—Wins"
 expect title("An A--Not A B--Wins") == "An A--Not a B--Wins"
 expect title(`Take A "Break" Now`) == `Take a "Break" Now`
+expect title("Their Plan—A Lie—Failed") == "Their Plan—a Lie—Failed"
+
+// The article is lowered in sentence case, whatever the style's small words are.
+expect styled("Build A Boat", Style { case: :sentence, small_words: [] }) == "Build a boat"

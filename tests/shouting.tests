@@ -16,6 +16,24 @@ expect title("ΝΕΟΣ ΚΟΣΜΟΣ") == "Νεος Κοσμος"
 expect title("ВОЙНА И МИР") == "Война И Мир"
 expect title("NGOs WARN OF FAMINE") == "NGOs Warn of Famine"
 
+// An unknown word is taken for an acronym up to five letters, and amid shouting only if no English
+// word could start as it does.
+expect title("the ESCAP and ECOSOC years") == "The ESCAP and Ecosoc Years"
+expect title("TSA STOPS CRAB THIEF") == "TSA Stops Crab Thief"
+expect title("ZWÖLF FREUNDE KOMMEN") == "Zwölf Freunde Kommen"
+
+// The plural of a common word is common too, unless that has only two letters.
+expect title("the ISS and its BAGS") == "The ISS and Its Bags"
+
+test "a Roman numeral keeps its capitals, even amid shouting" {
+  tens = each("", "X", "XX")
+  units = each("I", "II", "III", "IV", "V", "VI", "VII", "VIII", "IX", "X")
+
+  // XI is also a name, so it's a guess.
+  numeral = if tens + units == "XI" { "Xi" } else { tens + units }
+  expect title("CHAPTER {tens}{units} BEGINS") == "Chapter {numeral} Begins"
+}
+
 // Shouting reaches the word on either side, but not past punctuation.
 expect title("an OWL ATTACKS") == "An Owl Attacks"
 expect title("an OWL, ATTACKED") == "An OWL, Attacked"
@@ -24,6 +42,7 @@ expect sentence("BREAKING: US wins") == "Breaking: US wins"
 
 // Acronyms alone don't make a heading shouted, even once the rest has become capitals.
 expect title("ISRO") == "ISRO"
+expect title("the NASA ISRO JAXA deal") == "The NASA ISRO JAXA Deal"
 expect title("NASA, ISRO, FBI") == "NASA, ISRO, FBI"
 expect title("ISRO a") == "ISRO A"
 
@@ -31,6 +50,7 @@ expect title("ISRO a") == "ISRO A"
 expect sentence("Why YouTube And eBay Like mRNA") == "Why YouTube and eBay like mRNA"
 expect title("THe cAPS lOCK of tHE iPhone") == "The cAPS lOCK of the iPhone"
 expect title("iPhone sales: eBay wins") == "IPhone Sales: EBay Wins"
+expect title("NEW mRNA DRUG") == "New mRNA Drug"
 expect title("iOS UPDATE") == "IOS Update"
 expect title("a nasa plan") == "A Nasa Plan"
 
