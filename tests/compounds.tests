@@ -12,6 +12,12 @@ expect title("the in's-and-out's of it") == "The In's-and-Out's of It"
 expect title("cats and/or dogs, input/output") == "Cats and/or Dogs, Input/Output"
 expect title("war--and peace--in time") == "War--and Peace--in Time"
 
+// Nor does a hyphen at the start, after a space or beside another.
+expect title("sort by -in order") == "Sort by -in Order"
+expect title("war and-- peace") == "War and-- Peace"
+expect title("news of--and for--all") == "News of--and for--All"
+expect title("-A list") == "-A List"
+
 test "a style can keep all but the first part of a compound lowercase" {
   style = Style { capitalize_after_hyphen: false }
   expect styled("a Well-Known on-site Follow-Up", style) == "A Well-known On-site Follow-up"

@@ -9,6 +9,7 @@ expect title("set max_size to 東京ABC") == "Set max_size to 東京ABC"
 expect sentence("10 Ways To Save") == "10 ways to save"
 expect sentence("2.1 The Start") == "2.1 The start"
 expect sentence("2.5 million people") == "2.5 million people"
+expect title("2.5-in-1 tools") == "2.5-in-1 Tools"
 expect title("2.1 the start") == "2.1 The Start"
 expect title(" 2.1 the start") == " 2.1 The Start"
 

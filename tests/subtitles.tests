@@ -21,6 +21,9 @@ expect title("mr. and mrs. smith vs. the world") == "Mr. and Mrs. Smith vs. the 
 expect sentence("wait... and see") == "Wait... and see"
 expect sentence("the war—and the peace—that made us") == "The war—and the peace—that made us"
 expect sentence("war, 1914 – 1918 – a history") == "War, 1914 – 1918 – A history"
+expect title("war (see it.) and peace") == "War (See It.) and Peace"
+expect title("war –and peace") == "War –and Peace"
+expect title("war– and peace") == "War– and Peace"
 expect sentence("using --help well") == "Using --help well"
 expect sentence("--help — a guide") == "--Help — A guide"
 expect sentence("  - dune - a review") == "  - Dune - A review"
@@ -46,7 +49,17 @@ test "a colon or a dash divides unless there's a number on both sides" {
 }
 
 test "title case treats a quotation as a title of its own" {
-  (open, close) = each(("\"", "\""), ("“", "”"), ("'", "'"), ("‘", "’"), ("„", "“"), ("«", "»"))
+  (open, close) = each(
+    ("\"", "\""),
+    ("“", "”"),
+    ("'", "'"),
+    ("‘", "’"),
+    ("„", "“"),
+    ("«", "»"),
+    ("‚", "‘"),
+    ("‹", "›"),
+    ("›", "‹"),
+  )
   expect title("notes on {open}a life to live for{close} and more")
     == "Notes on {open}A Life to Live For{close} and More"
 }
@@ -56,6 +69,10 @@ test "a quotation can open straight after a bracket, a dash or another quote" {
   expect title("notes{before}'a life' here") == "Notes{before}'A Life' Here"
 }
 
+expect title(`notes:"a life" here`) == `Notes:"A Life" Here`
+expect title(`what to look for "'a life' revisited"`) == `What to Look for "'A Life' Revisited"`
+expect title("what to look for “'a life' revisited”") == "What to Look for “'A Life' Revisited”"
+expect title(`at 10:"a life"`) == `At 10:"A Life"`
 expect title(`notes ["a life"] here`) == `Notes ["A Life"] Here`
 expect title(`notes—"a life"—and more`) == `Notes—"A Life"—and More`
 expect title(`"why me?" and other questions`) == `"Why Me?" and Other Questions`
@@ -63,10 +80,16 @@ expect title(`"we won." a look back`) == `"We Won." A Look Back`
 
 // Sentence case capitalizes speech, and leaves the start of another quotation as it was written.
 expect sentence(`mayor says, "we will win"`) == `Mayor says, "We will win"`
+expect sentence(`mayor (retired), "we will win"`) == `Mayor (retired), "We will win"`
 expect sentence(`why "fake news" spreads`) == `Why "fake news" spreads`
 expect sentence(`Reading "The Road" Again`) == `Reading "The road" again`
 expect sentence(`on "lo", "hi" and so on`) == `On "lo", "hi" and so on`
 
 // An apostrophe isn't a quote.
 expect title("rock 'N' roll in the kids' room") == "Rock 'n' Roll in the Kids' Room"
+expect title("rock ‘N’ roll") == "Rock ‘n’ Roll"
+expect sentence("Go Get, 'Em Now") == "Go get, 'em now"
 expect title("'tis the season") == "'Tis the Season"
+
+// A quote with a space on both sides neither opens nor closes.
+expect title(`the sign for " and its uses`) == `The Sign for " and Its Uses`
