@@ -44,7 +44,7 @@ test "a path is found straight after a quote, a bracket or a dash" {
 
 test "a mark ends a file's name, even with no space after it" {
   mark = each(",", ";", "(", ")", "[", "]", "…", "–")
-  expect title("see notes{mark}read.md{mark}then go") == "See Notes{mark}read.md{mark}Then Go"
+  expect title("notes{mark}read-me.md{mark}then go") == "Notes{mark}read-me.md{mark}Then Go"
 }
 
 test "a quote, an angle bracket, a bar or a dash ends even a URL" {

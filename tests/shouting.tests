@@ -21,6 +21,7 @@ expect title("NGOs WARN OF FAMINE") == "NGOs Warn of Famine"
 expect title("the ESCAP and ECOSOC years") == "The ESCAP and Ecosoc Years"
 expect title("TSA STOPS CRAB THIEF") == "TSA Stops Crab Thief"
 expect title("ZWÖLF FREUNDE KOMMEN") == "Zwölf Freunde Kommen"
+expect title("ÉCRIT POUR TOUJOURS") == "Écrit Pour Toujours"
 
 // The plural of a common word is common too, unless that has only two letters.
 expect title("the ISS and its BAGS") == "The ISS and Its Bags"
