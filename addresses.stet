@@ -10,6 +10,8 @@ pub data Stretch { end: Size, is_address: Bool }
 // Returns the stretch that begins at `start`, which may be empty. `chars` are plain and standard,
 // as in tokens.split.
 pub fn stretch_at(chars: [Char], start: Size) -> Stretch {
+  proved require start < chars.size
+  claim never panics
   claim if result.is_address { start < result.end <= chars.size }
 
   if not can_start(chars, start) { return Stretch { end: start, is_address: false } }
@@ -56,6 +58,8 @@ fn ends_link(c: Char) -> Bool {
 // Leaves out the punctuation and the possessive that belong to the sentence, but never the first
 // character.
 fn trimmed_size(chars: [Char]) -> Size {
+  claim min(1, chars.size) <= result <= chars.size
+
   var size = chars.size
   while size > 1 and not is_alphanumeric(chars[size - 1]) and chars[size - 1] != '/' { size -= 1 }
   if size > 2 and chars[size - 2] == '\'' and chars[size - 1] == 's' { size - 2 } else { size }

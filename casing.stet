@@ -5,7 +5,8 @@ import ./plan { LetterCase, Piece, Rule, Word, covers }
 import ./shouting { Verdict }
 
 pub fn apply(pieces: [Piece], verdicts: [Verdict], chars: [Char]) -> List<Char> {
-  proved require covers(pieces, chars.size)
+  proved require covers(pieces, chars.size), verdicts.size == pieces.size
+  claim never panics
   claim letters.same_letters(result, chars)
   claim every at, piece in pieces {
     follows_rule(piece, verdicts[at].keeps_capitals, chars, result)

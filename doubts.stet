@@ -46,6 +46,8 @@ pub fn find(
   case: Case,
 ) -> List<Doubt> {
   proved require covers(pieces, recased.size), verdicts.size == pieces.size
+  proved require written.size == recased.size, every piece in pieces { piece.start < piece.end }
+  claim never panics
   claim every at, piece in pieces {
     if is_guess(piece, verdicts[at]) { is_flagged(piece, recased, result) }
   }

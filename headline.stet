@@ -25,6 +25,9 @@ pub data Recased { text: Text, doubts: List<Doubt> }
 
 // Returns `heading` in the given style. Only the case of its letters changes.
 pub fn recase(heading: Str, style: Style, names: Names = Names.empty()) -> Recased {
+  // fit relies on how Unicode takes letters apart, which is only tested.
+  claim never panics except [name_lists.fit]
+  claim terminates
   claim letters.same_letters(result.text.char_list(), heading.char_list())
 
   pieces = plan.pieces(letters.plain_chars(heading), style, names)

@@ -181,6 +181,7 @@ pub spec fn beats(found: Match?, size: Int, first: Int) -> Bool {
 pub fn spellings(names: Names, all: [Token]) -> List<List<Char>?> {
   spec winners = matches(names, all.map(token => key_of(token)))
 
+  claim never panics except [fit]
   claim result.size == all.size
   claim every at, spelling in result { (spelling is none) == (winners[at] is none) }
   claim every at, token in all {
@@ -195,6 +196,7 @@ pub fn spellings(names: Names, all: [Token]) -> List<List<Char>?> {
   found = matches(names, keys)
   List.filled_by(all.size, at => {
     best = try found[at]
+    proof part_of_joined(keys, best.first, at, best.end)
     fit(best.name[best.offset..best.offset + keys[at].size], all[at])
   })
 }

@@ -55,6 +55,7 @@ pub fn pieces(plain: [Char], style: Style, names: Names) -> List<Piece> {
   spec placed = structure.places(split, named.map(spelling => spelling is not none))
 
   claim covers(result, plain.size)
+  claim every piece in result { piece.start < piece.end }
   claim result.size == split.size
   claim every at, piece in result { suits(piece, split[at], named[at], placed[at]) }
 

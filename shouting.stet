@@ -6,7 +6,7 @@
 
 import ./forms { Look }
 import ./letters
-import ./plan { Piece, Rule }
+import ./plan { Piece, Rule, covers }
 
 // How a piece was written. A `quiet` word has no capital after its first letter.
 pub type Shape = not_judged | quiet | mixed | all_capitals
@@ -15,6 +15,9 @@ pub data Verdict { shape: Shape, is_amid_shouting: Bool, keeps_capitals: Bool }
 
 // Returns a verdict for each piece.
 pub fn judge(pieces: [Piece], chars: [Char]) -> List<Verdict> {
+  proved require covers(pieces, chars.size)
+  claim never panics
+
   judge_shapes(pieces, shapes_of(pieces, chars))
 }
 
@@ -23,6 +26,9 @@ pub fn shapes_of(pieces: [Piece], chars: [Char]) -> List<Shape> {
 }
 
 pub fn judge_shapes(pieces: [Piece], shapes: [Shape]) -> List<Verdict> {
+  proved require shapes.size == pieces.size
+  claim never panics
+
   is_all_shouted = is_shouted(pieces, shapes)
   List.filled_by(pieces.size, at => {
     shape = shapes[at]

@@ -36,6 +36,7 @@ type Sign = nothing | divider | dash | opening_quote(Start) | closing_quote
 // are parts of listed names, whose punctuation divides nothing, as in "Yahoo! and the Web".
 pub fn places(tokens: [Token], is_named: [Bool]) -> List<Place> {
   proved require is_named.size == tokens.size
+  claim never panics
   claim result.size == tokens.size
 
   // The first word of the heading, and of each subtitle, is always found.

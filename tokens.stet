@@ -29,6 +29,8 @@ pub spec fn is_cut_from(token: Token, plain: [Char]) -> Bool {
 }
 
 pub fn split(plain: [Char]) -> List<Token> {
+  claim never panics
+  claim terminates
   claim covers(result, plain.size)
   claim every token in result { is_cut_from(token, plain) }
 
@@ -70,6 +72,8 @@ pub fn standard(c: Char) -> Char {
 }
 
 fn next_token(chars: [Char], start: Size) -> (Kind, Size) {
+  proved require start < chars.size
+  claim never panics
   claim start < result.1 <= chars.size
 
   c = chars[start]

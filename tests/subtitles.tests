@@ -93,3 +93,8 @@ expect title("'tis the season") == "'Tis the Season"
 
 // A quote with a space on both sides neither opens nor closes.
 expect title(`the sign for " and its uses`) == `The Sign for " and Its Uses`
+
+test "a heading can start with any mark" {
+  mark = each(".", ". ", "... ", ":", "? ", ") ", "--", "— ", "'", "\" ")
+  expect title("{mark}and so on") == "{mark}And So On"
+}
