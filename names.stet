@@ -61,10 +61,6 @@ pub fn Names.of(list: [Str]) -> Names fails Conflict {
 
   var names = Names.empty()
   for at, listed in list {
-    invariant every done in list[..at] {
-      standard_form(done).is_empty() or names.has(standard_form(done))
-    }
-
     invariant every name: List<Char> {
       if names.has(name) {
         any done in list[..at] { standard_form(done) == name }
@@ -132,7 +128,6 @@ fn add_path(edit children: Edges, name: [Char]) -> Size {
 
   var node = 0
   for at, c in name {
-    invariant is_tree(children) and grew(old children, children)
     invariant walk(children, folded(name[..at])) == node
 
     spec before = children
@@ -223,19 +218,8 @@ pub fn matches(names: Names, keys: [List<Char>]) -> List<Match?> {
 
   var found: List<Match?> = List.filled(keys.size, none)
   for first in 0..keys.size {
-    invariant found.size == keys.size
     invariant every at, known in found {
       if known is some(best) { is_real(best, names, keys, at) and best.first < first }
-    }
-
-    invariant every name: List<Char> {
-      every start in 0..first {
-        every end in 0..=keys.size {
-          if names.has(name) and appears(name, keys, start, end) {
-            every at in start..end { beats(found[at], name.size, start) }
-          }
-        }
-      }
     }
 
     (end, name) = longest_name(names, keys, first) else continue
@@ -309,14 +293,6 @@ fn longest_name(names: Names, keys: [List<Char>], first: Size) -> (Size, [Char])
     }
 
     node = next else break
-    prove walk(names.children, joined(keys, first, at + 1)) == node
-    prove every name: List<Char> {
-      if names.has(name) and appears(name, keys, first, at + 1) {
-        names.spellings.get(node) is some(spelling) and spelling.chars == name
-      }
-    }
-
-    prove if longest is some((_, best)) { best.size <= joined(keys, first, at + 1).size }
     if names.spellings.get(node) is some(spelling) {
       proof one_path_to_a_node(names.children, folded(spelling.chars), joined(keys, first, at + 1))
       longest = (at + 1, spelling.chars[..])
@@ -333,7 +309,6 @@ fn follow(children: Edges, start: Size, key: [Char]) -> Size? {
   for at, c in key {
     invariant walk_from(children, start, key[..at]) == node
 
-    proof stays_lost(children, start, key, at + 1)
     node = try children.get((node, c))
   }
 

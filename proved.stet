@@ -52,16 +52,11 @@ pub proof fn listed_name_gets_its_spelling(
 
   findings_are_honored(heading, style, names)
   name_lists.part_of_joined(keys, first, at, end)
-  prove names.has(name)
-  prove every other: List<Char> {
-    if names.has(other) { is_no_rival(other, keys, at, name.size, first) }
-  }
 
   prove name_lists.beats(matches(names, keys)[at], name.size, first)
   if matches(names, keys)[at] is some(best) {
     prove name_lists.is_real(best, names, keys, at)
     prove is_no_rival(best.name, keys, at, name.size, first)
-    prove best.name.size == name.size and best.first == first
     name_lists.same_place_same_name(names, keys, first, name, end, best.name, best.end)
   }
 
@@ -69,18 +64,10 @@ pub proof fn listed_name_gets_its_spelling(
   prove keys[at].size == token.end - token.start
   prove offset + keys[at].size <= name.size
   prove every i in 0..keys[at].size { letters.plain(name[offset + i]) == keys[at][i] }
-  prove every i in 0..keys[at].size {
-    keys[at][i] == tokens.standard(letters.plain(written[token.start + i]))
-  }
 
   spec spelling = spellings(names, all)[at] else []
   prove spellings(names, all)[at] == spelling and spelling.size == keys[at].size
   prove every i in 0..spelling.size { spelling[i] == name[offset + i] }
-  prove every i in token.start..token.end {
-    if letters.plain(spelling[i - token.start]) == letters.plain(written[i]) {
-      recased[i] == spelling[i - token.start]
-    }
-  }
 }
 
 // Wherever `other` covers the token at `at`, it's shorter than `size`, or as long and no earlier

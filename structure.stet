@@ -69,16 +69,6 @@ pub fn places(tokens: [Token], is_named: [Bool]) -> List<Place> {
       }
     }
 
-    invariant every word in 0..at {
-      if is_first_word(tokens, is_named, word) { found[word].start is :certain }
-    }
-
-    invariant every word in 0..tokens.size {
-      if found[word].start is :certain {
-        is_first_word(tokens, is_named, word) or follows_a_quote(tokens, word)
-      }
-    }
-
     if tokens[at].kind is :word | :address {
       found[at] = Place {
         start: next_start,
@@ -121,14 +111,8 @@ fn signs(tokens: [Token], is_named: [Bool]) -> List<Sign> {
   // A lone dash starts a subtitle, but two between the same dividers set off an aside.
   var dashes = List<Size>()
   spec marks = found
-  prove every at, sign in marks {
-    (sign is :divider) == is_free_stop(tokens, is_named, at)
-      and (sign is :dash) == is_free_dash(tokens, is_named, at)
-  }
-
   spec var start = 0
   for at in 0..found.size + 1 {
-    invariant found.size == tokens.size and 0 <= start <= at
     invariant start == 0 or start == tokens.size + 1 or is_free_stop(tokens, is_named, start - 1)
     invariant if at == tokens.size + 1 { start == at }
     invariant every i in start..at { not is_free_stop(tokens, is_named, i) }
@@ -144,6 +128,7 @@ fn signs(tokens: [Token], is_named: [Bool]) -> List<Sign> {
     }
 
     if at == found.size or found[at] is :divider {
+      // `dashes` has each dash since the last divider, so one is alone just if it's the only one.
       prove every i in start..at {
         is_lone_dash(tokens, is_named, i) == (dashes.size == 1 and dashes[0] == i)
       }

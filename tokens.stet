@@ -38,7 +38,6 @@ pub fn split(plain: [Char]) -> List<Token> {
   var tokens = List<Token>(), start = 0, checked_to = 0
   while start < chars.size {
     decreases chars.size - start
-    invariant every token in tokens { is_cut_from(token, plain) }
 
     // Each stretch is looked at once, or a long one would take quadratic time.
     var address_end: Size? = none
@@ -54,7 +53,6 @@ pub fn split(plain: [Char]) -> List<Token> {
       next_token(chars, start)
     }
 
-    prove start < end
     tokens.push(Token { kind, start, end, text: Text.from_chars(chars[start..end]) })
     start = end
   }

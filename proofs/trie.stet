@@ -43,19 +43,7 @@ proof fn walks_on(children: Edges, a: [Char], b: [Char]) {
   claim walk(children, a + b)
     == if walk(children, a) is some(node) { walk_from(children, node, b) } else { none }
 
-  if b.size > 0 {
-    walks_on(children, a, b[..b.size - 1])
-    prove (a + b)[..a.size + b.size - 1] == a + b[..b.size - 1]
-  }
-}
-
-proof fn stays_lost(children: Edges, start: Size, key: [Char], count: Int) {
-  require 0 <= count <= key.size
-  claim if walk_from(children, start, key[..count]) is none {
-    walk_from(children, start, key) is none
-  }
-
-  if count < key.size { stays_lost(children, start, key[..key.size - 1], count) }
+  if b.size > 0 { walks_on(children, a, b[..b.size - 1]) }
 }
 
 // Once some tokens lead out of the trie, no more of them lead back.
@@ -96,6 +84,4 @@ pub proof fn same_place_same_name(
   } else {
     part_of_joined(keys, first, b_end - 1, a_end)
   }
-
-  prove folded(a) == folded(b)
 }
