@@ -19,15 +19,15 @@
 2. Recasing a result, with the same style and names, changes nothing.
 3. A listed name always gets its listed spelling, even at the start.
 4. Otherwise the first word of a heading or subtitle is capitalized, however small it is.
-5. An address comes back exactly as it was written.
+5. An address comes back exactly as it was written, unless all of it is part of a listed name.
 6. A guess between an acronym and shouting is flagged. A long word amid shouting isn't a guess.
 
 ## Other rules
 - A subtitle starts after `:`, `|`, `?`, `!`, a period that ends a sentence, a leading number such
   as `1)`, or a lone dash. Two dashes set off an aside, and start nothing. Nor does a colon or a
   dash between numbers, a semicolon, an ellipsis or a line break.
-- A dash is `—`, a `–` or `-` with a space on both sides, or a `--` with one on both or neither.
-  The space around a heading makes no difference, and hyphens at its start aren't a dash.
+- A dash is `—` or `―`, a `–` or `-` with a space on both sides, or a `--` with one on both or
+  neither. The space around a heading makes no difference, and hyphens at its start aren't a dash.
 - `?` and `!` only start a subtitle before a space or a word, and a period only before a space or a
   closing quote and a space. The period after a single letter, a known abbreviation or a word with
   an inner period (`Ph.D.`) doesn't end a sentence.

@@ -58,12 +58,37 @@ Listing a word as a name settles it.
 These hold for every heading, style and list of names, whenever `recase` returns:
 - Only the case of letters changes.
 - Recasing a result, with the same style and names, gives the same text.
-- Wherever a listed name was found, its letters get the spelling that was found for it, even at the
-  start. Otherwise an address that was found is unchanged, and a word that was found to start the
-  heading or a subtitle gets its first character's capital, if there is one.
+
+`recase` always ends, given the time and memory. It can't panic either, except in the one step that
+fits a name to a word whose accents are part of their letters. That step's index is checked at run
+time.
+
+`Names.of` keeps every entry that isn't blank, and makes none up. It only refuses a list in which
+two entries differ in nothing but case.
+
+The rest start from the words, addresses and marks that the heading was cut into:
+- Wherever those spell a listed name, it's found, and its letters get the listed spelling, even at
+  the start. Where names overlap, that's the longest one, and then the earliest. Nothing else is
+  taken for a name. In a word with an accent that's part of its letter (`é` as one character), the
+  spelling that comes out is only tested.
+- The first word of the heading, and the first after each mark that NOTES.md says starts a subtitle,
+  gets its first character's capital, if there is one, unless it's an address or part of a name. No
+  other word is taken for a first word, except after a quote.
+- An address is unchanged, unless all of it is part of a name.
+- A word in capitals is flagged if it was judged to be short and unknown, or known both ways like
+  `WHO`, or long and unknown with no shouting around it.
 
 ## What's only tested
-Finding the words, names, subtitles, quotations and addresses is only tested, on examples and on
-generated headings. So are the small words and compounds, the choice between acronym and shouting,
-the doubts, the pairing of each letter with its capital, and that `recase` always returns. Indexes
-are checked at run time.
+- **Cutting a heading into words, addresses and marks,** on examples and generated headings. So an
+  address that isn't recognized has no protection from the proofs.
+- **Small words, compounds and quotations,** on examples, and on generated headings against a model
+  that gives each word's case. Lone letters, numbers and initials mostly have examples.
+- **Judging a word in capitals,** and the doubts other than those above, mostly on examples.
+- **Which spaces, hyphens, apostrophes and accents count as the same** in a name. A name is tried
+  around each letter that has two encodings, which also tests the step that could panic. Hangul's
+  syllables are only sampled.
+- **The pairing of each letter with its capital,** for every character in Unicode. For A to Z it's
+  proved.
+
+The proofs take the word lists in vocabulary.stet as they are, such as the abbreviations whose
+period ends no sentence. Those were written by hand, and only some of their words are tested.
