@@ -75,3 +75,9 @@ expect title("friend(s)/family") == "Friend(s)/Family"
 expect title("“friends”/family") == "“Friends”/Family"
 expect title("top 10/best buys") == "Top 10/Best Buys"
 expect sentence("@A'S Year") == "@A's year"
+
+// An address doesn't stop at the punctuation inside it.
+expect title("calling /users/:id/posts") == "Calling /users/:id/posts"
+expect title("editing /app/[slug]/page now") == "Editing /app/[slug]/page Now"
+expect title("the bug in src/main.rs:12") == "The Bug in src/main.rs:12"
+expect title("see page.php?id=the now") == "See page.php?id=the Now"
