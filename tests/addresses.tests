@@ -1,4 +1,6 @@
-import ./helpers { sentence, title }
+import headline { Style }
+import ./generated { Part, pick, words, write }
+import ./helpers { sentence, styled, title }
 
 test "an address is left as it was written" {
   address = each(
@@ -81,3 +83,33 @@ expect title("calling /users/:id/posts") == "Calling /users/:id/posts"
 expect title("editing /app/[slug]/page now") == "Editing /app/[slug]/page Now"
 expect title("the bug in src/main.rs:12") == "The Bug in src/main.rs:12"
 expect title("see page.php?id=the now") == "See page.php?id=the Now"
+
+// What can come between the words in the rest of an address.
+const inner_marks: List<Text> = [
+  "/", "/:", ":", ",", ";", "(", ")/", "/[", "]/", "--", "-", "?", "#", "=", "&", "!", "@", ".",
+]
+
+test "every kind of address that can go on is left alone to its end" (
+  rest: List<Part>,
+  style: Style,
+) {
+  start = each(
+    "https://a.example/b",
+    "example.com/b",
+    "/b",
+    "/:b",
+    "./[b",
+    "../b",
+    "~/b",
+    "c:\\b",
+    "docs/index.html#b",
+    "page.php?b",
+    "src/main.rs:12",
+  )
+  address = start
+    + rest
+      .map(part => pick(inner_marks, part.gap) + write(pick(words, part.word), part.writing))
+      .join("")
+    + "/end"
+  expect styled("see {address}, now", style).contains(" {address}, ")
+}
