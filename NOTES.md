@@ -48,6 +48,8 @@
   word.
 - An address is a URL, an e-mail address, a `@handle`, a `#tag`, a path that starts with `/`, `./`,
   `../` or `~/` or has a backslash, or a name that ends in a well-known domain or file extension.
+  A URL, a path, or such a name with more after it (`main.rs:12`, `index.html#top`), runs to the
+  next space, double quote, backtick, angle bracket, `|` or `—`, less the punctuation at its end.
 - A name matches whole words, with or without an ending such as `'s`, so a plural needs its own
   entry. The kind of apostrophe, hyphen or space doesn't matter, nor does how an accent is encoded.
   Punctuation that's part of a listed name starts no subtitle.

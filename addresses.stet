@@ -19,14 +19,15 @@ pub fn stretch_at(chars: [Char], start: Size) -> Stretch {
   var end = start
   while end < chars.size and not is_separator(chars, end) { end += 1 }
 
-  if is_link(Text.from_chars(chars[start..end])) {
-    // A link's path and query can hold commas, brackets and the like.
+  // A path or a query can hold commas, brackets and the like.
+  head = Text.from_chars(chars[start..end])
+  has_link = is_link(head)
+  if has_link or is_path(head) {
     while end < chars.size and not ends_link(chars[end]) { end += 1 }
-    return Stretch { end: start + trimmed_size(chars[start..end]), is_address: true }
   }
 
   address_end = start + trimmed_size(chars[start..end])
-  is_address = is_other_address(Text.from_chars(chars[start..address_end]))
+  is_address = has_link or is_other_address(Text.from_chars(chars[start..address_end]))
   Stretch { end: if is_address { address_end } else { end }, is_address }
 }
 
@@ -67,20 +68,30 @@ fn trimmed_size(chars: [Char]) -> Size {
 
 fn is_link(text: Str) -> Bool {
   if text.contains("://") or text.starts_with("www.") or text.starts_with("mailto:") { return true }
-  host_end = text.find_in(after_host) else return false
-  has_suffix(text[..host_end], vocabulary.top_level_domains) and host_end + 1 < text.size
+  goes_on(text, after_host, vocabulary.top_level_domains)
+    or goes_on(text, after_file, vocabulary.file_extensions)
 }
 
 const after_host = ascii_set("/:?#")
+const after_file = ascii_set(":?#")
+
+// Returns true if `text` has a name with one of `suffixes`, then one of `marks`, and then more.
+fn goes_on(text: Str, marks: AsciiSet, suffixes: Set<Text>) -> Bool {
+  name_end = text.find_in(marks) else return false
+  has_suffix(text[..name_end], suffixes) and name_end + 1 < text.size
+}
+
+fn is_path(text: Str) -> Bool {
+  text.has('\\') or ["/", "~/", "./", "../"].any(lead => text.starts_with(lead))
+}
 
 fn is_other_address(text: Str) -> Bool {
   if not text.chars.any(c => unicode.is_letter(c)) { return false }
   (user, host) = text.cut_last('@')
   is_email_or_handle = host is some(name) and (user.is_empty() or name.has('.'))
-  is_path = text.has('\\') or ["/", "~/", "./", "../"].any(lead => text.starts_with(lead))
 
   is_email_or_handle
-    or is_path
+    or is_path(text)
     or text.starts_with("#")
     or has_suffix(text.trim_suffix("/"), vocabulary.top_level_domains)
     or has_suffix(text, vocabulary.file_extensions)
