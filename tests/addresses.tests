@@ -113,3 +113,8 @@ test "every kind of address that can go on is left alone to its end" (
     + "/end"
   expect styled("see {address}, now", style).contains(" {address}, ")
 }
+
+// An address can come straight after a word's punctuation.
+expect title("the post-#metoo era") == "The Post-#metoo Era"
+expect title("thanks to @ann/@bob") == "Thanks to @ann/@bob"
+expect title("set prefix=/usr/local first") == "Set Prefix=/usr/local First"
