@@ -118,3 +118,10 @@ test "every kind of address that can go on is left alone to its end" (
 expect title("the post-#metoo era") == "The Post-#metoo Era"
 expect title("thanks to @ann/@bob") == "Thanks to @ann/@bob"
 expect title("set prefix=/usr/local first") == "Set Prefix=/usr/local First"
+
+test "a handle or a tag is left alone after any mark" (before: Part, style: Style) {
+  mark = each("!\"$%&'()*+,-./:;<=>?[]^`|~–—…“”".char_list())
+  address = each("@aNN-lee", "#meTOO-era")
+  lead = each("", "@", "#") + write(pick(words, before.word), before.writing)
+  expect styled("see {lead}{mark}{address} now", style).contains(address)
+}
