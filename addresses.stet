@@ -14,7 +14,9 @@ pub fn stretch_at(chars: [Char], start: Size) -> Stretch {
   claim never panics
   claim if result.is_address { start < result.end <= chars.size }
 
-  if not can_start(chars, start) { return Stretch { end: start, is_address: false } }
+  if not is_alphanumeric(chars[start]) and not has_lead(chars, start) {
+    return Stretch { end: start, is_address: false }
+  }
 
   var end = start
   while end < chars.size and not is_separator(chars, end) { end += 1 }
@@ -28,15 +30,31 @@ pub fn stretch_at(chars: [Char], start: Size) -> Stretch {
 
   address_end = start + trimmed_size(chars[start..end])
   is_address = has_link or is_other_address(Text.from_chars(chars[start..address_end]))
-  Stretch { end: if is_address { address_end } else { end }, is_address }
+  if is_address { return Stretch { end: address_end, is_address } }
+  Stretch { end: inner_start(chars, start, end) else end, is_address }
 }
 
-fn can_start(chars: [Char], at: Size) -> Bool {
-  if is_alphanumeric(chars[at]) { return true }
-  is_after_word = at > 0 and (is_alphanumeric(chars[at - 1]) or chars[at - 1] is ')' | '”')
+// Returns where an address may start inside a stretch that isn't one, as in "post-#metoo" and
+// "prefix=/usr". A slash after any other mark joins words, as in "C++/CLI".
+fn inner_start(chars: [Char], start: Size, end: Size) -> Size? {
+  proved require start <= end <= chars.size
+
+  // Without a letter there's no address, and trying each mark would take quadratic time.
+  if not chars[start..end].any(c => unicode.is_letter(c)) { return none }
+  for at in start + 1..end {
+    if (chars[at] is '@' | '#' or chars[at - 1] == '=') and has_lead(chars, at) { return at }
+  }
+
+  none
+}
+
+// Returns true if the marks that begin a handle, a tag or a path are at `at`.
+fn has_lead(chars: [Char], at: Size) -> Bool {
+  before = chars.get(at - 1) else ' '
+  if is_alphanumeric(before) { return false }
+  if chars[at] is '@' | '#' { return true }
   ahead = Text.from_chars(chars[at..].first_items(3))
-  not is_after_word
-    and ["@", "#", "/", "\\", "~/", "./", "../"].any(lead => ahead.starts_with(lead))
+  ["/", "\\", "~/", "./", "../"].any(lead => ahead.starts_with(lead)) and before is not ')' | '”'
 }
 
 fn is_separator(chars: [Char], at: Size) -> Bool {
@@ -87,10 +105,11 @@ fn is_path(text: Str) -> Bool {
 
 fn is_other_address(text: Str) -> Bool {
   if not text.chars.any(c => unicode.is_letter(c)) { return false }
-  (user, host) = text.cut_last('@')
-  is_email_or_handle = host is some(name) and (user.is_empty() or name.has('.'))
+  (_, host) = text.cut_last('@')
+  is_email = host is some(name) and name.has('.')
 
-  is_email_or_handle
+  is_email
+    or text.starts_with("@")
     or is_path(text)
     or text.starts_with("#")
     or has_suffix(text.trim_suffix("/"), vocabulary.top_level_domains)
