@@ -40,3 +40,8 @@ test "the last word is capitalized unless the style says not to" {
 }
 
 expect sentence("ʻokina use") == "ʻOkina use"
+
+// A word isn't cut at an unusual apostrophe, or at the stars that hide its letters.
+expect title("don´t stop in Hawai‘i") == "Don´t Stop in Hawai‘i"
+expect title("the iphone®'s year", ["iPhone"]) == "The iPhone®'s Year"
+expect title("not giving a f*ck") == "Not Giving a F*ck"
