@@ -45,3 +45,11 @@ expect sentence("ʻokina use") == "ʻOkina use"
 expect title("don´t stop in Hawai‘i") == "Don´t Stop in Hawai‘i"
 expect title("the iphone®'s year", ["iPhone"]) == "The iPhone®'s Year"
 expect title("not giving a f*ck") == "Not Giving a F*ck"
+
+test "a word has one capital, whatever marks are inside it" {
+  apostrophe = each("'", "’", "‘", "ʼ", "´", "′")
+  word = each("Don't", "Dog's", "O'clock", "“Dog”'s", "[Dog]'s", "*Dog*'s", "Dog™'s", "Sh**ty")
+  wanted = "See {word.replace("'", apostrophe)} Now"
+  expect title(wanted.lower_ascii()) == wanted
+  expect title("at mcdonald{apostrophe}s", ["McDonald's"]) == "At McDonald{apostrophe}s"
+}
