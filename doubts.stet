@@ -5,6 +5,7 @@ import ./letters
 import ./plan { Piece, Word, covers }
 import ./shouting { Verdict }
 import ./style { Case }
+import ./tokens
 
 pub table Reason      | message: Str {
   kept_as_acronym     | "kept as an acronym, but may be shouting"
@@ -108,7 +109,7 @@ fn about_capitals(word: Word, verdict: Verdict, change: Change) -> Reason? {
       :common | :acronym => none
       :twin | :short => guess
       :unpronounceable => if verdict.is_amid_shouting { guess } else { none }
-      :long if change.written.any(c => c is '\'' | '’') => :possible_name  // O'BRIEN
+      :long if change.written.any(c => tokens.standard(c) == '\'') => :possible_name  // O'BRIEN
       :long => if verdict.is_amid_shouting { none } else { guess }
     }
   }

@@ -63,7 +63,7 @@ pub fn split(plain: [Char]) -> List<Token> {
 // Returns one character for all the ways to type an apostrophe, a hyphen or a space.
 pub fn standard(c: Char) -> Char {
   match c {
-    '’' | 'ʼ' => '\''
+    '’' | '‘' | 'ʼ' | '´' | '\u{1ffd}' | '′' => '\''
     '\u{2010}' | '\u{2011}' => '-'
     else => if c.is_space() { ' ' } else { c }
   }
@@ -89,6 +89,7 @@ fn word_end(chars: [Char], start: Size) -> Size {
   while joins_word(chars, start, end) {
     decreases chars.size - end
 
+    if chars[end] == '*' { end = run_end(chars, end, c => c == '*') - 1 }
     end = run_end(chars, end, continues_word)
   }
 
@@ -96,12 +97,14 @@ fn word_end(chars: [Char], start: Size) -> Size {
 }
 
 // Returns true if the punctuation at `at` is inside the word that begins at `start`, as in
-// "o'clock", "u.s", "max_size" and "at&t", but not "rock&roll".
+// "o'clock", "u.s", "max_size", "d**n" and "at&t", but not "rock&roll".
 fn joins_word(chars: [Char], start: Size, at: Size) -> Bool {
-  if at + 1 >= chars.size or not starts_word(chars[at + 1]) { return false }
+  if at >= chars.size { return false }
+  next = if chars[at] == '*' { run_end(chars, at, c => c == '*') } else { at + 1 }
+  if next >= chars.size or not starts_word(chars[next]) { return false }
   match chars[at] {
     '\'' => ending_end(chars, at) is none
-    '.' | '_' => true
+    '.' | '_' | '*' => true
     '&' => at - start <= 2
     else => false
   }
@@ -110,15 +113,19 @@ fn joins_word(chars: [Char], start: Size, at: Size) -> Bool {
 fn ending_end(chars: [Char], start: Size) -> Size? {
   if start == 0 or chars[start] is not '\'' | '(' { return none }
 
-  // A name or an address may stop with a mark, as in "Yahoo!'s".
-  before = chars[start - 1]
-  if not continues_word(before) and before is not '.' | '!' | '+' | '#' | ')' | '/' { return none }
-
   ahead = Text.from_chars(chars[start..].first_items(longest_ending))
   ending = try endings.first_where(known => ahead.starts_with(known))
   end = start + ending.size
-  if end < chars.size and continues_word(chars[end]) { none } else { end }
+  if end < chars.size and continues_word(chars[end]) { return none }
+  if follows_word(chars[..start]) { end } else { none }
 }
+
+// Marks may come between a word and its ending, as in "Yahoo!'s" and "“Jaws”'s".
+fn follows_word(before: [Char]) -> Bool {
+  before.last_where(c => continues_word(c) or parts_words(c)) is some(c) and continues_word(c)
+}
+
+fn parts_words(c: Char) -> Bool { c is ' ' | '(' | '[' | ',' | ';' | ':' | '-' | '–' | '—' }
 
 // Returns the end of the run that has the character at `start`, and those after it that `belong`.
 fn run_end(chars: [Char], start: Size, belong: fn(Char) -> Bool) -> Size {
