@@ -98,3 +98,8 @@ test "a heading can start with any mark" {
   mark = each(".", ". ", "... ", ":", "? ", ") ", "--", "— ", "'", "\" ")
   expect title("{mark}and so on") == "{mark}And So On"
 }
+
+// An ellipsis may have spaces in it.
+expect title("wait . . . and see") == "Wait . . . and See"
+expect sentence("wait. . . and see") == "Wait. . . and see"
+expect sentence("the end. ...and more. .env too") == "The end. ...And more. .Env too"
