@@ -65,9 +65,16 @@ spec fn has_stop(tokens: [Token], at: Int) -> Bool {
 
   has_mark(tokens, at, '.')
     and at > 0
-    and not has_mark(tokens, at - 1, '.')
+    and not has_ellipsis(tokens, at)
     and not has_abbreviation(tokens, at - 1)
     and (has_gap(tokens, at + 1) or (has_quote(tokens, at + 1) and has_gap(tokens, at + 2)))
+}
+
+// The period at `at` follows another, or has one that stands alone a space after it.
+spec fn has_ellipsis(tokens: [Token], at: Int) -> Bool {
+  has_mark(tokens, at - 1, '.')
+    or (has_gap(tokens, at - 1) and has_mark(tokens, at - 2, '.'))
+    or (has_gap(tokens, at + 1) and has_mark(tokens, at + 2, '.') and has_gap(tokens, at + 3))
 }
 
 // Of a run of marks such as "--", only the last is a dash.
