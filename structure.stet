@@ -169,6 +169,14 @@ fn ends_sentence(tokens: [Token], period: Size) -> Bool {
   if period == 0 or mark_at(tokens, period - 1) == '.' { return false }
   if is_abbreviation(tokens[period - 1]) { return false }
 
+  // An ellipsis may have spaces in it, as in ". . .".
+  if is_space(tokens, period - 1) and mark_at(tokens, period - 2) == '.' { return false }
+  if is_space(tokens, period + 1)
+      and mark_at(tokens, period + 2) == '.'
+      and is_space(tokens, period + 3) {
+    return false
+  }
+
   is_quoted = mark_at(tokens, period + 1) is some(mark) and is_quote(mark)
   is_space(tokens, if is_quoted { period + 2 } else { period + 1 })
 }
