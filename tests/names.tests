@@ -101,3 +101,5 @@ test "a list can come straight from the lines of a file" {
 
 expect "{Conflict { first: "eBay", second: "Ebay" }}"
   == "the names eBay and Ebay differ only in case"
+
+expect title(`the "iphone"/ipad line`, ["iPhone", "iPad"]) == `The "iPhone"/iPad Line`
