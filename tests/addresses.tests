@@ -125,3 +125,11 @@ test "a handle or a tag is left alone after any mark" (before: Part, style: Styl
   lead = each("", "@", "#") + write(pick(words, before.word), before.writing)
   expect styled("see {lead}{mark}{address} now", style).contains(address)
 }
+
+test "a slash joins words after quotes or brackets, and starts a path inside them" {
+  pair = each("()", "[]", "\"\"", "''", "``", "“”", "‘’", "«»", "»«", "‹›")
+  (open, close) = (pair.char_list()[0], pair.char_list()[1])
+  word = each("cats", "cats?", "c++", "cafe\u{301}")
+  expect title("on {open}{word}{close}/ipad apps", ["iPad"]).ends_with("/iPad Apps")
+  expect title("on {open}/ipad{close} apps", ["iPad"]) == "On {open}/ipad{close} Apps"
+}
