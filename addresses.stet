@@ -50,11 +50,19 @@ fn inner_start(chars: [Char], start: Size, end: Size) -> Size? {
 
 // Returns true if the marks that begin a handle, a tag or a path are at `at`.
 fn has_lead(chars: [Char], at: Size) -> Bool {
-  before = chars.get(at - 1) else ' '
-  if is_alphanumeric(before) { return false }
+  if is_alphanumeric(chars.get(at - 1) else ' ') { return false }
   if chars[at] is '@' | '#' { return true }
   ahead = Text.from_chars(chars[at..].first_items(3))
-  ["/", "\\", "~/", "./", "../"].any(lead => ahead.starts_with(lead)) and before is not ')' | '”'
+  ["/", "\\", "~/", "./", "../"].any(lead => ahead.starts_with(lead))
+    and not closes_phrase(chars, at - 1)
+}
+
+// The same quote may open or close, so this goes by what's before it.
+fn closes_phrase(chars: [Char], at: Int) -> Bool {
+  mark = chars.get(at) else return false
+  if mark is not '"' | '«' | '»' | '`' { return mark is ')' | ']' | '”' }
+  before = chars.get(at - 1) else return false
+  is_alphanumeric(before) or letters.is_accent(before) or before is '.' | '?' | '!' | '+' | '#'
 }
 
 fn is_separator(chars: [Char], at: Size) -> Bool {
