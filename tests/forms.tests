@@ -45,3 +45,9 @@ expect title("Their Plan—A Lie—Failed") == "Their Plan—a Lie—Failed"
 
 // The article is lowered in sentence case, whatever the style's small words are.
 expect styled("Build A Boat", Style { case: :sentence, small_words: [] }) == "Build a boat"
+
+expect title("Getting From A To B") == "Getting From A to B"
+expect title("A Q & A With Ann") == "A Q & A With Ann"
+expect sentence("She Got An A In Math") == "She got an A in math"
+expect title("Make A To-Do List") == "Make a To-Do List"
+expect title("You And I And A Dog") == "You and I and a Dog"
