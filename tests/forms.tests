@@ -51,3 +51,16 @@ expect title("A Q & A With Ann") == "A Q & A With Ann"
 expect sentence("She Got An A In Math") == "She got an A in math"
 expect title("Make A To-Do List") == "Make a To-Do List"
 expect title("You And I And A Dog") == "You and I and a Dog"
+
+test "a capital A stays, and is flagged, where no article could stand" (style: Style) {
+  before = each("the", "an", "Q and", "M &", "B or", "B vs.", "see")
+  after = if before == "see" {
+    each("to Z", "and B", "& E", "vs. B", "is best", "in math")
+  } else {
+    "today"
+  }
+
+  recased = headline.recase("now {before} A {after}", style)
+  expect recased.text.contains(" A ")
+  if style.case is :sentence { expect recased.doubts.any(doubt => doubt.word == "A") }
+}
