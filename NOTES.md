@@ -46,7 +46,9 @@
 - `I` is always a capital. Another lone letter never loses its capital, unless it's `a` or one of
   the style's small words other than `v`. Even those keep it after a noun such as `Vitamin` or
   `Plan`, straight before punctuation (`A's`, `A*`), at either end of a compound, and as the last
-  word.
+  word. They also keep it where no article could stand: `an A`, `A to Z`, `Q & A`.
+- An apostrophe before `n`, `em`, `til`, `tis`, `twas` or `bout` stands for lost letters, so the word
+  is lowercase (`Rock 'n' Roll`) unless it's a first word. That overrides the rule above.
 - An address is a URL, an e-mail address, a `@handle`, a `#tag`, a path that starts with `/`, `./`,
   `../` or `~/` or has a backslash, or a name that ends in a well-known domain or file extension.
   A URL, a path, or such a name with more after it (`main.rs:12`, `index.html#top`), runs to the

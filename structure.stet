@@ -183,8 +183,7 @@ fn ends_sentence(tokens: [Token], period: Size) -> Bool {
 
 fn is_abbreviation(token: Token) -> Bool {
   if token.kind is not :word or starts_with_digit(token) { return false }
-  is_one_letter = token.text.char_list().count(c => not letters.is_accent(c)) == 1
-  is_one_letter or token.text.has('.') or vocabulary.abbreviations.has(token.text)
+  is_one_letter(token) or token.text.has('.') or vocabulary.abbreviations.has(token.text)
 }
 
 // A dash of several marks, such as "--", is found at its last one.
@@ -259,10 +258,38 @@ fn is_clipped(tokens: [Token], at: Size) -> Bool {
 
 // An article has a space after it, or a hyphen, as in "Rent-a-Car".
 fn suits_label(tokens: [Token], at: Size) -> Bool {
+  proved require at < tokens.size
+
   is_before_punctuation = tokens.get(at + 1)?.kind is some(:mark(_) | :ending)
   if is_before_punctuation and not is_hyphen(tokens, at + 1) { return true }
-  noun = tokens.get(at - 2) else return false
-  is_space(tokens, at - 1) and vocabulary.labeled_nouns.has(noun.text)
+  if not is_one_letter(tokens[at]) { return false }
+
+  next = at + 2
+  if is_space(tokens, at + 1)
+      and is_among(tokens, next, vocabulary.never_after_article)
+      and not is_hyphen(tokens, next + 1) {
+    return true
+  }
+
+  is_space(tokens, at - 1)
+    and (is_among(tokens, at - 2, vocabulary.before_label) or follows_paired_letter(tokens, at))
+}
+
+// This is true of the A in "Q and A" and "B vs. A", but not in "You and I and a Dog".
+fn follows_paired_letter(tokens: [Token], at: Size) -> Bool {
+  link = if mark_at(tokens, at - 2) == '.' { at - 3 } else { at - 2 }
+  partner = tokens.get(link - 2) else return false
+  is_among(tokens, link, vocabulary.letter_links) and is_one_letter(partner) and partner.text != "i"
+}
+
+fn is_among(tokens: [Token], at: Int, words: Set<Text>) -> Bool {
+  tokens.get(at) is some(token) and words.has(token.text)
+}
+
+fn is_one_letter(token: Token) -> Bool {
+  token.kind is :word
+    and not starts_with_digit(token)
+    and token.text.char_list().count(c => not letters.is_accent(c)) == 1
 }
 
 fn is_quote(mark: Char) -> Bool {

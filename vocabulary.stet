@@ -17,10 +17,18 @@ pub const lowercase_initials: Set<Text> = words("a.k.a a.m e.g i.e p.m")
 pub const number_endings: Set<Text> = words("nd rd s st th")
 
 // An "a" after one of these may be a label, as in "Vitamin A", and not the article.
-pub const labeled_nouns: Set<Text> = words("""
-  annex appendix category class exhibit figure grade group hepatitis influenza model option part
-  phase plan section serie series side table team type vitamin
+pub const before_label: Set<Text> = words("""
+  an annex appendix category class exhibit figure grade group hepatitis influenza model option part
+  phase plan section serie series side table team the type vitamin
   """)
+
+// So may an "a" before one of these, as in "From A to Z".
+pub const never_after_article: Set<Text> = words("""
+  & and are at but by for from in is nor of on or than to versus vs was with
+  """)
+
+// These join two lone letters, as in "Q and A".
+pub const letter_links: Set<Text> = words("& and or v vs")
 
 // Those that are also common words, such as "in" and "it", are left out. After a period they are
 // as likely to show a missing space.
