@@ -103,3 +103,11 @@ test "a heading can start with any mark" {
 expect title("wait . . . and see") == "Wait . . . and See"
 expect sentence("wait. . . and see") == "Wait. . . and see"
 expect sentence("the end. ...and more. .env too") == "The end. ...And more. .Env too"
+
+// A heading may be numbered with a letter, or in brackets.
+expect title("I. The Beginning") == "I. The Beginning"
+expect sentence("V. Results") == "V. Results"
+expect title("(1) the start") == "(1) The Start"
+expect sentence("E. coli is back") == "E. coli is back"
+expect title("R. v. smith and Q. and more") == "R. v. Smith and Q. and More"
+expect title("v2.1 of the app") == "V2.1 of the App"
