@@ -111,3 +111,11 @@ expect title("(1) the start") == "(1) The Start"
 expect sentence("E. coli is back") == "E. coli is back"
 expect title("R. v. smith and Q. and more") == "R. v. Smith and Q. and More"
 expect title("v2.1 of the app") == "V2.1 of the App"
+
+test "however a heading is numbered, its text keeps its capital" {
+  (open, close) = each(("", "."), ("", ")"), ("(", ")"), ("[", "]"))
+  number = each("1", "12", "2.1", "I", "IV", "X", "A", "B", "A.1")
+  label = each("{open}{number}{close}", "A.1", "2.1")
+  expect title("{label} the start") == "{label} The Start"
+  expect sentence("{label} The Start") == "{label} The start"
+}
