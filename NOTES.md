@@ -39,7 +39,8 @@
   middle: `Built-In`, `On-Site`, `State-of-the-Art`.
 - A word with a digit, an underscore or an inner period (`mp3`, `4K`, `max_size`, `Ph.D.`) stays as
   written, apart from a capital at the start. Ordinals and decades are lowercase (`21st`, `1990s`).
-  After a leading `2.1`, the next word is treated like the start of a quotation.
+  After a leading `2.1`, `A.1`, `I.`, `a)` or `(1)`, the next word is treated like the start of a
+  quotation.
 - `’`, `‘`, `ʼ`, `´` and `′` count as apostrophes. Stars between letters are part of the word.
 - Single letters joined by periods or `&` are capitals (`U.S.`, `Q&A`), except for `e.g.`, `i.e.`,
   `a.m.`, `p.m.` and `a.k.a.`

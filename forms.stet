@@ -70,7 +70,7 @@ fn is_common_plural(word: Str) -> Bool {
 }
 
 // Roman numerals from L up are left out, since they spell words such as "mix".
-fn is_numeral(word: Str) -> Bool {
+pub fn is_numeral(word: Str) -> Bool {
   units = word[word.skip(0, "x")..]
   ["", "i", "ii", "iii", "iv", "v", "vi", "vii", "viii", "ix"].any(known => units == known)
 }

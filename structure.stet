@@ -3,13 +3,14 @@
 part proofs/subtitle_marks
 
 import unicode
+import ./forms
 import ./letters
 import ./tokens { Token }
 import ./vocabulary
 
 // The heading, a subtitle and reported speech have a `certain` start. Another quotation has a
 // `possible` one, since it may be the name of a work or only a phrase. So does the word after a
-// leading "2.1", which may number a section or be an amount.
+// leading "2.1" or "E.", which may number a section, or be an amount or an initial.
 pub type Start = no | possible | certain
 
 pub data Place {
@@ -78,8 +79,7 @@ pub fn places(tokens: [Token], is_named: [Bool]) -> List<Place> {
         suits_label: suits_label(tokens, at),
       }
 
-      is_numbering = is_leading_number(tokens, at) and tokens[at].text.has('.')
-      next_start = if is_numbering and is_space(tokens, at + 1) { :possible } else { :no }
+      next_start = if may_number_heading(tokens, at) { :possible } else { :no }
       last_word = at
       spec last = at
     }
@@ -294,6 +294,25 @@ fn is_one_letter(token: Token) -> Bool {
 
 fn is_quote(mark: Char) -> Bool {
   mark is '"' | '\'' | '“' | '”' | '„' | '‘' | '‚' | '«' | '»' | '‹' | '›'
+}
+
+// This is true of a leading "2.1", "A.1", "I." or "(a)", but not of the Q in "Q. and A.".
+fn may_number_heading(tokens: [Token], at: Size) -> Bool {
+  proved require at < tokens.size
+
+  is_bracketed = is_first(tokens, at - 1) and mark_at(tokens, at - 1) is some('(' | '[')
+  if not is_first(tokens, at) and not is_bracketed { return false }
+
+  label = tokens[at]
+  (head, tail) = label.text.cut('.')
+  is_section = tail is some(rest)
+    and (starts_with_digit(label) or (head.size == 1 and rest.chars.any(c => unicode.is_digit(c))))
+  if is_space(tokens, at + 1) { return is_section and not is_bracketed }
+
+  (is_section or starts_with_digit(label) or is_one_letter(label) or forms.is_numeral(label.text))
+    and mark_at(tokens, at + 1) is some('.' | ')' | ']')
+    and is_space(tokens, at + 2)
+    and not is_among(tokens, at + 3, vocabulary.letter_links)
 }
 
 fn is_leading_number(tokens: [Token], at: Int) -> Bool {
