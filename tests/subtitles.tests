@@ -119,3 +119,8 @@ test "however a heading is numbered, its text keeps its capital" {
   expect title("{label} the start") == "{label} The Start"
   expect sentence("{label} The Start") == "{label} The start"
 }
+
+expect title("notes on ‘“the road” again’") == "Notes on ‘“The Road” Again’"
+expect title(`on 'reading "dune"', and more`) == `On 'Reading "Dune"', and More`
+expect title(`notes on *"the road"* again`) == `Notes on *"The Road"* Again`
+expect title(`on "pre-", and more`) == `On "Pre-", and More`
