@@ -124,3 +124,11 @@ expect title("notes on ‘“the road” again’") == "Notes on ‘“The Road�
 expect title(`on 'reading "dune"', and more`) == `On 'Reading "Dune"', and More`
 expect title(`notes on *"the road"* again`) == `Notes on *"The Road"* Again`
 expect title(`on "pre-", and more`) == `On "Pre-", and More`
+
+test "marks around a quotation change no word's case" {
+  (open, close) = each(("\"", "\""), ("“", "”"), ("'", "'"), ("‘", "’"), ("«", "»"))
+  (left, right) = each(("\"", "\""), ("“", "”"), ("‘", "’"), ("«", "»"), ("**", "**"), ("_", "_"))
+  after = each("", ",", ";")
+  wanted = "Notes on {left}{open}The Way In{close}{right}{after} and More"
+  expect title(wanted.lower_ascii()) == wanted
+}
