@@ -233,23 +233,41 @@ fn is_between_numbers(tokens: [Token], at: Size) -> Bool {
 }
 
 // Languages and keyboards disagree on which quote opens, so this goes by what's beside it.
+// Quotes that are side by side, even with the stars of emphasis, open or close together, and the
+// first of them has the sign.
 fn quote_sign(tokens: [Token], at: Size) -> Sign {
-  is_after_gap = is_first(tokens, at)
-    or is_space(tokens, at - 1)
-    or mark_at(tokens, at - 1) is some('(' | '[' | ':' | '—' | '–' | '-' | '"' | '“')
-  if not is_after_gap { return :closing_quote }
-  if is_space(tokens, at + 1) or is_clipped(tokens, at + 1) { return :nothing }
+  proved require at < tokens.size
 
-  is_speech = is_space(tokens, at - 1)
-    and mark_at(tokens, at - 2) == ','
-    and not follows_quote(tokens, at - 2)
+  before = tokens[..at].find_last_where(token => not is_emphasis(token)) else -1
+  if has_quote_at(tokens, before) { return :nothing }
+  is_after_gap = is_first(tokens, before + 1)
+    or is_space(tokens, before)
+    or mark_at(tokens, before) is some('(' | '[' | ':' | '—' | '–' | '-')
+  if not is_after_gap { return :closing_quote }
+
+  var after = at + 1
+  while after < tokens.size and (is_emphasis(tokens[after]) or has_quote_at(tokens, after)) {
+    after += 1
+  }
+
+  if is_space(tokens, after)
+      or mark_at(tokens, after) is some(',' | ';' | ')')
+      or is_clipped(tokens, at + 1) {
+    return :nothing
+  }
+
+  // A comma after a quotation is more likely to be in a list of them than to introduce speech.
+  is_speech = is_space(tokens, before)
+    and mark_at(tokens, before - 1) == ','
+    and not has_quote_at(tokens, before - 2)
   :opening_quote(if is_speech { :certain } else { :possible })
 }
 
-// A comma after a quotation is more likely to be in a list of them than to introduce speech.
-fn follows_quote(tokens: [Token], comma: Int) -> Bool {
-  mark_at(tokens, comma - 1) is some(mark) and is_quote(mark)
+fn has_quote_at(tokens: [Token], at: Int) -> Bool {
+  mark_at(tokens, at) is some(mark) and is_quote(mark)
 }
+
+fn is_emphasis(token: Token) -> Bool { token.kind is :mark('*' | '_') }
 
 fn is_clipped(tokens: [Token], at: Size) -> Bool {
   word = tokens.get(at) else return false
