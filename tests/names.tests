@@ -106,3 +106,13 @@ expect title(`the "iphone"/ipad line`, ["iPhone", "iPad"]) == `The "iPhone"/iPad
 
 expect sentence("To Ams\u{ad}ter\u{ad}dam", ["Amsterdam"]) == "To Ams\u{ad}ter\u{ad}dam"
 expect sentence("on be\u{ad}yoncé", ["BeYoncÉ"]) == "On Be\u{ad}YoncÉ"
+
+test "a character that can't be seen hides no name, in the heading or in the list" {
+  unseen = each("\u{ad}", "\u{200c}", "\u{200d}", "\u{2060}\u{ad}")
+  name = each("iPhone", "van Gogh", "Coca-Cola", "McDonald's", "BeYoncÉ", "Ce\u{301}cile B")
+  chars = name.char_list()
+  at = each(1..chars.size - 1)
+  marked = Text.from_chars(chars[..at]) + unseen + Text.from_chars(chars[at..])
+  expect sentence("on {unicode.lower(marked)} now", [name]) == "On {marked} now"
+  expect sentence("on {unicode.lower(name)} now", [marked]) == "On {name} now"
+}
