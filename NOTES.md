@@ -56,7 +56,8 @@
   next space, double quote, backtick, angle bracket, `|` or `—`, less the punctuation at its end.
 - A name matches whole words, with or without an ending such as `'s`, so a plural needs its own
   entry. The kind of apostrophe, hyphen or space doesn't matter, nor does how an accent is encoded.
-  Punctuation that's part of a listed name starts no subtitle.
+  Soft hyphens and invisible joiners are ignored. Punctuation that's part of a listed name starts
+  no subtitle.
 - An all-capital word keeps its capitals if it's a familiar acronym, a Roman numeral in I, V and X,
   has no vowel, or is short and can't start an English word (`FBI`). It loses them if it's a common
   word, a small word or longer than five letters. Any other, and any that's known to go both ways

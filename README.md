@@ -69,8 +69,8 @@ two entries differ in nothing but case.
 The rest start from the words, addresses and marks that the heading was cut into:
 - Wherever those spell a listed name, it's found, and its letters get the listed spelling, even at
   the start. Where names overlap, that's the longest one, and then the earliest. Nothing else is
-  taken for a name. In a word with an accent that's part of its letter (`é` as one character), the
-  spelling that comes out is only tested.
+  taken for a name. In a word with an accent that's part of its letter (`é` as one character), or
+  with an invisible character such as a soft hyphen, the spelling that comes out is only tested.
 - The first word of the heading, and the first after each mark that NOTES.md says starts a subtitle,
   gets its first character's capital, if there is one, unless it's an address or part of a name. No
   other word is taken for a first word, except after a quote.

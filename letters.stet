@@ -44,6 +44,9 @@ pub fn is_accent(c: Char) -> Bool {
   unicode.category(c) is :nonspacing_mark | :spacing_mark | :enclosing_mark
 }
 
+// Returns true if `c` is a soft hyphen or a joiner, which a reader doesn't see.
+pub fn is_invisible(c: Char) -> Bool { c is '\u{ad}' | '\u{200c}' | '\u{200d}' | '\u{2060}' }
+
 pub fn plain_chars(text: Str) -> List<Char> { text.char_list().map(c => plain(c)) }
 
 // The two lists differ in nothing but case.

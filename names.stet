@@ -76,7 +76,7 @@ pub fn Names.of(list: [Str]) -> Names fails Conflict {
 
 // Returns a name with one space between its words, and each accent after its letter.
 pub fn standard_form(listed: Str) -> List<Char> {
-  unicode.words(unicode.nfd(listed)).join(" ").char_list().map(c => tokens.standard(c))
+  unicode.words(decomposed(listed)).join(" ").char_list().map(c => tokens.standard(c))
 }
 
 // Returns what a name has to have in a token's place, apart from case. An accent can be part of its
@@ -92,8 +92,13 @@ pub fn key_of(token: Token) -> List<Char> {
   if token.text.is_ascii() {
     token.text.char_list()
   } else {
-    letters.plain_chars(unicode.nfd(token.text))
+    letters.plain_chars(decomposed(token.text))
   }
+}
+
+// Returns what can be seen of `text`, with each accent after its letter.
+fn decomposed(text: Str) -> Text {
+  unicode.nfd(Text.from_chars(text.char_list().filter(c => not letters.is_invisible(c))))
 }
 
 spec fn clash(a: [Char], b: [Char]) -> Bool { a != b and folded(a) == folded(b) }
@@ -180,7 +185,9 @@ pub fn spellings(names: Names, all: [Token]) -> List<List<Char>?> {
   claim result.size == all.size
   claim every at, spelling in result { (spelling is none) == (winners[at] is none) }
   claim every at, token in all {
-    if winners[at] is some(best) and key_of(token).size == token.end - token.start {
+    if winners[at] is some(best)
+        and key_of(token).size == token.end - token.start
+        and not has_invisible(token) {
       result[at] is some(spelling)
         and spelling.size == token.end - token.start
         and every i, c in spelling { best.name.get(best.offset + i) == c }
@@ -315,12 +322,23 @@ fn follow(children: Edges, start: Size, key: [Char]) -> Size? {
   node
 }
 
+pub fn has_invisible(token: Token) -> Bool {
+  token.text.char_list().any(c => letters.is_invisible(c))
+}
+
 // Returns a token's part of a name, with its accents encoded as the token's are.
 fn fit(part: [Char], token: Token) -> List<Char> {
-  if token.kind is :space or part.size == token.end - token.start { return copy part }
+  if token.kind is :space or (part.size == token.end - token.start and not has_invisible(token)) {
+    return copy part
+  }
 
   var fitted = List<Char>(), offset = 0
   for c in token.text.chars {
+    if letters.is_invisible(c) {
+      fitted.push(c)
+      continue
+    }
+
     size = unicode.nfd("{c}").char_count()
     listed = part[offset]
     fitted.push(

@@ -37,8 +37,8 @@ pub proof fn listed_name_gets_its_spelling(
     is_no_rival(standard_form(other), keys, at, name.size, first)
   }
 
-  // The token has no accent that's part of its letter.
-  require keys[at] == all[at].text.char_list()
+  // The token has no accent that's part of its letter, and no invisible character.
+  require keys[at] == all[at].text.char_list(), not name_lists.has_invisible(all[at])
 
   spec token = all[at]
   spec offset = joined(keys, first, at).size

@@ -77,6 +77,11 @@ fn next_token(chars: [Char], start: Size) -> (Kind, Size) {
   c = chars[start]
   if c == ' ' { return (:space, run_end(chars, start, next => next == ' ')) }
 
+  // The search for names passes over these, which would take quadratic time if each were a token.
+  if letters.is_invisible(c) {
+    return (:mark(c), run_end(chars, start, letters.is_invisible))
+  }
+
   // The likes of the Hawaiian ʻ have no case, so the letter after one takes the capital.
   is_modifier = unicode.category(c) is :modifier_letter
   if starts_word(c) and not is_modifier { return (:word, word_end(chars, start)) }
@@ -138,6 +143,5 @@ fn starts_word(c: Char) -> Bool { unicode.is_letter(c) or unicode.is_digit(c) }
 
 // Accents, soft hyphens and invisible joiners don't end a word.
 fn continues_word(c: Char) -> Bool {
-  if starts_word(c) or c is '\u{ad}' | '\u{200c}' | '\u{200d}' | '\u{2060}' { return true }
-  letters.is_accent(c)
+  starts_word(c) or letters.is_invisible(c) or letters.is_accent(c)
 }

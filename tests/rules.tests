@@ -110,6 +110,22 @@ test "a lone letter that can't be a small word keeps its capital" (
 // Each of these would take minutes if a scan went back over the text for every character.
 test "a very long heading is recased" {
   set_time_limit(120s)
-  unit = each("a", "#", "a-", "a.", "'s", "\"", "AB ", "van ", "a:", "-#", "=/", "-@", "*", "*\"")
+  unit = each(
+    "a",
+    "#",
+    "a-",
+    "a.",
+    "'s",
+    "\"",
+    "AB ",
+    "van ",
+    "a:",
+    "-#",
+    "=/",
+    " \u{ad}",
+    "-@",
+    "*",
+    "*\"",
+  )
   check_any_heading("a" + unit.repeat(100_000 / unit.size), Style {}, name_list(names))
 }
