@@ -76,7 +76,10 @@ pub fn Names.of(list: [Str]) -> Names fails Conflict {
 
 // Returns a name with one space between its words, and each accent after its letter.
 pub fn standard_form(listed: Str) -> List<Char> {
-  unicode.words(decomposed(listed)).join(" ").char_list().map(c => tokens.standard(c))
+  unicode.words(unicode.nfd(tokens.visible(listed)))
+    .join(" ")
+    .char_list()
+    .map(c => tokens.standard(c))
 }
 
 // Returns what a name has to have in a token's place, apart from case. An accent can be part of its
@@ -92,13 +95,8 @@ pub fn key_of(token: Token) -> List<Char> {
   if token.text.is_ascii() {
     token.text.char_list()
   } else {
-    letters.plain_chars(decomposed(token.text))
+    letters.plain_chars(unicode.nfd(tokens.visible(token.text)))
   }
-}
-
-// Returns what can be seen of `text`, with each accent after its letter.
-fn decomposed(text: Str) -> Text {
-  unicode.nfd(Text.from_chars(text.char_list().filter(c => not letters.is_invisible(c))))
 }
 
 spec fn clash(a: [Char], b: [Char]) -> Bool { a != b and folded(a) == folded(b) }

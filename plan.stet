@@ -73,7 +73,8 @@ pub fn pieces(plain: [Char], style: Style, names: Names) -> List<Piece> {
     rule: Rule = if listed[at] is some(spelling) {
       :listed(spelling)
     } else if form is some(known) {
-      word_rule(token.text, known, places[at], style, small_words.has(token.text))
+      text = tokens.visible(token.text)
+      word_rule(text, known, places[at], style, small_words.has(text))
     } else if token.kind is :ending {
       :fixed(:small, :small)
     } else {

@@ -5,7 +5,7 @@ part proofs/subtitle_marks
 import unicode
 import ./forms
 import ./letters
-import ./tokens { Token }
+import ./tokens { Token, visible }
 import ./vocabulary
 
 // The heading, a subtitle and reported speech have a `certain` start. Another quotation has a
@@ -301,7 +301,7 @@ fn follows_paired_letter(tokens: [Token], at: Size) -> Bool {
 }
 
 fn is_among(tokens: [Token], at: Int, words: Set<Text>) -> Bool {
-  tokens.get(at) is some(token) and words.has(token.text)
+  tokens.get(at) is some(token) and words.has(visible(token.text))
 }
 
 fn is_one_letter(token: Token) -> Bool {

@@ -60,6 +60,12 @@ pub fn split(plain: [Char]) -> List<Token> {
   tokens
 }
 
+// Returns `text` without its soft hyphens and joiners, as a list of words would have it.
+pub fn visible(text: Str) -> Text {
+  if text.is_ascii() { return text }
+  Text.from_chars(text.char_list().filter(c => not letters.is_invisible(c)))
+}
+
 // Returns one character for all the ways to type an apostrophe, a hyphen or a space.
 pub fn standard(c: Char) -> Char {
   match c {

@@ -53,3 +53,10 @@ test "a word has one capital, whatever marks are inside it" {
   expect title(wanted.lower_ascii()) == wanted
   expect title("at mcdonald{apostrophe}s", ["McDonald's"]) == "At McDonald{apostrophe}s"
 }
+
+test "a soft hyphen doesn't change what a word is taken for" {
+  style = Style { small_words: ["into"] }
+  expect styled("GO IN\u{ad}TO it", style) == "Go in\u{ad}to It"
+  expect title("the UNI\u{ad}CEF years") == "The UNI\u{ad}CEF Years"
+  expect title("Vi\u{ad}tamin A Helps") == "Vi\u{ad}tamin A Helps"
+}
