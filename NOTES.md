@@ -13,6 +13,18 @@
 - **What if listed names disagree?** Two spellings of one name are refused. Where different names
   overlap in a heading, the longer one decides the letters that they share, or the earlier one if
   they're equally long.
+- **Does a subtitle start after an initial or an abbreviation?** We say no, since `Mr. and Mrs.` is
+  far more common. So `Appendix A. The Data` and `World War I. The End` lose the capital of `The`,
+  with no flag on it. So does `1 The Start`, whose number has no mark after it.
+- **Should a common word in capitals be flagged?** We say no, so `DR Congo` becomes `Dr Congo`, `CAR`
+  becomes `Car`, and `P.M.` is taken for the time of day. Listing each as a name mends it.
+- **Should a lone `A` that's lowered be flagged?** We say no, since it's nearly always the article.
+  So `Single A Baseball` silently loses a capital. So does `The 'N' Word`, which looks like `'n'`.
+- **What else is an address?** These aren't, and can be recased: `t.me/ann`, `example.com-based` and
+  the end of `git@example.com:ann/x.git`, which are flagged, and `localhost:8080/api`,
+  `ann@localhost` and `.env`, which aren't.
+- **Are headings plain text?** We say yes, so `&amp;`, `std::vector` and code in backticks are
+  recased. A backtick isn't an apostrophe, and a spaced `---` or a full-width colon starts nothing.
 
 ## Rules that must always hold
 1. Only the case of letters ever changes. Nothing is added, dropped, moved or replaced.
@@ -25,7 +37,7 @@
 ## Other rules
 - A subtitle starts after `:`, `|`, `?`, `!`, a period that ends a sentence, a leading number such
   as `1)`, or a lone dash. Two dashes set off an aside, and start nothing. Nor does a colon or a
-  dash between numbers, a semicolon, an ellipsis or a line break.
+  dash between numbers, a semicolon, an ellipsis (even `. . .`) or a line break.
 - A dash is `—` or `―`, a `–` or `-` with a space on both sides, or a `--` with one on both or
   neither. The space around a heading makes no difference, and hyphens at its start aren't a dash.
 - `?` and `!` only start a subtitle before a space or a word, and a period only before a space or a
@@ -62,7 +74,7 @@
   has no vowel, or is short and can't start an English word (`FBI`). It loses them if it's a common
   word, a small word or longer than five letters. Any other, and any that's known to go both ways
   (`WHO`, `US`, `XI`), keeps them unless it's amid shouting: beside a word that's plainly shouted,
-  or in a heading that's all in capitals.
+  or in a heading that's all in capitals and has two or more words that aren't plainly acronyms.
 - A lowercase acronym (`nasa`) isn't put into capitals unless it's listed.
 - A word with capitals inside it (`YouTube`, `NGOs`) stays as written, unless it's a common word.
 - Flags describe one call. Recasing a result gives the same text, but may flag other words.

@@ -60,8 +60,8 @@ These hold for every heading, style and list of names, whenever `recase` returns
 - Recasing a result, with the same style and names, gives the same text.
 
 `recase` always ends, given the time and memory. It can't panic either, except in the one step that
-fits a name to a word whose accents are part of their letters. That step's index is checked at run
-time.
+fits a name to a word whose accents are part of their letters, or that has an invisible character.
+That step's index is checked at run time.
 
 `Names.of` keeps every entry that isn't blank, and makes none up. It only refuses a list in which
 two entries differ in nothing but case.
@@ -80,13 +80,15 @@ The rest start from the words, addresses and marks that the heading was cut into
 
 ## What's only tested
 - **Cutting a heading into words, addresses and marks,** on examples and generated headings. So an
-  address that isn't recognized has no protection from the proofs.
+  address that isn't recognized has no protection from the proofs, and a name is missed if it's cut
+  out as part of a longer word or address.
 - **Small words, compounds and quotations,** on examples, and on generated headings against a model
-  that gives each word's case. Lone letters, numbers and initials mostly have examples.
+  that gives each word's case. Lone letters, numbers, initials and a heading's numbering (`I.`,
+  `(1)`) mostly have examples.
 - **Judging a word in capitals,** and the doubts other than those above, mostly on examples.
-- **Which spaces, hyphens, apostrophes and accents count as the same** in a name. A name is tried
-  around each letter that has two encodings, which also tests the step that could panic. Hangul's
-  syllables are only sampled.
+- **Which spaces, hyphens, apostrophes and accents count as the same** in a name, and which
+  characters are ignored. A name is tried around each letter that has two encodings, which also
+  tests the step that could panic. Hangul's syllables are only sampled.
 - **The pairing of each letter with its capital,** for every character in Unicode. For A to Z it's
   proved.
 
