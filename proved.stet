@@ -92,7 +92,7 @@ pub proof fn first_word_is_capitalized(heading: Str, style: Style, names: Names,
   spec all = tokens.split(letters.plain_chars(heading))
   spec is_named = spellings(names, all).map(spelling => spelling is not none)
 
-  require spellings(names, all) returns _  // recase makes this call itself.
+  require spellings(names, all) returns _            // recase makes this call itself.
   require structure.places(all, is_named) returns _  // And this one.
   require word < all.size, structure.is_first_word(all, is_named, word)
   require all[word].kind is :word, not is_named[word]
