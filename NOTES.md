@@ -1,40 +1,23 @@
 # Notes
 
 ## Open questions
-- **Is an address at the start of a heading its "first word"?** We say no. A capital can break an
-  address, so `example.com is down` keeps its small e, and a listed name isn't respelled inside a
-  longer address.
-- **Does a number count as the first word?** We say yes: `10 ways to save`, not `10 Ways to save`.
-- **What about an unlisted `iPhone` at the start?** SPEC.md makes no exception, so it becomes
-  `IPhone`, and is flagged. Listing the name mends it.
-- **What does sentence case do with an unlisted `Paris`?** Only the list says what is a name, so it
-  loses its capital, and is flagged. A common word such as `Bill` is flagged only if the heading
-  wasn't written in title case.
-- **What if listed names disagree?** Two spellings of one name are refused. Where different names
-  overlap in a heading, the longer one decides the letters that they share, or the earlier one if
-  they're equally long.
-- **Does a subtitle start after an initial or an abbreviation?** We say no, since `Mr. and Mrs.` is
-  far more common. So `Appendix A. The Data` and `World War I. The End` lose the capital of `The`,
-  with no flag on it. So does `1 The Start`, whose number has no mark after it.
-- **Should a common word in capitals be flagged?** We say no, so `DR Congo` becomes `Dr Congo`, `CAR`
-  becomes `Car`, and `P.M.` is taken for the time of day. Listing each as a name mends it.
-- **Should a lone `A` that's lowered be flagged?** We say no, since it's nearly always the article.
-  So `Single A Baseball` silently loses a capital. So does `The 'N' Word`, which looks like `'n'`.
-- **What else is an address?** These aren't, and can be recased: `t.me/ann`, `example.com-based` and
-  the end of `git@example.com:ann/x.git`, which are flagged, and `localhost:8080/api`,
-  `ann@localhost` and `.env`, which aren't.
-- **Are headings plain text?** We say yes, so `&amp;`, `std::vector` and code in backticks are
-  recased. A backtick isn't an apostrophe, and a spaced `---` or a full-width colon starts nothing.
+None.
 
 ## Rules that must always hold
 1. Only the case of letters ever changes. Nothing is added, dropped, moved or replaced.
 2. Recasing a result, with the same style and names, changes nothing.
-3. A listed name always gets its listed spelling, even at the start.
+3. A listed name always gets its listed spelling, even at the start, and no part of it is flagged.
 4. Otherwise the first word of a heading or subtitle is capitalized, however small it is.
 5. An address comes back exactly as it was written, unless all of it is part of a listed name.
 6. A guess between an acronym and shouting is flagged. A long word amid shouting isn't a guess.
 
 ## Other rules
+- A heading is plain text, so `&amp;`, `std::vector` and code in backticks are recased. A backtick
+  isn't an apostrophe, and a spaced `---` or a full-width colon starts nothing.
+- An address or a number counts as a first word, so `example.com is down` and `10 ways to save` get
+  no capital in sentence case. An unlisted `iPhone` there becomes `IPhone`, and is flagged.
+- Only the list says what is a name, so in sentence case an unlisted `Paris` loses its capital, and
+  is flagged. A common word such as `Bill` is flagged only if the heading wasn't in title case.
 - A subtitle starts after `:`, `|`, `?`, `!`, a period that ends a sentence, a leading number such
   as `1)`, or a lone dash. Two dashes set off an aside, and start nothing. Nor does a colon or a
   dash between numbers, a semicolon, an ellipsis (even `. . .`) or a line break.
@@ -42,7 +25,8 @@
   neither. The space around a heading makes no difference, and hyphens at its start aren't a dash.
 - `?` and `!` only start a subtitle before a space or a word, and a period only before a space or a
   closing quote and a space. The period after a single letter, a known abbreviation or a word with
-  an inner period (`Ph.D.`) doesn't end a sentence.
+  an inner period (`Ph.D.`) doesn't end a sentence. A leading number with no mark after it
+  (`1 The Start`) starts nothing.
 - A quotation after a comma is speech, and starts with a capital. Title case capitalizes the first
   word of any other quotation too, and sentence case leaves its first letter as it was written.
 - A letter whose case can't be changed and changed back, such as ß, µ or the Turkish ı and İ, is
@@ -59,22 +43,29 @@
 - `I` is always a capital. Another lone letter never loses its capital, unless it's `a` or one of
   the style's small words other than `v`. Even those keep it after a noun such as `Vitamin` or
   `Plan`, straight before punctuation (`A's`, `A*`), at either end of a compound, and as the last
-  word. They also keep it where no article could stand: `an A`, `A to Z`, `Q & A`.
+  word. They also keep it where no article could stand: `an A`, `A to Z`, `Q & A`. A lone `A` that's
+  lowered isn't flagged.
 - An apostrophe before `n`, `em`, `til`, `tis`, `twas` or `bout` stands for lost letters, so the word
-  is lowercase (`Rock 'n' Roll`) unless it's a first word. That overrides the rule above.
+  is lowercase (`Rock 'n' Roll`) unless it's a first word. That overrides the rule above, and
+  isn't flagged.
 - An address is a URL, an e-mail address, a `@handle`, a `#tag`, a path that starts with `/`, `./`,
   `../` or `~/` or has a backslash, or a name that ends in a well-known domain or file extension.
   A URL, a path, or such a name with more after it (`main.rs:12`, `index.html#top`), runs to the
   next space, double quote, backtick, angle bracket, `|` or `—`, less the punctuation at its end.
+- `t.me/ann` and `example.com-based` aren't addresses. They can be recased, and are flagged.
 - A name matches whole words, with or without an ending such as `'s`, so a plural needs its own
   entry. The kind of apostrophe, hyphen or space doesn't matter, nor does how an accent is encoded.
   Soft hyphens and invisible joiners are ignored. Punctuation that's part of a listed name starts
   no subtitle.
+- A listed name wins over an address that it wholly covers, but isn't respelled inside a longer one.
+- Two spellings of one name are refused. Where different names overlap in a heading, the longer one
+  decides the letters that they share, or the earlier one if they're equally long.
 - An all-capital word keeps its capitals if it's a familiar acronym, a Roman numeral in I, V and X,
   has no vowel, or is short and can't start an English word (`FBI`). It loses them if it's a common
   word, a small word or longer than five letters. Any other, and any that's known to go both ways
   (`WHO`, `US`, `XI`), keeps them unless it's amid shouting: beside a word that's plainly shouted,
   or in a heading that's all in capitals and has two or more words that aren't plainly acronyms.
+- `XI` is a guess, and is flagged. A common word in capitals (`DR`, `CAR`) is lowered with no flag.
 - A lowercase acronym (`nasa`) isn't put into capitals unless it's listed.
 - A word with capitals inside it (`YouTube`, `NGOs`) stays as written, unless it's a common word.
 - Flags describe one call. Recasing a result gives the same text, but may flag other words.
