@@ -1,6 +1,6 @@
 import headline { Style }
 import ./generated { Part, pick, words, write }
-import ./helpers { sentence, styled, title }
+import ./helpers { flags, sentence, styled, title }
 
 test "an address is left as it was written" {
   address = each(
@@ -133,3 +133,13 @@ test "a slash joins words after quotes or brackets, and starts a path inside the
   expect title("on {open}{word}{close}/ipad apps", ["iPad"]).ends_with("/iPad Apps")
   expect title("on {open}/ipad{close} apps", ["iPad"]) == "On {open}/ipad{close} Apps"
 }
+
+// What's after a host's colon or slash is part of its address.
+expect title("why localhost:8080/api is down") == "Why localhost:8080/api Is Down"
+expect title("mail ann@localhost about localhost") == "Mail ann@localhost About Localhost"
+expect title("clone git@example.com:ann/tools today") == "Clone git@example.com:ann/tools Today"
+expect sentence("clone git@example.com:ann/tools today") == "Clone git@example.com:ann/tools today"
+expect title("calling example.com/:id/posts") == "Calling example.com/:id/posts"
+expect flags("why localhost:8080/api is down") == ""
+expect flags("mail ann@localhost about localhost") == ""
+expect flags("clone git@example.com:ann/tools today", each(:title, :sentence)) == ""

@@ -1,10 +1,5 @@
-import headline { Case, Doubt, Names, Style }
-
-fn flags(heading: Str, case: Case = :title, list: [Text] = []) -> Text {
-  names = Names.of(list) catch e { panic("{e}") }
-  doubts = headline.recase(heading, Style { case }, names).doubts
-  doubts.map(doubt => "{doubt.word} {doubt.reason.name}").join(", ")
-}
+import headline { Doubt, Style }
+import ./helpers { flags }
 
 // Nothing is flagged when the rules leave no doubt.
 expect flags("the FBI, NATO and the NGOs: a VERY long story at example.com") == ""

@@ -1,4 +1,4 @@
-import headline { Names, Style }
+import headline { Case, Names, Style }
 
 // Recases a heading, and also checks that recasing the result changes nothing.
 pub fn styled(heading: Str, style: Style, list: [Text] = []) -> Text {
@@ -14,4 +14,11 @@ pub fn title(heading: Str, names: [Text] = []) -> Text {
 
 pub fn sentence(heading: Str, names: [Text] = []) -> Text {
   styled(heading, Style { case: :sentence }, names)
+}
+
+// Returns each flagged word and its reason.
+pub fn flags(heading: Str, case: Case = :title, list: [Text] = []) -> Text {
+  names = Names.of(list) catch e { panic("{e}") }
+  doubts = headline.recase(heading, Style { case }, names).doubts
+  doubts.map(doubt => "{doubt.word} {doubt.reason.name}").join(", ")
 }
