@@ -1,5 +1,5 @@
 import headline { Style }
-import ./generated { Part, pick, words, write }
+import ./generated { Part, Writing, pick, words, write }
 import ./helpers { flags, sentence, styled, title }
 
 test "an address is left as it was written" {
@@ -143,3 +143,46 @@ expect title("calling example.com/:id/posts") == "Calling example.com/:id/posts"
 expect flags("why localhost:8080/api is down") == ""
 expect flags("mail ann@localhost about localhost") == ""
 expect flags("clone git@example.com:ann/tools today", each(:title, :sentence)) == ""
+
+test "whatever follows a host's colon or slash is left alone, and isn't flagged" (
+  writing: Writing,
+  rest: List<Part>,
+  style: Style,
+) {
+  host = each(
+    "localhost:",
+    "localhost/",
+    "app.localhost:",
+    "ann@localhost:",
+    "ann@localhost/",
+    "git@example.com:",
+    "ann.o'neil@my-host.example:",
+    "example.com/",
+  )
+  lead = each("", "8080/", "/", "~/", ":", "[")
+  path = rest.map(part => pick(words, part.word) + pick(inner_marks, part.gap)).join("")
+  address = write("{host}{lead}{path}end", writing)
+  recased = headline.recase("see {address}, go", style)
+  expect recased.text.contains(" {address}, ")
+  expect recased.doubts.all(doubt => doubt.word.lower_ascii() is "see" | "go")
+}
+
+test "an address at localhost is left alone after any mark" {
+  mark = each(" !\"$%&'()*+,-./:;<=>?[]^_`|~–—…“„→".char_list())
+  address = each("localhost:80/a,the", "localhost/the-api", "ann@localhost")
+  expect title("see it{mark}{address} now").ends_with("{mark}{address} Now")
+}
+
+test "a host with only the sentence's punctuation after it doesn't run on" {
+  after = each("", ":", "/", ":,", "/.", "'s")
+  expect title("on localhost{after} go") == "On Localhost{after} Go"
+  expect title("on ann@localhost{after} go") == "On ann@localhost{after} Go"
+}
+
+expect title("set url=localhost:80/api first") == "Set Url=localhost:80/api First"
+expect title(`on localhost:"the end"`) == `On Localhost:"The End"`
+expect title("mail ann@example.com: a guide") == "Mail ann@example.com: A Guide"
+expect title("mail 'ann@example.com':a guide") == "Mail 'ann@example.com':A Guide"
+expect title("ask @ann.lee:a guide") == "Ask @ann.lee:A Guide"
+expect title("tickets 2@3.50:a guide") == "Tickets 2@3.50:A Guide"
+expect title("on mylocalhost/api and ann@localhosts") == "On Mylocalhost/Api and Ann@Localhosts"
