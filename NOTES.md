@@ -52,6 +52,10 @@ None.
   `../` or `~/` or has a backslash, or a name that ends in a well-known domain or file extension.
   A URL, a path, or such a name with more after it (`main.rs:12`, `index.html#top`), runs to the
   next space, double quote, backtick, angle bracket, `|` or `—`, less the punctuation at its end.
+- `localhost` with a colon or a slash and more straight after it runs on in the same way, even in a
+  longer host such as `app.localhost`. So does an e-mail address with a colon and more. The
+  punctuation at the end doesn't count as more. `ann@localhost` is an e-mail address, and
+  `localhost` alone is an ordinary word.
 - `t.me/ann` and `example.com-based` aren't addresses. They can be recased, and are flagged.
 - A name matches whole words, with or without an ending such as `'s`, so a plural needs its own
   entry. The kind of apostrophe, hyphen or space doesn't matter, nor does how an accent is encoded.

@@ -23,7 +23,7 @@ pub fn stretch_at(chars: [Char], start: Size) -> Stretch {
 
   // A path or a query can hold commas, brackets and the like.
   head = Text.from_chars(chars[start..end])
-  has_link = is_link(head)
+  has_link = is_link(head) or goes_on_from_host(chars, start, end)
   if has_link or is_path(head) {
     while end < chars.size and not ends_link(chars[end]) { end += 1 }
   }
@@ -34,8 +34,8 @@ pub fn stretch_at(chars: [Char], start: Size) -> Stretch {
   Stretch { end: inner_start(chars, start, end) else end, is_address }
 }
 
-// Returns where an address may start inside a stretch that isn't one, as in "post-#metoo" and
-// "prefix=/usr". A slash after any other mark joins words, as in "C++/CLI".
+// Returns where an address may start inside a stretch that isn't one, as in "post-#metoo",
+// "prefix=/usr" and "url=localhost:80". A slash after any other mark joins words, as in "C++/CLI".
 fn inner_start(chars: [Char], start: Size, end: Size) -> Size? {
   proved require start <= end <= chars.size
 
@@ -43,9 +43,20 @@ fn inner_start(chars: [Char], start: Size, end: Size) -> Size? {
   if not chars[start..end].any(c => unicode.is_letter(c)) { return none }
   for at in start + 1..end {
     if (chars[at] is '@' | '#' or chars[at - 1] == '=') and has_lead(chars, at) { return at }
+    if starts_localhost(chars, at) { return at }
   }
 
   none
+}
+
+// This is never true inside a word, where starting again would take quadratic time.
+fn starts_localhost(chars: [Char], at: Size) -> Bool {
+  proved require 0 < at < chars.size
+
+  before = chars[at - 1]
+  chars[at] == 'l'
+    and not (letters.continues_word(before) or ties_names(before))
+    and Text.from_chars(chars[at..].first_items("localhost:".size)) is "localhost:" | "localhost/"
 }
 
 // Returns true if the marks that begin a handle, a tag or a path are at `at`.
@@ -107,16 +118,56 @@ fn goes_on(text: Str, marks: AsciiSet, suffixes: Set<Text>) -> Bool {
   has_suffix(text[..name_end], suffixes) and name_end + 1 < text.size
 }
 
+// Returns true if the run from `start` to `end` has a host, a colon or a slash, and then more. The
+// run may have ended at that colon, or at the first mark after it or after the slash.
+fn goes_on_from_host(chars: [Char], start: Size, end: Size) -> Bool {
+  proved require start <= end <= chars.size
+
+  rest = chars[start..]
+  run = rest.first_items(end - start + 1)
+  [':', '/'].any(mark => {
+    at = run.find(mark) else return false
+    is_host(run[..at], mark) and has_more(rest[at + 1..])
+  })
+}
+
+// A colon after a bare domain is more likely to start a subtitle.
+fn is_host(chars: [Char], mark: Char) -> Bool {
+  name = Text.from_chars(chars)
+  if name.strip_suffix("localhost") is some(before)
+      and (before.is_empty() or (before.chars.last() is some(c) and ties_names(c))) {
+    return true
+  }
+
+  if mark == '/' { return has_suffix(name, vocabulary.top_level_domains) }
+  is_email(name) and trimmed_size(chars) == chars.size
+}
+
+// These can make one word or address of two names, as in "app.localhost" and "ann@localhost".
+fn ties_names(c: Char) -> Bool { c is '.' | '@' | '_' | '\'' | '*' | '&' }
+
+// Returns true if a link that ran on into `rest` would get more than the sentence's punctuation.
+fn has_more(rest: [Char]) -> Bool {
+  rest.first_where(c => is_alphanumeric(c) or c == '/' or ends_link(c)) is some(c)
+    and not ends_link(c)
+}
+
+fn is_email(text: Str) -> Bool {
+  (user, after) = text.cut_last('@')
+  host = after else return false
+  is_local = host.strip_prefix("localhost") is some(rest)
+    and not is_alphanumeric(rest.chars.first() else ' ')
+  (is_local or host.has('.')) and not user.is_empty() and text.chars.any(c => unicode.is_letter(c))
+}
+
 fn is_path(text: Str) -> Bool {
   text.has('\\') or ["/", "~/", "./", "../"].any(lead => text.starts_with(lead))
 }
 
 fn is_other_address(text: Str) -> Bool {
   if not text.chars.any(c => unicode.is_letter(c)) { return false }
-  (_, host) = text.cut_last('@')
-  is_email = host is some(name) and name.has('.')
 
-  is_email
+  is_email(text)
     or text.starts_with("@")
     or is_path(text)
     or text.starts_with("#")

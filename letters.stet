@@ -47,6 +47,11 @@ pub fn is_accent(c: Char) -> Bool {
 // Returns true if `c` is a soft hyphen or a joiner, which a reader doesn't see.
 pub fn is_invisible(c: Char) -> Bool { c is '\u{ad}' | '\u{200c}' | '\u{200d}' | '\u{2060}' }
 
+pub fn starts_word(c: Char) -> Bool { unicode.is_letter(c) or unicode.is_digit(c) }
+
+// Accents, soft hyphens and invisible joiners don't end a word.
+pub fn continues_word(c: Char) -> Bool { starts_word(c) or is_invisible(c) or is_accent(c) }
+
 pub fn plain_chars(text: Str) -> List<Char> { text.char_list().map(c => plain(c)) }
 
 // The two lists differ in nothing but case.

@@ -3,7 +3,7 @@
 
 import unicode
 import ./addresses
-import ./letters
+import ./letters { continues_word, starts_word }
 
 // An `ending` is the 's of a possessive or the like, and a `mark` is any other single character.
 pub type Kind = word | address | ending | space | mark(Char)
@@ -143,11 +143,4 @@ fn run_end(chars: [Char], start: Size, belong: fn(Char) -> Bool) -> Size {
   var end = start + 1
   while end < chars.size and belong(chars[end]) { end += 1 }
   end
-}
-
-fn starts_word(c: Char) -> Bool { unicode.is_letter(c) or unicode.is_digit(c) }
-
-// Accents, soft hyphens and invisible joiners don't end a word.
-fn continues_word(c: Char) -> Bool {
-  starts_word(c) or letters.is_invisible(c) or letters.is_accent(c)
 }
