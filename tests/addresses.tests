@@ -186,3 +186,11 @@ expect title("mail 'ann@example.com':a guide") == "Mail 'ann@example.com':A Guid
 expect title("ask @ann.lee:a guide") == "Ask @ann.lee:A Guide"
 expect title("tickets 2@3.50:a guide") == "Tickets 2@3.50:A Guide"
 expect title("on mylocalhost/api and ann@localhosts") == "On Mylocalhost/Api and Ann@Localhosts"
+
+// A period that starts a word makes an address of it.
+expect title("editing your .env and .gitignore files") == "Editing Your .env and .gitignore Files"
+expect flags("editing your .env and .gitignore files") == ""
+expect sentence(".env files explained") == ".env files explained"
+expect title("wait . . .and see") == "Wait . . .and See"
+expect title("moving .net-based apps to .net", [".NET"]) == "Moving .NET-Based Apps to .NET"
+expect flags("moving .net-based apps to .net", :title, [".NET"]) == ""
