@@ -194,3 +194,51 @@ expect sentence(".env files explained") == ".env files explained"
 expect title("wait . . .and see") == "Wait . . .and See"
 expect title("moving .net-based apps to .net", [".NET"]) == "Moving .NET-Based Apps to .NET"
 expect flags("moving .net-based apps to .net", :title, [".NET"]) == ""
+
+const enclosures: List<Text> = [
+  "()",
+  "[]",
+  "\{}",
+  "<>",
+  "\"\"",
+  "''",
+  "``",
+  "“”",
+  "„“",
+  "””",
+  "‘’",
+  "‚‘",
+  "«»",
+  "»«",
+  "‹›",
+]
+
+test "a period and a word are left alone wherever they start, and aren't flagged" (
+  name: Part,
+  style: Style,
+) {
+  address = "." + write(pick(words, name.word), name.writing)
+  pair = each(enclosures + ["  ", "\n\u{a0}"]).char_list()
+  lead = each("", "go ", "go. ", "go... ", "go: (", "go=", "go—", "go “", "go *")
+  recased = headline.recase("{lead}{pair[0]}{address}{pair[1]} go", style)
+  expect recased.text.contains("{pair[0]}{address}{pair[1]}")
+  expect recased.doubts.all(doubt => doubt.word.lower_ascii() == "go")
+  expect styled("{address} go", style).starts_with(address)
+}
+
+test "a period starts no address after a closing quote or bracket" {
+  pair = each(enclosures).char_list()
+  word = each("Cats", "Cats?", "C++", "(Cats)", "'Cats'", "*Cats*", "50%")
+  expect title("on {pair[0]}{word}{pair[1]}.dogs too").ends_with(".Dogs Too")
+}
+
+test "the last period of an ellipsis starts no address" {
+  ellipsis = each("...", " ...", ". . .", " . . .", " . . . .", " .\u{a0}.\u{a0}.", " .  .  .")
+  expect title("wait{ellipsis}then see") == "Wait{ellipsis}Then See"
+}
+
+// The address is one word, unless a longer one starts after the period.
+expect title("on .env.local's .env-based .5 ways") == "On .env.local's .env-Based .5 Ways"
+expect title("on .example.com/the,end now") == "On .example.com/the,end Now"
+expect title("on .github/my-jobs/ci.yml now") == "On .github/my-jobs/ci.yml Now"
+expect title("on .iphone and .net core", ["iPhone", ".NET Core"]) == "On .iphone and .NET Core"
