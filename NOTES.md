@@ -56,6 +56,9 @@ None.
   longer host such as `app.localhost`. So does an e-mail address with a colon and more. The
   punctuation at the end doesn't count as more. `ann@localhost` is an e-mail address, and
   `localhost` alone is an ordinary word.
+- A period straight before a letter starts an address (`.env`) at the start of the heading, or after
+  a space, an opening quote or backtick, or one of `([{<`, unless it ends an ellipsis (`. . .and`).
+  The address is the period and one word, or all of a longer address that starts after the period.
 - `t.me/ann` and `example.com-based` aren't addresses. They can be recased, and are flagged.
 - A name matches whole words, with or without an ending such as `'s`, so a plural needs its own
   entry. The kind of apostrophe, hyphen or space doesn't matter, nor does how an accent is encoded.

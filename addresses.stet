@@ -34,6 +34,38 @@ pub fn stretch_at(chars: [Char], start: Size) -> Stretch {
   Stretch { end: inner_start(chars, start, end) else end, is_address }
 }
 
+// Returns true if the character at `at` is the period that begins a name such as ".env".
+pub fn starts_dotted_name(chars: [Char], at: Size) -> Bool {
+  proved require at < chars.size
+  claim never panics
+  claim if result { at + 1 < chars.size }
+
+  if chars[at] != '.' or not unicode.is_letter(chars.get(at + 1) else ' ') { return false }
+  before = chars[..at]
+  match before.last() else ' ' {
+    ' ' => not awaits_last_period(before)
+    '(' | '[' | '{' | '<' => true
+    else => ends_with_opening_quote(before)
+  }
+}
+
+// This is true of ". . ", but not of the end of a sentence, or of a "... " that's already whole.
+fn awaits_last_period(chars: [Char]) -> Bool {
+  second = chars.find_last_where(c => c != ' ') else return false
+  chars[second] == '.'
+    and chars[..second].last_where(c => c != ' ') == '.'
+    and chars[..second].last_items(2) != ['.', '.']
+}
+
+// Quotes that are side by side, even with the stars of emphasis, open or close together.
+fn ends_with_opening_quote(chars: [Char]) -> Bool {
+  if not is_quote(chars.last() else ' ') { return false }
+  before = chars.last_where(c => not is_quote(c) and c is not '*' | '_') else ' '
+  before is ' ' | '(' | '[' | '{' | '<' | ':' | ',' | ';' | '=' | '/' | '|' | '-' | '–' | '—' | '―'
+}
+
+fn is_quote(c: Char) -> Bool { letters.is_quote(c) or c == '`' }
+
 // Returns where an address may start inside a stretch that isn't one, as in "post-#metoo",
 // "prefix=/usr" and "url=localhost:80". A slash after any other mark joins words, as in "C++/CLI".
 fn inner_start(chars: [Char], start: Size, end: Size) -> Size? {

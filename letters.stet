@@ -1,4 +1,4 @@
-// The case of single characters.
+// The case and the kind of single characters.
 //
 // A letter has a case here only if changing it can be undone. That leaves out ß, whose capital is
 // two letters, and the likes of µ and the Turkish ı, which would come back as other letters.
@@ -46,6 +46,10 @@ pub fn is_accent(c: Char) -> Bool {
 
 // Returns true if `c` is a soft hyphen or a joiner, which a reader doesn't see.
 pub fn is_invisible(c: Char) -> Bool { c is '\u{ad}' | '\u{200c}' | '\u{200d}' | '\u{2060}' }
+
+pub fn is_quote(mark: Char) -> Bool {
+  mark is '"' | '\'' | '“' | '”' | '„' | '‘' | '‚' | '«' | '»' | '‹' | '›'
+}
 
 pub fn starts_word(c: Char) -> Bool { unicode.is_letter(c) or unicode.is_digit(c) }
 

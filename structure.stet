@@ -4,7 +4,7 @@ part proofs/subtitle_marks
 
 import unicode
 import ./forms
-import ./letters
+import ./letters { is_quote }
 import ./tokens { Token, visible }
 import ./vocabulary
 
@@ -308,10 +308,6 @@ fn is_one_letter(token: Token) -> Bool {
   token.kind is :word
     and not starts_with_digit(token)
     and token.text.char_list().count(c => not letters.is_accent(c)) == 1
-}
-
-fn is_quote(mark: Char) -> Bool {
-  mark is '"' | '\'' | '“' | '”' | '„' | '‘' | '‚' | '«' | '»' | '‹' | '›'
 }
 
 // This is true of a leading "2.1", "A.1", "I." or "(a)", but not of the Q in "Q. and A.".

@@ -39,10 +39,14 @@ pub fn split(plain: [Char]) -> List<Token> {
   while start < chars.size {
     decreases chars.size - start
 
+    // An address such as ".env" is one word, unless a longer one starts after its period.
+    is_dotted = addresses.starts_dotted_name(chars, start)
+    first = if is_dotted { start + 1 } else { start }
+    var address_end: Size? = if is_dotted { word_end(chars, first) } else { none }
+
     // Each stretch is looked at once, or a long one would take quadratic time.
-    var address_end: Size? = none
-    if start >= checked_to {
-      stretch = addresses.stretch_at(chars, start)
+    if first >= checked_to {
+      stretch = addresses.stretch_at(chars, first)
       checked_to = stretch.end
       if stretch.is_address { address_end = stretch.end }
     }

@@ -217,7 +217,7 @@ test "a period and a word are left alone wherever they start, and aren't flagged
   name: Part,
   style: Style,
 ) {
-  address = "." + write(pick(words, name.word), name.writing)
+  address = "." + write(pick(words, name.word).trim_suffix("'s"), name.writing)
   pair = each(enclosures + ["  ", "\n\u{a0}"]).char_list()
   lead = each("", "go ", "go. ", "go... ", "go: (", "go=", "go—", "go “", "go *")
   recased = headline.recase("{lead}{pair[0]}{address}{pair[1]} go", style)
@@ -233,7 +233,8 @@ test "a period starts no address after a closing quote or bracket" {
 }
 
 test "the last period of an ellipsis starts no address" {
-  ellipsis = each("...", " ...", ". . .", " . . .", " . . . .", " .\u{a0}.\u{a0}.", " .  .  .")
+  ellipsis =
+    each("...", " ...", ". . .", " . . .", " . . . .", " .\u{a0}.\u{a0}.", " .  .  .", ".. .")
   expect title("wait{ellipsis}then see") == "Wait{ellipsis}Then See"
 }
 

@@ -128,6 +128,8 @@ test "a very long heading is recased" {
     "*\"",
     "-localhost:",
     "/a_localhost/",
+    "\{.a",
+    " .a",
   )
   check_any_heading("a" + unit.repeat(100_000 / unit.size), Style {}, name_list(names))
 }

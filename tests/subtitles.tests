@@ -96,13 +96,14 @@ expect title(`the sign for " and its uses`) == `The Sign for " and Its Uses`
 
 test "a heading can start with any mark" {
   mark = each(".", ". ", "... ", ":", "? ", ") ", "--", "— ", "'", "\" ")
-  expect title("{mark}and so on") == "{mark}And So On"
+  first = if mark == "." { "and" } else { "And" }  // ".and" is an address.
+  expect title("{mark}and so on") == "{mark}{first} So On"
 }
 
 // An ellipsis may have spaces in it.
 expect title("wait . . . and see") == "Wait . . . and See"
 expect sentence("wait. . . and see") == "Wait. . . and see"
-expect sentence("the end. ...and more. .env too") == "The end. ...And more. .Env too"
+expect sentence("the end. ...and more. .env too") == "The end. ...And more. .env too"
 
 // A heading may be numbered with a letter, or in brackets.
 expect title("I. The Beginning") == "I. The Beginning"
