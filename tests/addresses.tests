@@ -1,5 +1,5 @@
 import headline { Style }
-import ./generated { Part, Writing, pick, words, write }
+import ./generated { Part, Writing, heading_of, pick, words, write }
 import ./helpers { flags, sentence, styled, title }
 
 test "an address is left as it was written" {
@@ -127,11 +127,23 @@ test "a handle or a tag is left alone after any mark" (before: Part, style: Styl
 }
 
 test "a slash joins words after quotes or brackets, and starts a path inside them" {
-  pair = each("()", "[]", "\"\"", "''", "``", "“”", "‘’", "«»", "»«", "‹›")
+  pair = each("()", "[]", "\"\"", "''", "``", "“”", "‘’", "„“", "‚‘", "«»", "»«", "‹›")
   (open, close) = (pair.char_list()[0], pair.char_list()[1])
   word = each("cats", "cats?", "c++", "cafe\u{301}")
   expect title("on {open}{word}{close}/ipad apps", ["iPad"]).ends_with("/iPad Apps")
   expect title("on {open}/ipad{close} apps", ["iPad"]) == "On {open}/ipad{close} Apps"
+}
+
+test "a quote that can open or close does as a straight one does before a path" (
+  before: List<Part>,
+  word: Part,
+  style: Style,
+) {
+  quote = each("“", "«", "»")
+  lead = heading_of(before) + each("", write(pick(words, word.word), word.writing))
+  path = each("/ipad", "./ipad", "~/ipad", "\\ipad")
+  straight = styled("{lead}\"{path} apps", style, ["iPad"])
+  expect styled("{lead}{quote}{path} apps", style, ["iPad"]).replace(quote, "\"") == straight
 }
 
 // What's after a host's colon or slash is part of its address.
