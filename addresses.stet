@@ -103,7 +103,7 @@ fn has_lead(chars: [Char], at: Size) -> Bool {
 // The same quote may open or close, so this goes by what's before it.
 fn closes_phrase(chars: [Char], at: Int) -> Bool {
   mark = chars.get(at) else return false
-  if mark is not '"' | '«' | '»' | '`' { return mark is ')' | ']' | '”' }
+  if mark is not '"' | '“' | '«' | '»' | '`' { return mark is ')' | ']' | '”' }
   before = chars.get(at - 1) else return false
   is_alphanumeric(before) or letters.is_accent(before) or before is '.' | '?' | '!' | '+' | '#'
 }

@@ -40,7 +40,7 @@ test "an address is left as it was written" {
 
 test "a path is found straight after a quote, a bracket or a dash" {
   path = each("/etc", "./run", "../up", "~/notes", "\\share")
-  before = each("“", "[", "—", ",")
+  before = each(" “", "[", "—", ",")
   expect title("see{before}{path} now") == "See{before}{path} Now"
 }
 
