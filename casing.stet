@@ -60,7 +60,7 @@ pub fn recase_char(rule: Rule, keeps_capitals: Bool, c: Char, at: Int, size: Int
   match case {
     :capital => letters.capital(c)
     :small => letters.small(c, ends_word: at > 0 and at == size - 1)
-    :as_written => c
+    :as_written | :unsure => c
   }
 }
 

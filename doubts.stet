@@ -70,8 +70,10 @@ pub fn find(
     reason: Reason? = match piece.rule {
       :listed(_) => none
       :fixed(first, _) => about_form(piece.form, first is :as_written, change)
+        else about_start(piece, first is :unsure, change)
       :word(word) => about_capitals(word, verdicts[at], change)
         else about_first_letter(word, change, case, capitals_stand_out)
+        else about_start(piece, word.first is :unsure and not verdicts[at].keeps_capitals, change)
     }
 
     end = start + change.recased.sum(c => c.utf8_size())
@@ -134,6 +136,17 @@ fn about_form(form: Form?, is_left_alone: Bool, change: Change) -> Reason? {
       :possible_address
     :code => if change.gained_capital() { :possible_name } else { none }
     :ordinary | :initials | :lowercase_initials | :ordinal => none
+  }
+}
+
+// After an initial, a word is in doubt if it starts in lowercase, or would have but `is_spared`.
+fn about_start(piece: Piece, is_spared: Bool, change: Change) -> Reason? {
+  if not piece.follows_initial { return none }
+  first = change.recased[0]
+  if letters.is_small(first) or (is_spared and letters.is_capital(first)) {
+    :possible_start
+  } else {
+    none
   }
 }
 

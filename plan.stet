@@ -9,7 +9,8 @@ import ./structure { Place }
 import ./style { Style, small_word_set }
 import ./tokens { Token }
 
-pub type LetterCase = capital | small | as_written
+// An `unsure` letter would be small, but may start a sentence, so it's left as written.
+pub type LetterCase = capital | small | as_written | unsure
 
 pub type Rule =
   // The case of the first character, and that of the rest.
@@ -30,7 +31,7 @@ pub data Word {
 }
 
 // A stretch of a heading, counted in characters. Only a word has a `form`.
-pub data Piece { start: Size, end: Size, form: Form?, rule: Rule }
+pub data Piece { start: Size, end: Size, form: Form?, rule: Rule, follows_initial: Bool }
 
 // The pieces follow each other, with no gaps, from 0 to `size`.
 pub spec fn covers(all: [Piece], size: Int) -> Bool {
@@ -81,7 +82,8 @@ pub fn pieces(plain: [Char], style: Style, names: Names) -> List<Piece> {
       :fixed(:as_written, :as_written)
     }
 
-    found.push(Piece { start: token.start, end: token.end, form, rule })
+    follows_initial = form is not none and places[at].follows_initial
+    found.push(Piece { start: token.start, end: token.end, form, rule, follows_initial })
   }
 
   found
@@ -92,7 +94,7 @@ fn word_rule(text: Str, form: Form, place: Place, style: Style, is_small: Bool) 
   (first, rest): (LetterCase, LetterCase) = match form {
     :ordinary => {
       look = forms.look(text, is_small)
-      return :word(Word { look, first: first_letter(place, style, is_small), opens })
+      return :word(Word { look, first: spared(first_letter(place, style, is_small), place), opens })
     }
     :letter => (lone_letter(text, place, style, is_small), :as_written)
     :initials => (:capital, :capital)
@@ -100,7 +102,12 @@ fn word_rule(text: Str, form: Form, place: Place, style: Style, is_small: Bool) 
     :code => (:as_written, :as_written)
   }
 
-  :fixed(if opens { :capital } else { first }, rest)
+  :fixed(if opens { :capital } else { spared(first, place) }, rest)
+}
+
+// Nothing tells an initial's period from the one in "Part I. The Basics", so the writer decides.
+fn spared(first: LetterCase, place: Place) -> LetterCase {
+  if first is :small and place.follows_initial { :unsure } else { first }
 }
 
 // A letter's case often has a meaning, as in "Plan B" and "the x axis", so sentence case keeps it.

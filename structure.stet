@@ -28,6 +28,9 @@ pub data Place {
 
   // A lone letter here may be a label or an initial, as in "Plan A" and "A. Smith".
   suits_label: Bool = false,
+
+  // All that suggests a start is a lone letter's period, as in "Part I. The" and "John F. Kennedy".
+  follows_initial: Bool = false,
 }
 
 // What a token means for the words around it.
@@ -77,6 +80,7 @@ pub fn places(tokens: [Token], is_named: [Bool]) -> List<Place> {
         precedes_hyphen: is_hyphen(tokens, after_endings(tokens, at)),
         is_clipped: is_clipped(tokens, at),
         suits_label: suits_label(tokens, at),
+        follows_initial: next_start is :no and follows_initial(tokens, is_named, at),
       }
 
       next_start = if may_number_heading(tokens, at) { :possible } else { :no }
@@ -291,6 +295,18 @@ fn suits_label(tokens: [Token], at: Size) -> Bool {
 
   is_space(tokens, at - 1)
     and (is_among(tokens, at - 2, vocabulary.before_label) or follows_paired_letter(tokens, at))
+}
+
+// The word may have marks of its own before it, as in "Plan B. (The Sequel)".
+fn follows_initial(tokens: [Token], is_named: [Bool], at: Size) -> Bool {
+  proved require at < tokens.size, is_named.size == tokens.size
+
+  gap = tokens[..at].find_last_where(token => token.kind is not :mark(_)) else return false
+  letter = tokens.get(gap - 2) else return false
+  is_space(tokens, gap)
+    and mark_at(tokens, gap - 1) == '.'
+    and is_one_letter(letter)
+    and not is_named[gap - 1]
 }
 
 // This is true of the A in "Q and A" and "B vs. A", but not in "You and I and a Dog".

@@ -34,8 +34,9 @@ expect styled("Ortega Y Gasset", Style { small_words: ["y"] }) == "Ortega y Gass
 
 test "a capital A straight before punctuation is a label, and not the article" {
   after = each("'s", "’s", "(s)", ".", ",", ";", ")", "]", "+", "*", "/", "–", "…", "%")
-  expect title("We Got An A{after} And More") == "We Got an A{after} and More"
-  expect sentence("We Got An A{after} And More") == "We got an A{after} and more"
+  next = if after == "." { "And" } else { "and" }  // The period may end a sentence.
+  expect title("We Got An A{after} And More") == "We Got an A{after} {next} More"
+  expect sentence("We Got An A{after} And More") == "We got an A{after} {next} more"
 }
 
 expect title("An A—Not A B—Wins") == "An A—Not a B—Wins"

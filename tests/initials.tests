@@ -2,7 +2,7 @@
 
 import headline { Doubt, Style }
 import unicode
-import ./generated { Part, Writing, heading_of, name_list, names, pick, words, write }
+import ./generated { Part, heading_of, name_list, names, pick, words, write }
 import ./helpers { flags, sentence, title }
 
 expect title("Appendix B. The Data") == "Appendix B. The Data"
@@ -30,12 +30,13 @@ expect title("Mr. And Mrs. Smith") == "Mr. and Mrs. Smith"
 // A comma in the period's place shows how the word would otherwise come out.
 test "a word that would start in lowercase there starts as written, and is flagged" (
   before: List<Part>,
-  writing: Writing,
+  letter: u8,
+  next: Part,
   style: Style,
 ) {
-  lead = heading_of(before) + " see " + each("B", "v", "E\u{301}")
-  gap = each(" ", " (")
-  word = write(each(words + names + ["21st", "x"]), writing)
+  lead = heading_of(before) + " see " + pick(["B", "v", "E\u{301}"], letter)
+  gap = pick([" ", " ("], next.gap)
+  word = write(each(words + names + ["21st", "x"]), next.writing)
   usual = headline.recase("{lead},{gap}{word} go", style, name_list(names))
   recased = headline.recase("{lead}.{gap}{word} go", style, name_list(names))
 
