@@ -1,5 +1,5 @@
 import headline { Style }
-import ./helpers { sentence, styled, title }
+import ./helpers { flags, sentence, styled, title }
 
 // Numbers and codes
 expect title("the 21ST century and the 1990S") == "The 21st Century and the 1990s"
@@ -18,6 +18,10 @@ expect title("the u.s. and the q&a") == "The U.S. and the Q&A"
 expect sentence("Fruit, E.G. Pears, At 9 A.M. Daily") == "Fruit, e.g. pears, at 9 a.m. daily"
 expect sentence("e.g. this") == "E.g. this"
 expect sentence("A Ph.D. At AT&T") == "A Ph.D. at AT&T"
+expect title("P.M. Resigns at 9 A.M.") == "P.M. Resigns at 9 a.m."
+expect title("the p.m. resigns at 10:30 P.M.") == "The P.M. Resigns at 10:30 p.m."
+expect flags("P.M. Resigns at 9 A.M.") == ""
+expect flags("the p.m. resigns at 10:30 P.M.") == ""
 
 // Lone letters
 expect sentence("What i Know And i'm Told") == "What I know and I'm told"
