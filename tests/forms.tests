@@ -1,4 +1,5 @@
 import headline { Style }
+import ./generated { Part, Writing, heading_of, write }
 import ./helpers { flags, sentence, styled, title }
 
 // Numbers and codes
@@ -22,6 +23,20 @@ expect title("P.M. Resigns at 9 A.M.") == "P.M. Resigns at 9 a.m."
 expect title("the p.m. resigns at 10:30 P.M.") == "The P.M. Resigns at 10:30 p.m."
 expect flags("P.M. Resigns at 9 A.M.") == ""
 expect flags("the p.m. resigns at 10:30 P.M.") == ""
+
+test "a.m. and p.m. are lowercase after a number" (before: Part, writing: Writing, style: Style) {
+  initials = each("a.m.", "p.m.")
+  time = each("9 ", "10:30 ", "9.30\u{a0}", "9-", "9 (", "9ish ")
+  heading = "{heading_of([before])} at {time}{write(initials, writing)}"
+  expect styled(heading, style).ends_with(initials)
+}
+
+test "elsewhere they're capitals, like other initials" (writing: Writing, style: Style) {
+  initials = each("A.M.", "P.M.", "U.S.")
+  lead =
+    each("", "the ", "ex-", "mp3 ", "9 say ", "9 a.m. or ", "on “", "plan B. ", "2020: ", "1. ")
+  expect styled("{lead}{write(initials, writing)} quits", style).contains("{initials} ")
+}
 
 // Lone letters
 expect sentence("What i Know And i'm Told") == "What I know and I'm told"
