@@ -42,8 +42,9 @@ None.
   After a leading `2.1`, `A.1`, `I.`, `a)` or `(1)`, the next word is treated like the start of a
   quotation.
 - `’`, `‘`, `ʼ`, `´` and `′` count as apostrophes. Stars between letters are part of the word.
-- Single letters joined by periods or `&` are capitals (`U.S.`, `Q&A`), except for `e.g.`, `i.e.`,
-  `a.m.`, `p.m.` and `a.k.a.`
+- Single letters joined by periods or `&` are capitals (`U.S.`, `Q&A`), except for `e.g.`, `i.e.`
+  and `a.k.a.` `a.m.` and `p.m.` are lowercase where the word before them starts with a digit,
+  unless they're a first word (`2020: P.M. Resigns`).
 - `I` is always a capital. Another lone letter never loses its capital, unless it's `a` or one of
   the style's small words other than `v`. Even those keep it after a noun such as `Vitamin` or
   `Plan`, straight before punctuation (`A's`, `A*`), at either end of a compound, and as the last

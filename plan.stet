@@ -8,6 +8,7 @@ import ./names { Names, spellings }
 import ./structure { Place }
 import ./style { Style, small_word_set }
 import ./tokens { Token }
+import ./vocabulary
 
 // An `unsure` letter would be small, but may start a sentence, so it's left as written.
 pub type LetterCase = capital | small | as_written | unsure
@@ -98,6 +99,10 @@ fn word_rule(text: Str, form: Form, place: Place, style: Style, is_small: Bool) 
     }
     :letter => (lone_letter(text, place, style, is_small), :as_written)
     :initials => (:capital, :capital)
+    // A first word has no time before it, so "2020: P.M. Resigns" keeps both capitals.
+    :lowercase_initials
+      if vocabulary.times_of_day.has(text) and (opens or not place.follows_number) =>
+        (:capital, :capital)
     :lowercase_initials | :ordinal => (:small, :small)
     :code => (:as_written, :as_written)
   }

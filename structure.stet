@@ -31,6 +31,9 @@ pub data Place {
 
   // All that suggests a start is a lone letter's period, as in "Part I. The" and "John F. Kennedy".
   follows_initial: Bool = false,
+
+  // The word before it starts with a digit.
+  follows_number: Bool = false,
 }
 
 // What a token means for the words around it.
@@ -81,6 +84,7 @@ pub fn places(tokens: [Token], is_named: [Bool]) -> List<Place> {
         is_clipped: is_clipped(tokens, at),
         suits_label: suits_label(tokens, at),
         follows_initial: next_start is :no and follows_initial(tokens, is_named, at),
+        follows_number: last_word is some(word) and starts_with_digit(tokens[word]),
       }
 
       next_start = if may_number_heading(tokens, at) { :possible } else { :no }

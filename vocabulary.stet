@@ -13,6 +13,9 @@ pub const clipped_words: Set<Text> = words("bout em n til tis twas")
 // Other letters with periods between them are initials, and are written in capitals.
 pub const lowercase_initials: Set<Text> = words("a.k.a a.m e.g i.e p.m")
 
+// These two of them are only lowercase after a number.
+pub const times_of_day: Set<Text> = words("a.m p.m")
+
 // A number with one of these after it is an ordinal or a decade.
 pub const number_endings: Set<Text> = words("nd rd s st th")
 
