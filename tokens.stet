@@ -100,6 +100,10 @@ fn next_token(chars: [Char], start: Size) -> (Kind, Size) {
 }
 
 fn word_end(chars: [Char], start: Size) -> Size {
+  proved require start < chars.size
+  claim never panics
+  claim start < result <= chars.size
+
   var end = run_end(chars, start, continues_word)
   while joins_word(chars, start, end) {
     decreases chars.size - end
