@@ -1,5 +1,6 @@
 import headline { Doubt, Style }
-import ./helpers { flags }
+import ./generated { Part, Writing, heading_of, name_list, names, write }
+import ./helpers { flags, title }
 
 // Nothing is flagged when the rules leave no doubt.
 expect flags("the FBI, NATO and the NGOs: a VERY long story at example.com") == ""
@@ -15,6 +16,23 @@ expect flags(`"the road" again`, :sentence) == ""
 expect flags("a trip to paris", :sentence) == ""
 expect flags("the TVs") == ""
 expect flags(`on "東京" now`, :sentence) == ""
+
+// Nor is a word whose case is settled, even if it loses a capital.
+expect title("On Van Gogh", ["van Gogh"]) == "On van Gogh"
+expect flags("On Van Gogh", each(:title, :sentence), ["van Gogh"]) == ""
+expect title("Meet at 9 A.M.") == "Meet at 9 a.m."
+expect flags("Meet at 9 A.M.", each(:title, :sentence)) == ""
+
+test "no part of a name, an address, initials or an ordinal is flagged" (
+  before: List<Part>,
+  writing: Writing,
+  style: Style,
+) {
+  settled = each(names + ["a.example/b.md", ".env", "u.s.", "e.g.", "9 a.m.", "21st", "1990s"])
+  lead = heading_of(before) + " see "
+  recased = headline.recase(lead + write(settled, writing), style, name_list(names))
+  expect recased.doubts.all(doubt => doubt.end <= recased.text.size - settled.size)
+}
 
 // Acronym or shouting
 expect flags("WHO meets ISRO") == "WHO kept_as_acronym, ISRO kept_as_acronym"
