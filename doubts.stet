@@ -39,6 +39,22 @@ pub spec fn is_flagged(piece: Piece, recased: [Char], doubts: [Doubt]) -> Bool {
   }
 }
 
+// The piece is part of a listed name. Or it's initials or an ordinal, and isn't where a sentence
+// may start after a lone letter.
+spec fn is_settled(piece: Piece) -> Bool {
+  has_own_rule =
+    piece.rule is :fixed(_, _) and piece.form is some(:initials | :lowercase_initials | :ordinal)
+  piece.rule is :listed(_) or (has_own_rule and not piece.follows_initial)
+}
+
+// None of `doubts` covers a byte of the characters from `start` to just before `end`.
+pub spec fn is_unflagged(start: Int, end: Int, recased: [Char], doubts: [Doubt]) -> Bool {
+  0 <= start <= end <= recased.size and every doubt in doubts {
+    doubt.end <= recased[..start].sum(c => c.utf8_size())
+      or doubt.start >= recased[..end].sum(c => c.utf8_size())
+  }
+}
+
 pub fn find(
   pieces: [Piece],
   verdicts: [Verdict],
@@ -53,6 +69,10 @@ pub fn find(
     if is_guess(piece, verdicts[at]) { is_flagged(piece, recased, result) }
   }
 
+  claim every piece in pieces {
+    if is_settled(piece) { is_unflagged(piece.start, piece.end, recased, result) }
+  }
+
   capitals_stand_out = pieces.any(piece => is_lowercase_major_word(piece, written))
   var doubts = List<Doubt>(), start = 0
   for at, piece in pieces {
@@ -60,6 +80,12 @@ pub fn find(
       == recased[..if at == 0 { 0 } else { pieces[at - 1].end }].sum(c => c.utf8_size())
     invariant every done in 0..at {
       if is_guess(pieces[done], verdicts[done]) { is_flagged(pieces[done], recased, doubts) }
+    }
+
+    invariant every doubt in doubts { doubt.end <= start }
+    invariant every done in pieces[..at] { recased[..done.end].sum(c => c.utf8_size()) <= start }
+    invariant every done in pieces[..at] {
+      if is_settled(done) { is_unflagged(done.start, done.end, recased, doubts) }
     }
 
     change = Change {

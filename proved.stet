@@ -1,7 +1,7 @@
 // The proofs of the rules in NOTES.md that span several modules. No caller imports this file.
 
 import ./casing { follows_rule, recase_char }
-import ./doubts { is_flagged, is_guess }
+import ./doubts { is_flagged, is_guess, is_unflagged }
 import ./headline { Names, Style }
 import ./letters
 import ./names as name_lists { appears, joined, key_of, matches, spellings, standard_form }
@@ -185,6 +185,22 @@ pub proof fn guess_is_flagged(heading: Str, style: Style, names: Names) {
   claim every at, piece in pieces {
     if is_guess(piece, verdicts[at]) { is_flagged(piece, recased.text.char_list(), recased.doubts) }
   }
+}
+
+// No doubt covers any part of a listed name.
+pub proof fn name_is_never_flagged(heading: Str, style: Style, names: Names, at: Size) {
+  require headline.recase(heading, style, names) returns _
+
+  spec recased = headline.recase(heading, style, names)
+  spec all = tokens.split(letters.plain_chars(heading))
+
+  require spellings(names, all) returns _  // recase makes this call itself.
+  require at < all.size, spellings(names, all)[at] is not none
+
+  claim is_unflagged(all[at].start, all[at].end, recased.text.char_list(), recased.doubts)
+
+  spec pieces = plan.pieces(letters.plain_chars(heading), style, names)
+  prove pieces[at].rule is :listed(_)
 }
 
 // Recases a heading twice, and reports whether the second time changed nothing.
