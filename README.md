@@ -60,8 +60,8 @@ These hold for every heading, style and list of names, whenever `recase` returns
 - Recasing a result, with the same style and names, gives the same text.
 
 `recase` always ends, given the time and memory. It can't panic either, except in the one step that
-fits a name to a word whose accents are part of their letters, or that has an invisible character.
-That step's index is checked at run time.
+fits a name to a word whose accents are part of their letters. That step's index is checked at run
+time.
 
 `Names.of` keeps every entry that isn't blank, and makes none up. It only refuses a list in which
 two entries differ in nothing but case.
@@ -69,8 +69,9 @@ two entries differ in nothing but case.
 The rest start from the words, addresses and marks that the heading was cut into:
 - Wherever those spell a listed name, it's found, and its letters get the listed spelling, even at
   the start. Where names overlap, that's the longest one, and then the earliest. Nothing else is
-  taken for a name. In a word with an accent that's part of its letter (`é` as one character), or
-  with an invisible character such as a soft hyphen, the spelling that comes out is only tested.
+  taken for a name. That covers a word with an invisible character, such as a soft hyphen. In a word
+  with an accent that's part of its letter (`é` as one character), the spelling that comes out is
+  only tested.
 - The first word of the heading, and the first after each mark that NOTES.md says starts a subtitle,
   gets its first character's capital, if there is one, unless it's an address or part of a name. No
   other word is taken for a first word, except after a quote.

@@ -25,8 +25,8 @@ pub data Recased { text: Text, doubts: List<Doubt> }
 
 // Returns `heading` in the given style. Only the case of its letters changes.
 pub fn recase(heading: Str, style: Style, names: Names = Names.empty()) -> Recased {
-  // fit relies on how Unicode takes letters apart, which is only tested.
-  claim never panics except [name_lists.fit]
+  // fit_accents relies on how Unicode takes letters apart, which is only tested.
+  claim never panics except [name_lists.fit_accents]
   claim terminates
   claim letters.same_letters(result.text.char_list(), heading.char_list())
 

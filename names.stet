@@ -4,7 +4,7 @@ part proofs/trie
 
 import unicode
 import ./letters
-import ./tokens { Token }
+import ./tokens { Token, seen }
 
 // A trie of keys (see key_of), so that the time to search a heading doesn't depend on how many
 // names there are. Nodes are numbered, and the root is 0.
@@ -87,16 +87,13 @@ pub fn standard_form(listed: Str) -> List<Char> {
 pub fn key_of(token: Token) -> List<Char> {
   claim if token.kind is :space {
     result == [' ']
-  } else if token.text.is_ascii() {
-    result == token.text.char_list()
+  } else if tokens.visible(token.text).is_ascii() {
+    result == seen(token.text.char_list())
   }
 
   if token.kind is :space { return [' '] }
-  if token.text.is_ascii() {
-    token.text.char_list()
-  } else {
-    letters.plain_chars(unicode.nfd(tokens.visible(token.text)))
-  }
+  text = tokens.visible(token.text)
+  if text.is_ascii() { text.char_list() } else { letters.plain_chars(unicode.nfd(text)) }
 }
 
 spec fn clash(a: [Char], b: [Char]) -> Bool { a != b and folded(a) == folded(b) }
@@ -175,20 +172,25 @@ pub spec fn beats(found: Match?, size: Int, first: Int) -> Bool {
     and (best.name.size > size or (best.name.size == size and best.first <= first))
 }
 
+// `spelling` has a character for each of `chars`. For those that can be seen, it has the characters
+// of `name` from `offset` on, in order.
+pub spec fn is_spelled(spelling: [Char], chars: [Char], name: [Char], offset: Int) -> Bool {
+  spelling.size == chars.size and every at, c in chars {
+    letters.is_invisible(c) or name.get(offset + seen(chars[..at]).size) == spelling[at]
+  }
+}
+
 // Returns, for each token that's part of a name, how the name spells it.
 pub fn spellings(names: Names, all: [Token]) -> List<List<Char>?> {
   spec winners = matches(names, all.map(token => key_of(token)))
 
-  claim never panics except [fit]
+  claim never panics except [fit_accents]
   claim result.size == all.size
   claim every at, spelling in result { (spelling is none) == (winners[at] is none) }
   claim every at, token in all {
-    if winners[at] is some(best)
-        and key_of(token).size == token.end - token.start
-        and not has_invisible(token) {
+    if winners[at] is some(best) and key_of(token).size == seen(token.text.char_list()).size {
       result[at] is some(spelling)
-        and spelling.size == token.end - token.start
-        and every i, c in spelling { best.name.get(best.offset + i) == c }
+        and is_spelled(spelling, token.text.char_list(), best.name, best.offset)
     }
   }
 
@@ -320,23 +322,49 @@ fn follow(children: Edges, start: Size, key: [Char]) -> Size? {
   node
 }
 
-pub fn has_invisible(token: Token) -> Bool {
-  token.text.char_list().any(c => letters.is_invisible(c))
-}
-
-// Returns a token's part of a name, with its accents encoded as the token's are.
+// Returns a token's part of a name, with its accents and invisible characters as the token has
+// them.
 fn fit(part: [Char], token: Token) -> List<Char> {
-  if token.kind is :space or (part.size == token.end - token.start and not has_invisible(token)) {
-    return copy part
+  claim if part.size == seen(token.text.char_list()).size {
+    is_spelled(result, token.text.char_list(), part, 0)
   }
 
-  var fitted = List<Char>(), offset = 0
-  for c in token.text.chars {
-    if letters.is_invisible(c) {
-      fitted.push(c)
-      continue
+  chars = token.text.char_list()
+  visible = chars.filter(c => not letters.is_invisible(c))
+  if part.size == visible.size { return with_invisible(part, chars) }
+  if token.kind is :space { copy part } else { with_invisible(fit_accents(part, visible), chars) }
+}
+
+// Returns `chars` with each one that can be seen replaced by the next of `part`.
+fn with_invisible(part: [Char], chars: [Char]) -> List<Char> {
+  proved require part.size == seen(chars).size
+  claim never panics
+  claim is_spelled(result, chars, part, 0)
+
+  var spelling = List<Char>(), offset = 0
+  for at, c in chars {
+    invariant spelling.size == at and offset == seen(chars[..at]).size
+    invariant every i in 0..at {
+      letters.is_invisible(chars[i]) or part.get(seen(chars[..i]).size) == spelling[i]
     }
 
+    if letters.is_invisible(c) {
+      spelling.push(c)
+    } else {
+      spelling.push(part[offset])
+      offset += 1
+    }
+  }
+
+  spelling
+}
+
+// Returns `part` with its accents encoded as those of `chars` are.
+fn fit_accents(part: [Char], chars: [Char]) -> List<Char> {
+  claim result.size == chars.size
+
+  var fitted = List<Char>(), offset = 0
+  for c in chars {
     size = unicode.nfd("{c}").char_count()
     listed = part[offset]
     fitted.push(

@@ -8,7 +8,7 @@ import ./names as name_lists { appears, joined, key_of, matches, spellings, stan
 import ./plan { Piece, Rule, covers }
 import ./shouting { Shape, Verdict, judge, judge_shapes, shape_of, shapes_of }
 import ./structure { Place }
-import ./tokens { Token }
+import ./tokens { Token, seen }
 
 // Wherever whole tokens spell an entry of the list, each of them gets that entry's capitals, unless
 // it's also in a longer name, or in an earlier one that's as long.
@@ -37,18 +37,30 @@ pub proof fn listed_name_gets_its_spelling(
     is_no_rival(standard_form(other), keys, at, name.size, first)
   }
 
-  // The token has no accent that's part of its letter, and no invisible character.
-  require keys[at] == all[at].text.char_list(), not name_lists.has_invisible(all[at])
+  // The token has no accent that's part of its letter.
+  require keys[at] == seen(all[at].text.char_list())
 
   spec token = all[at]
+  spec chars = token.text.char_list()
   spec offset = joined(keys, first, at).size
 
-  // The heading keeps its own kind of apostrophe, hyphen or space.
+  // The heading keeps its own kind of apostrophe, hyphen or space, and its invisible characters.
   claim every i in token.start..token.end {
-    if tokens.standard(letters.plain(written[i])) == letters.plain(written[i]) {
-      name.get(offset + i - token.start) == recased[i]
+    if tokens.standard(letters.plain(written[i])) == letters.plain(written[i])
+        and not letters.is_invisible(letters.plain(written[i])) {
+      name.get(offset + seen(chars[..i - token.start]).size) == recased[i]
     }
   }
+
+  prove tokens.is_cut_from(token, letters.plain_chars(heading))
+  prove every i, c in chars {
+    letters.is_invisible(c) or keys[at].get(seen(chars[..i]).size) == c
+  } by {
+    place_among_seen(chars, i)
+  }
+
+  // A token in which nothing can be seen has nothing to spell.
+  if keys[at].is_empty() { return }
 
   findings_are_honored(heading, style, names)
   name_lists.part_of_joined(keys, first, at, end)
@@ -60,14 +72,21 @@ pub proof fn listed_name_gets_its_spelling(
     name_lists.same_place_same_name(names, keys, first, name, end, best.name, best.end)
   }
 
-  prove tokens.is_cut_from(token, letters.plain_chars(heading))
-  prove keys[at].size == token.end - token.start
+  prove chars.size == token.end - token.start
   prove offset + keys[at].size <= name.size
   prove every i in 0..keys[at].size { letters.plain(name[offset + i]) == keys[at][i] }
 
   spec spelling = spellings(names, all)[at] else []
-  prove spellings(names, all)[at] == spelling and spelling.size == keys[at].size
-  prove every i in 0..spelling.size { spelling[i] == name[offset + i] }
+  prove spellings(names, all)[at] == spelling
+    and name_lists.is_spelled(spelling, chars, name, offset)
+  prove every i, c in chars { letters.is_invisible(c) or letters.plain(spelling[i]) == c }
+}
+
+proof fn place_among_seen(chars: [Char], at: Int) {
+  require 0 <= at < chars.size
+  claim letters.is_invisible(chars[at]) or seen(chars).get(seen(chars[..at]).size) == chars[at]
+
+  prove chars == chars[..at] + [chars[at]] + chars[at + 1..]
 }
 
 // Wherever `other` covers the token at `at`, it's shorter than `size`, or as long and no earlier

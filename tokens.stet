@@ -64,8 +64,13 @@ pub fn split(plain: [Char]) -> List<Token> {
   tokens
 }
 
+// The characters that a reader sees.
+pub spec fn seen(chars: [Char]) -> [Char] { chars.filter(c => not letters.is_invisible(c)) }
+
 // Returns `text` without its soft hyphens and joiners, as a list of words would have it.
 pub fn visible(text: Str) -> Text {
+  claim result.char_list() == seen(text.char_list())
+
   if text.is_ascii() { return text }
   Text.from_chars(text.char_list().filter(c => not letters.is_invisible(c)))
 }
