@@ -54,6 +54,25 @@ Listing a word as a name settles it.
 | `:possible_label` | `A` in `How to Plan A Trip` |
 | `:possible_address` | `end.start` |
 
+## Limits
+Some wrong answers come with no flag. These are the known kinds, in title case unless it says
+otherwise. Listing a name, such as `DR Congo` or `NASA`, mends that one.
+
+| Heading | Result | Why |
+|-|-|-|
+| `DR Congo` | `Dr Congo` | A common word in capitals is taken for shouting |
+| `nasa lands` | `Nasa Lands` | An acronym in lowercase is taken for a word |
+| `Senator Thanks Bill`, in sentence case | `Senator thanks bill` | Nothing marks a name that's a common word |
+| `Sonata in A Major` | `Sonata in a Major` | The `A` is taken for the article |
+| `The 'N' Word` | `The 'n' Word` | The quote is taken for the apostrophe of `Rock 'n' Roll` |
+| `Made in the U.S.A. The Story` | `Made in the U.S.A. the Story` | The period of `U.S.A.` or `Inc.` never ends a sentence |
+| `Wait... The End` | `Wait... the End` | Nor does an ellipsis |
+| `Meet at nine a.m.` | `Meet at Nine A.M.` | Only digits make a time of day |
+| `The 2020 P.M. Race` | `The 2020 p.m. Race` | Any digits do |
+| `&amp;` | `&Amp;` | Markup and code, such as `std::vector`, are taken for words |
+| `Edit .config/nvim` | `Edit .config/Nvim` | A leading period makes an address of just one word |
+| `Mail ann@myhost` | `Mail Ann@Myhost` | The only known host with no period is `localhost` |
+
 ## What's proved
 These hold for every heading, style and list of names, whenever `recase` returns:
 - Only the case of letters changes.

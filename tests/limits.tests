@@ -1,0 +1,25 @@
+// The wrong answers that README.md gives as limits. When one is mended, take it out of both.
+
+import ./helpers { flags, sentence, title }
+
+test "each limit comes out as README.md says, with no flag" {
+  (heading, recased) = each(
+    ("DR Congo", "Dr Congo"),
+    ("nasa lands", "Nasa Lands"),
+    ("Sonata in A Major", "Sonata in a Major"),
+    ("The 'N' Word", "The 'n' Word"),
+    ("Made in the U.S.A. The Story", "Made in the U.S.A. the Story"),
+    ("Wait... The End", "Wait... the End"),
+    ("Meet at nine a.m.", "Meet at Nine A.M."),
+    ("The 2020 P.M. Race", "The 2020 p.m. Race"),
+    ("&amp;", "&Amp;"),
+    ("Edit .config/nvim", "Edit .config/Nvim"),
+    ("Mail ann@myhost", "Mail Ann@Myhost"),
+  )
+  expect title(heading) == recased
+  expect flags(heading) == ""
+}
+
+expect sentence("Senator Thanks Bill") == "Senator thanks bill"
+expect flags("Senator Thanks Bill", :sentence) == ""
+expect title("nasa in DR Congo", ["DR Congo", "NASA"]) == "NASA in DR Congo"
