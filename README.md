@@ -50,7 +50,7 @@ Listing a word as a name settles it.
 | `:lowered_as_shouting` | `Isro`, from `ISRO LAUNCHES SATELLITE` |
 | `:possible_name` | An unlisted `YouTube`, or `bill`, from `Senator thanks Bill` in sentence case |
 | `:lost_capital` | `paris`, from `A Trip to Paris` in sentence case. Any uncommon word gets this, so it's the weakest doubt |
-| `:possible_start` | `The` in `On "The road"`, in sentence case |
+| `:possible_start` | `The` in `Part I. The Basics`, or in `On "The road"` in sentence case |
 | `:possible_label` | `A` in `How to Plan A Trip` |
 | `:possible_address` | `end.start` |
 
@@ -91,6 +91,8 @@ The rest start from the words, addresses and marks that the heading was cut into
   taken for a name. That covers a word with an invisible character, such as a soft hyphen. In a word
   with an accent that's part of its letter (`é` as one character), the spelling that comes out is
   only tested.
+- No part of a name that was found is flagged. Nor is a word that was taken for initials (`a.m.`,
+  `U.S.`) or an ordinal, unless it follows a lone letter's period.
 - The first word of the heading, and the first after each mark that NOTES.md says starts a subtitle,
   gets its first character's capital, if there is one, unless it's an address or part of a name. No
   other word is taken for a first word, except after a quote.
@@ -105,10 +107,13 @@ The rest start from the words, addresses and marks that the heading was cut into
 - **Small words, compounds and quotations,** on examples, and on generated headings against a model
   that gives each word's case. Lone letters, numbers, initials and a heading's numbering (`I.`,
   `(1)`) mostly have examples.
+- **The word after a lone letter's period,** the case of `a.m.` and `p.m.`, and which words are
+  initials or ordinals, on examples and generated headings.
 - **Judging a word in capitals,** and the doubts other than those above, mostly on examples.
 - **Which spaces, hyphens, apostrophes and accents count as the same** in a name, and which
-  characters are ignored. A name is tried around each letter that has two encodings, which also
-  tests the step that could panic. Hangul's syllables are only sampled.
+  characters are ignored. So is ignoring them in the list's entries, and in the search for a word
+  whose letters aren't all ASCII. A name is tried around each letter that has two encodings, which
+  also tests the step that could panic. Hangul's syllables are only sampled.
 - **The pairing of each letter with its capital,** for every character in Unicode. For A to Z it's
   proved.
 
