@@ -344,9 +344,6 @@ fn with_invisible(part: [Char], chars: [Char]) -> List<Char> {
   var spelling = List<Char>(), offset = 0
   for at, c in chars {
     invariant spelling.size == at and offset == seen(chars[..at]).size
-    invariant every i in 0..at {
-      letters.is_invisible(chars[i]) or part.get(seen(chars[..i]).size) == spelling[i]
-    }
 
     if letters.is_invisible(c) {
       spelling.push(c)

@@ -85,8 +85,6 @@ pub proof fn listed_name_gets_its_spelling(
 proof fn place_among_seen(chars: [Char], at: Int) {
   require 0 <= at < chars.size
   claim letters.is_invisible(chars[at]) or seen(chars).get(seen(chars[..at]).size) == chars[at]
-
-  prove chars == chars[..at] + [chars[at]] + chars[at + 1..]
 }
 
 // Wherever `other` covers the token at `at`, it's shorter than `size`, or as long and no earlier
