@@ -104,6 +104,7 @@ expect "{Conflict { first: "eBay", second: "Ebay" }}"
 
 expect title(`the "iphone"/ipad line`, ["iPhone", "iPad"]) == `The "iPhone"/iPad Line`
 expect title("„iphone“/ipad apps", ["iPhone", "iPad"]) == "„iPhone“/iPad Apps"
+expect title("„iphone®“/ipad apps", ["iPhone", "iPad"]) == "„iPhone®“/iPad Apps"
 expect title("see “/etc” now") == "See “/etc” Now"
 
 expect sentence("To Ams\u{ad}ter\u{ad}dam", ["Amsterdam"]) == "To Ams\u{ad}ter\u{ad}dam"
