@@ -129,7 +129,8 @@ test "a handle or a tag is left alone after any mark" (before: Part, style: Styl
 test "a slash joins words after quotes or brackets, and starts a path inside them" {
   pair = each("()", "[]", "\"\"", "''", "``", "“”", "‘’", "„“", "‚‘", "«»", "»«", "‹›")
   (open, close) = (pair.char_list()[0], pair.char_list()[1])
-  word = each("cats", "cats?", "c++", "cafe\u{301}")
+  word = each("cats", "c++", "c#", "cafe\u{301}", "mp3")
+    + each("", ".", "?", "!", "®", "™", "\u{ad}", "\u{200c}", "\u{200d}", "\u{2060}")
   expect title("on {open}{word}{close}/ipad apps", ["iPad"]).ends_with("/iPad Apps")
   expect title("on {open}/ipad{close} apps", ["iPad"]) == "On {open}/ipad{close} Apps"
 }
