@@ -65,7 +65,7 @@ None.
   a space, an opening quote or backtick, or one of `([{<`, unless it ends an ellipsis (`. . .and`).
   The address is the period and one word, or all of a longer address that starts after the period.
 - A slash after a closing quote or bracket starts no path (`„iPhone“/iPad`). `"`, `“`, `«` and `»`
-  close when they're straight after a word.
+  close when they're straight after a word, or after one of `.?!+#®™`.
 - `t.me/ann` and `example.com-based` aren't addresses. They can be recased, and are flagged.
 - A name matches whole words, with or without an ending such as `'s`, so a plural needs its own
   entry. The kind of apostrophe, hyphen or space doesn't matter, nor does how an accent is encoded.

@@ -105,7 +105,7 @@ fn closes_phrase(chars: [Char], at: Int) -> Bool {
   mark = chars.get(at) else return false
   if mark is not '"' | '“' | '«' | '»' | '`' { return mark is ')' | ']' | '”' }
   before = chars.get(at - 1) else return false
-  is_alphanumeric(before) or letters.is_accent(before) or before is '.' | '?' | '!' | '+' | '#'
+  letters.continues_word(before) or before is '.' | '?' | '!' | '+' | '#' | '®' | '™'
 }
 
 fn is_separator(chars: [Char], at: Size) -> Bool {
