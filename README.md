@@ -71,6 +71,8 @@ otherwise. Listing a name, such as `DR Congo` or `NASA`, mends that one.
 | `The 2020 P.M. Race` | `The 2020 p.m. Race` | Any digits do |
 | `&amp;` | `&Amp;` | Markup and code, such as `std::vector`, are taken for words |
 | `Edit .config/nvim` | `Edit .config/Nvim` | A leading period makes an address of just one word |
+| `Ignore *.env` | `Ignore *.Env` | A period after a star makes none |
+| `"Cats (2019)"/dogs` | `"Cats (2019)"/dogs` | A quote after a bracket is taken to open a path |
 | `Mail ann@myhost` | `Mail Ann@Myhost` | The only known host with no period is `localhost` |
 
 ## What's proved

@@ -14,6 +14,8 @@ test "each limit comes out as README.md says, with no flag" {
     ("The 2020 P.M. Race", "The 2020 p.m. Race"),
     ("&amp;", "&Amp;"),
     ("Edit .config/nvim", "Edit .config/Nvim"),
+    ("Ignore *.env", "Ignore *.Env"),
+    (`"Cats (2019)"/dogs`, `"Cats (2019)"/dogs`),
     ("Mail ann@myhost", "Mail Ann@Myhost"),
   )
   expect title(heading) == recased
