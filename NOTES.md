@@ -28,9 +28,11 @@ None.
   an inner period (`Ph.D.`) doesn't end a sentence. A leading number with no mark after it
   (`1 The Start`) starts nothing.
 - Where the word after a lone letter, its period and a space would start in lowercase, its first
-  letter stays as written, and it's flagged as a possible start (`Part I. The Basics`, `Roe v. Wade`).
-  That holds in both cases, and past marks such as `(` straight before the word. It doesn't apply to
-  a name or an address, after a period that's part of a name, or after a heading's leading `I.`
+  letter stays as written, and it's flagged as a possible start (`Part I. The Basics`). That holds
+  in both cases, after `v.`, and past marks such as `(` straight before the word. It doesn't apply
+  to a name or an address, after a period that's part of a name, or after a heading's leading `I.`,
+  unless a word that links letters comes next (`Q. And A.`). A word has one flag, so one that's
+  also a guess about shouting (`Part I. WHO CARES`) has that flag instead.
 - A quotation after a comma is speech, and starts with a capital. Title case capitalizes the first
   word of any other quotation too, and sentence case leaves its first letter as it was written.
 - A letter whose case can't be changed and changed back, such as ß, µ or the Turkish ı and İ, is

@@ -71,5 +71,6 @@ expect flags("Warren G. And The Band", :title, ["Warren G."]) == ""
 expect flags("Plan B. example.com Is Down") == ""
 expect title("I. the basics") == "I. The Basics"
 expect flags("I. the basics") == ""
+expect flags("Q. And B. Again") == "And possible_start"
 expect title("Made In The U.S. And Sold") == "Made in the U.S. and Sold"
 expect title("Smith, J. & The Band") == "Smith, J. & the Band"
