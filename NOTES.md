@@ -1,7 +1,9 @@
 # Notes
 
 ## Open questions
-None.
+- Should punctuation tie a word to code or a placeholder? The ticket only names letters and digits.
+  For now the marks that are inside any other word do too, so `user_{id}`, `{name}.js` and
+  `` `grep`'ing `` stay as written, where they would become `User_{id}`, `{name}.Js` and `'Ing`.
 
 ## Rules that must always hold
 1. Only the case of letters ever changes. Nothing is added, dropped, moved or replaced.
@@ -10,10 +12,15 @@ None.
 4. Otherwise the first word of a heading or subtitle is capitalized, however small it is.
 5. An address comes back exactly as it was written, unless all of it is part of a listed name.
 6. A guess between an acronym and shouting is flagged. A long word amid shouting isn't a guess.
+7. With `markup` on, markup comes back exactly as it was written. That outranks rules 3 and 4, so a
+   name isn't respelled inside it, and a letter that's written as an entity keeps its case.
+8. With `markup` on, putting `<em>` and `</em>` around words of the text changes the case of nothing.
+9. Time stays in step with a heading's length, even with megabytes of openers that never close.
 
 ## Other rules
-- A heading is plain text, so `&amp;`, `std::vector` and code in backticks are recased. A backtick
-  isn't an apostrophe, and a spaced `---` or a full-width colon starts nothing.
+- With `markup` off, a heading is plain text, so `&amp;` and code in backticks are recased. Unmarked
+  code such as `std::vector` always is. A backtick isn't an apostrophe, and a spaced `---` or a
+  full-width colon starts nothing.
 - An address or a number counts as a first word, so `example.com is down` and `10 ways to save` get
   no capital in sentence case. An unlisted `iPhone` there becomes `IPhone`, and is flagged.
 - Only the list says what is a name, so in sentence case an unlisted `Paris` loses its capital, and
@@ -85,3 +92,33 @@ None.
 - A lowercase acronym (`nasa`) isn't put into capitals unless it's listed.
 - A word with capitals inside it (`YouTube`, `NGOs`) stays as written, unless it's a common word.
 - Flags describe one call. Recasing a result gives the same text, but may flag other words.
+
+## With `markup` on
+- Markup is read from left to right. Whatever starts first wins, and nothing inside it starts other
+  markup. An opener that's never closed is plain text, and a backslash escapes nothing.
+- Code is a whole run of backticks through the next run of the same length, or a `code`, `kbd`,
+  `samp` or `var` tag through the next closing tag of that name. With none, it's an ordinary tag.
+- A placeholder is `{` through its matching `}`. One that starts `{#` is an anchor.
+- A tag is `<` or `</`, a name, and then `>`, `/` or any kind of space, through the next `>`, with
+  no `<` between. A name is an ASCII letter and then ASCII letters, digits or hyphens, in either
+  case. A quoted value may hold `<` and `>`. Its quote comes after `=` and any spaces, and is closed.
+- A link's target is `(` through its matching `)`, or `[` through the next `]`, straight after a `]`
+  of the text. So in `[a][b][c]`, only `[b]` is one.
+- An entity is `&`, then two or more ASCII letters or digits, or `#` and a decimal number, or `#x` or
+  `#X` and a hexadecimal one, and then `;`.
+- Code or a placeholder is one word, with any letters or digits joined to it (`{n}th`), and is
+  treated as an address is. It stays as written, is never flagged or part of a name, and can be a
+  first word, a last word or part of a compound. Nothing in it starts a subtitle or is shouting.
+- An address with code or a placeholder in it is still an address, even where that stands for its
+  host, ending or port (`ann@{host}`, `my-file.{ext}`, `example.com:{port}/docs`). A slash after one
+  starts no path (`{price}/Month`).
+- Tags, targets and anchors are read as if they weren't there, so a word, an address or a name can
+  run across them. A `br` tag is read as a space.
+- An entity is read as the character that it stands for, which never starts or ends markup. That
+  covers numbers, the 252 names of HTML 4 in their own case, and `&apos;`. Any other is a symbol.
+  The numbers 128 to 159 are read as a browser does, so `&#146;` is an apostrophe.
+- A flag runs from its word's first character to its last, with its entities and any tags between,
+  and offsets count the markup. A word whose first letter is an entity never loses or gains a
+  capital, so it isn't flagged for that.
+- A common word with a capital entity after its first letter is judged as if that first letter were
+  a capital, since it may get one and can't lose the other. So `g&#79;` is shouting, as `GO` is.
