@@ -2,7 +2,9 @@
 
 import ./forms { Form }
 import ./letters
+import ./markup { are_in_order }
 import ./plan { Piece, Word, covers }
+import ./reading { Reading }
 import ./shouting { Verdict }
 import ./style { Case }
 import ./tokens
@@ -31,11 +33,11 @@ pub spec fn is_guess(piece: Piece, verdict: Verdict) -> Bool {
     and (word.look is :twin | :short or (word.look is :long and not verdict.is_amid_shouting))
 }
 
-// One of `doubts` has the piece's text, and its offset in bytes.
-pub spec fn is_flagged(piece: Piece, recased: [Char], doubts: [Doubt]) -> Bool {
-  piece.start <= piece.end <= recased.size and any doubt in doubts {
-    doubt.word.char_list() == recased[piece.start..piece.end]
-      and doubt.start == recased[..piece.start].sum(c => c.utf8_size())
+// One of `doubts` has the characters from `start` to just before `end`, and their offset in bytes.
+pub spec fn is_flagged(start: Int, end: Int, recased: [Char], doubts: [Doubt]) -> Bool {
+  0 <= start <= end <= recased.size and any doubt in doubts {
+    doubt.word.char_list() == recased[start..end]
+      and doubt.start == recased[..start].sum(c => c.utf8_size())
   }
 }
 
@@ -55,37 +57,53 @@ pub spec fn is_unflagged(start: Int, end: Int, recased: [Char], doubts: [Doubt])
   }
 }
 
+// `pieces` are those of the text that was `seen`, and `output` is the result with its markup.
 pub fn find(
   pieces: [Piece],
   verdicts: [Verdict],
-  written: [Char],
-  recased: [Char],
+  seen: Reading,
+  output: [Char],
   case: Case,
 ) -> List<Doubt> {
-  proved require covers(pieces, recased.size), verdicts.size == pieces.size
-  proved require written.size == recased.size, every piece in pieces { piece.start < piece.end }
+  proved require covers(pieces, seen.units.size), verdicts.size == pieces.size
+  proved require seen.chars.size == seen.units.size, are_in_order(seen.units, output.size)
+  proved require every piece in pieces { piece.start < piece.end }
   claim never panics
   claim every at, piece in pieces {
-    if is_guess(piece, verdicts[at]) { is_flagged(piece, recased, result) }
+    if is_guess(piece, verdicts[at]) {
+      is_flagged(seen.units[piece.start].start, seen.units[piece.end - 1].end, output, result)
+    }
   }
 
   claim every piece in pieces {
-    if is_settled(piece) { is_unflagged(piece.start, piece.end, recased, result) }
+    if is_settled(piece) {
+      is_unflagged(seen.units[piece.start].start, seen.units[piece.end - 1].end, output, result)
+    }
   }
 
+  units = seen.units
+  written = seen.chars
+  recased = reading.chars_of(units, output)
   capitals_stand_out = pieces.any(piece => is_lowercase_major_word(piece, written))
-  var doubts = List<Doubt>(), start = 0
+  var doubts = List<Doubt>(), reached = 0, offset = 0
   for at, piece in pieces {
-    invariant start
-      == recased[..if at == 0 { 0 } else { pieces[at - 1].end }].sum(c => c.utf8_size())
-    invariant every done in 0..at {
-      if is_guess(pieces[done], verdicts[done]) { is_flagged(pieces[done], recased, doubts) }
+    invariant reached == if at == 0 { 0 } else { units[pieces[at - 1].end - 1].end }
+    invariant offset == output[..reached].sum(c => c.utf8_size())
+    invariant every i, done in pieces[..at] {
+      if is_guess(done, verdicts[i]) {
+        is_flagged(units[done.start].start, units[done.end - 1].end, output, doubts)
+      }
     }
 
-    invariant every doubt in doubts { doubt.end <= start }
-    invariant every done in pieces[..at] { recased[..done.end].sum(c => c.utf8_size()) <= start }
+    invariant every doubt in doubts { doubt.end <= offset }
     invariant every done in pieces[..at] {
-      if is_settled(done) { is_unflagged(done.start, done.end, recased, doubts) }
+      output[..units[done.end - 1].end].sum(c => c.utf8_size()) <= offset
+    }
+
+    invariant every done in pieces[..at] {
+      if is_settled(done) {
+        is_unflagged(units[done.start].start, units[done.end - 1].end, output, doubts)
+      }
     }
 
     change = Change {
@@ -102,12 +120,18 @@ pub fn find(
         else about_start(piece, word.first is :unsure and not verdicts[at].keeps_capitals, change)
     }
 
-    end = start + change.recased.sum(c => c.utf8_size())
+    // A piece takes in the markup in its middle, but not what's before or after it.
+    piece_start = units[piece.start].start
+    piece_end = units[piece.end - 1].end
+    chars = output[piece_start..piece_end]
+    start = offset + output[reached..piece_start].sum(c => c.utf8_size())
+    end = start + chars.sum(c => c.utf8_size())
     if reason is some(found) {
-      doubts.push(Doubt { word: Text.from_chars(change.recased), start, end, reason: found })
+      doubts.push(Doubt { word: Text.from_chars(chars), start, end, reason: found })
     }
 
-    start = end
+    reached = piece_end
+    offset = end
   }
 
   doubts

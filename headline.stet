@@ -7,6 +7,7 @@ import ./doubts
 import ./letters
 import ./names as name_lists
 import ./plan
+import ./reading
 import ./shouting
 import ./style as styles
 
@@ -30,12 +31,13 @@ pub fn recase(heading: Str, style: Style, names: Names = Names.empty()) -> Recas
   claim terminates
   claim letters.same_letters(result.text.char_list(), heading.char_list())
 
-  pieces = plan.pieces(letters.plain_chars(heading), style, names)
-  written = heading.char_list()
-  verdicts = shouting.judge(pieces, written)
-  recased = casing.apply(pieces, verdicts, written)
+  input = heading.char_list()
+  seen = reading.of(input, style.markup)
+  pieces = plan.pieces(seen.plain, style, names)
+  verdicts = shouting.judge(pieces, seen.chars)
+  output = reading.write_back(seen.units, casing.apply(pieces, verdicts, seen.chars), input)
   Recased {
-    text: Text.from_chars(recased),
-    doubts: doubts.find(pieces, verdicts, written, recased, style.case),
+    text: Text.from_chars(output),
+    doubts: doubts.find(pieces, verdicts, seen, output, style.case),
   }
 }

@@ -6,6 +6,7 @@ import ./headline { Names, Style }
 import ./letters
 import ./names as name_lists { appears, joined, key_of, matches, spellings, standard_form }
 import ./plan { Piece, Rule, covers }
+import ./reading
 import ./shouting { Shape, Verdict, judge, judge_shapes, shape_of, shapes_of }
 import ./structure { Place }
 import ./tokens { Token, seen }
@@ -196,11 +197,19 @@ pub proof fn guess_is_flagged(heading: Str, style: Style, names: Names) {
   require headline.recase(heading, style, names) returns _
 
   spec recased = headline.recase(heading, style, names)
-  spec pieces = plan.pieces(letters.plain_chars(heading), style, names)
-  spec verdicts = judge(pieces, heading.char_list())
+  spec text = reading.of(heading.char_list(), style.markup)
+  spec pieces = plan.pieces(text.plain, style, names)
+  spec verdicts = judge(pieces, text.chars)
 
   claim every at, piece in pieces {
-    if is_guess(piece, verdicts[at]) { is_flagged(piece, recased.text.char_list(), recased.doubts) }
+    if is_guess(piece, verdicts[at]) {
+      is_flagged(
+        text.units[piece.start].start,
+        text.units[piece.end - 1].end,
+        recased.text.char_list(),
+        recased.doubts,
+      )
+    }
   }
 }
 

@@ -16,6 +16,10 @@ pub data Style {
 
   // Whether title case writes "Well-Known" or "Well-known".
   capitalize_after_hyphen: Bool = true,
+
+  // Whether a heading may have code, placeholders, tags, link targets and entities, which are left
+  // as they were written.
+  markup: Bool = false,
 }
 
 // Articles, and the conjunctions and prepositions of up to three letters that are seldom adverbs.
