@@ -16,6 +16,10 @@ pub fn plain(c: Char) -> Char {
   if is_pair and lower != 'ς' { lower } else { c }
 }
 
+// Among plain characters, this takes the place of a whole piece of code or a placeholder. It's a
+// letter, so it joins a word or an address, and it's a capital, so no heading's text can give it.
+pub const stand_in: Char = 'X'
+
 pub fn is_capital(c: Char) -> Bool { plain(c) != c and c != 'ς' }
 
 // Returns true if `c` isn't a capital, but has one.

@@ -3,8 +3,8 @@
 
 import ./tags { Tags }
 
-// `text` is one character that isn't markup.
-pub type Kind = text | line_break
+// `text` is one character that isn't markup, and `code` may also be a placeholder.
+pub type Kind = text | code | line_break
 
 // A stretch of a heading that's read as one character. `start` and `end` count characters.
 pub data Unit { kind: Kind, start: Size, end: Size }
@@ -27,11 +27,18 @@ pub fn split(plain: [Char]) -> List<Unit> {
   claim are_in_order(result, plain.size)
 
   tags = Tags.of(plain)
+  ends = opener_ends(plain)
   var units = List<Unit>(), start = 0
   while start < plain.size {
     decreases plain.size - start
 
-    (kind, end) = tag_at(plain, start, tags) else (Kind.text, start + 1)
+    found: (Kind?, Size)? = match plain[start] {
+      '`' | '{' if ends[start] is some(end) => (:code, end)
+      '<' => tag_at(plain, start, tags)
+      else => none
+    }
+
+    (kind, end) = found else (Kind.text, start + 1)
     if kind is some(seen) { units.push(Unit { kind: seen, start, end }) }
     start = end
   }
@@ -44,5 +51,33 @@ fn tag_at(plain: [Char], start: Size, tags: Tags) -> (Kind?, Size)? {
   proved require start < plain.size, plain.size == tags.size()
 
   tag = try tags.at(plain, start)
+  if tags.code_end(tag) is some(end) { return (:code, end) }
   (if tag.name == "br" { :line_break } else { none }, tag.end)
+}
+
+// Returns, for each opener that's closed, where its closer ends. They're all found in one pass from
+// the right, since searching from each opener would take quadratic time.
+fn opener_ends(plain: [Char]) -> List<Size?> {
+  claim result.size == plain.size
+  claim every at, found in result {
+    if found is some(end) { at < end <= plain.size }
+  }
+
+  var ends: List<Size?> = List.filled(plain.size, none)
+  var braces = List<Size>()
+  var backticks = Map<Size, Size>()  // The end of the next run of each length
+  for at, c in reverse plain {
+    match c {
+      '}' => braces.push(at + 1)
+      '{' => ends[at] = braces.pop()
+      '`' if plain.get(at - 1) != '`' => {
+        length = plain[at..].find_where(next => next != '`') else plain.size - at
+        ends[at] = backticks.get(length)
+        backticks[length] = at + length
+      }
+      else => {}
+    }
+  }
+
+  ends
 }

@@ -93,7 +93,11 @@ pub fn key_of(token: Token) -> List<Char> {
 
   if token.kind is :space { return [' '] }
   text = tokens.visible(token.text)
-  if text.is_ascii() { text.char_list() } else { letters.plain_chars(unicode.nfd(text)) }
+  if text.is_ascii() { return text.char_list() }
+
+  // A stand-in has to stay a capital, so that it matches no name.
+  if text.chars.has(letters.stand_in) { return text.char_list() }
+  letters.plain_chars(unicode.nfd(text))
 }
 
 spec fn clash(a: [Char], b: [Char]) -> Bool { a != b and folded(a) == folded(b) }

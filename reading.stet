@@ -9,7 +9,7 @@ pub data Reading {
   units: List<Unit>,
   chars: List<Char>,
 
-  // `chars` with their case taken away.
+  // `chars` with their case taken away, and letters.stand_in for code.
   plain: List<Char>,
 }
 
@@ -25,7 +25,11 @@ pub fn of(heading: [Char], has_markup: Bool) -> Reading {
   }
 
   chars = chars_of(units, heading)
-  Reading { units, chars, plain: chars.map(c => letters.plain(c)) }
+  plain = List.filled_by(units.size, at => {
+    if units[at].kind is :code { letters.stand_in } else { letters.plain(chars[at]) }
+  })
+
+  Reading { units, chars, plain }
 }
 
 pub fn chars_of(units: [Unit], heading: [Char]) -> List<Char> {
@@ -33,6 +37,7 @@ pub fn chars_of(units: [Unit], heading: [Char]) -> List<Char> {
 
   units.map(unit => match unit.kind {
     :text => heading[unit.start]
+    :code => '\u{fffc}'  // Unicode's mark for an object in a text
     :line_break => ' '
   })
 }

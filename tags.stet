@@ -1,14 +1,22 @@
 // Finds HTML tags. It's given plain characters (see letters.plain), so a name's case is ignored.
 
-pub data Tag { name: Text, end: Size }
+pub data Tag { name: Text, is_closing: Bool, start: Size, end: Size }
+
+const code_names: List<Text> = ["code", "kbd", "samp", "var"]
 
 // A heading's tags are looked up here, since searching from each `<` would take quadratic time.
 pub type Tags {
   // Where a tag would end if its attributes began at each position.
   ends: List<Size?>,
+
+  // The closing tags of each of `code_names`, in order.
+  closers: Map<Text, List<Tag>>,
 }
   claim every at, found in @ends {
     if found is some(end) { at < end <= @ends.size }
+  }
+  claim every _, named in @closers {
+    every tag in named { tag.start < tag.end <= @ends.size }
   }
 
 pub spec fn Tags.size(self) -> Int { @ends.size }
@@ -16,7 +24,14 @@ pub spec fn Tags.size(self) -> Int { @ends.size }
 pub fn Tags.of(plain: [Char]) -> Tags {
   claim result.size() == plain.size
 
-  Tags { ends: attribute_ends(plain) }
+  var tags = Tags { ends: attribute_ends(plain), closers: Map() }
+  for start in 0..plain.size {
+    if tags.at(plain, start) is some(tag) and tag.is_closing and code_names.has(tag.name) {
+      tags.closers.get_or_insert(tag.name, []).push(tag)
+    }
+  }
+
+  tags
 }
 
 // Returns the tag that begins at `start`. `plain` is the heading that these tags are of.
@@ -25,14 +40,24 @@ pub fn Tags.at(self, plain: [Char], start: Size) -> Tag? {
   claim if result is some(tag) { start < tag.end <= plain.size }
 
   if plain[start] != '<' { return none }
-  name_start = if plain.get(start + 1) == '/' { start + 2 } else { start + 1 }
+  is_closing = plain.get(start + 1) == '/'
+  name_start = if is_closing { start + 2 } else { start + 1 }
   if plain.get(name_start) is not some('a'..='z') { return none }
 
   rest = plain[name_start..]
   name_size = try rest.find_where(c => c is not 'a'..='z' | '0'..='9' | '-')
   if rest[name_size] is not '>' | '/' and not rest[name_size].is_space() { return none }
   end = try @ends[name_start + name_size]
-  Tag { name: Text.from_chars(rest[..name_size]), end }
+  Tag { name: Text.from_chars(rest[..name_size]), is_closing, start, end }
+}
+
+// Returns the end of the code that `tag` opens, if it's a tag such as <code> and is closed.
+pub fn Tags.code_end(self, tag: Tag) -> Size? {
+  claim if result is some(end) { tag.end < end <= @size() }
+
+  if tag.is_closing { return none }
+  closers = try @closers.get(tag.name)
+  closers.get(closers.partition_point(closer => closer.start < tag.end))?.end
 }
 
 fn attribute_ends(plain: [Char]) -> List<Size?> {

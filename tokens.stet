@@ -5,7 +5,8 @@ import unicode
 import ./addresses
 import ./letters { continues_word, starts_word }
 
-// An `ending` is the 's of a possessive or the like, and a `mark` is any other single character.
+// An `ending` is the 's of a possessive or the like, and a `mark` is any other single character. A
+// word with code or a placeholder in it is an `address`.
 pub type Kind = word | address | ending | space | mark(Char)
 
 // `start` and `end` count characters. In `text`, every apostrophe is the straight one.
@@ -99,7 +100,11 @@ fn next_token(chars: [Char], start: Size) -> (Kind, Size) {
 
   // The likes of the Hawaiian ʻ have no case, so the letter after one takes the capital.
   is_modifier = unicode.category(c) is :modifier_letter
-  if starts_word(c) and not is_modifier { return (:word, word_end(chars, start)) }
+  if starts_word(c) and not is_modifier {
+    end = word_end(chars, start)
+    return (if chars[start..end].has(letters.stand_in) { :address } else { :word }, end)
+  }
+
   if ending_end(chars, start) is some(end) { return (:ending, end) }
   (:mark(c), start + 1)
 }
