@@ -114,7 +114,7 @@ fn is_separator(chars: [Char], at: Size) -> Bool {
     ',' | ';' | '(' | ')' | '[' | ']' | '…' | '–' => true
     '-' => next == '-' and not chars[..at].last_items(2).starts_with(['x', 'n'])  // Punycode
     ':' if next == '/' => chars.get(at + 2) != '/'  // A path follows, and not the rest of a URL.
-    ':' => not (next is '\\' | '0'..='9' or is_mailto(chars[..at]))
+    ':' => not (next is '\\' | '0'..='9' or next == letters.stand_in or is_mailto(chars[..at]))
     else => ends_link(chars[at])
   }
 }
@@ -189,7 +189,9 @@ fn is_email(text: Str) -> Bool {
   host = after else return false
   is_local = host.strip_prefix("localhost") is some(rest)
     and not is_alphanumeric(rest.chars.first() else ' ')
-  (is_local or host.has('.')) and not user.is_empty() and text.chars.any(c => unicode.is_letter(c))
+  (is_local or host.has('.') or host.chars.has(letters.stand_in))
+    and not user.is_empty()
+    and text.chars.any(c => unicode.is_letter(c))
 }
 
 fn is_path(text: Str) -> Bool {
@@ -213,7 +215,14 @@ fn has_suffix(text: Str, suffixes: Set<Text>) -> Bool {
   name.chars.last() is some(c)
     and (is_alphanumeric(c) or letters.is_accent(c))
     and suffix is some(found)
-    and suffixes.has(found)
+    and is_suffix(found, suffixes)
+}
+
+// A placeholder may follow a suffix, or take its place, as in "example.com{path}" and "a.{ext}".
+fn is_suffix(text: Str, suffixes: Set<Text>) -> Bool {
+  (known, rest) = text.cut(u8(letters.stand_in))
+  more = rest else return suffixes.has(text)
+  more.chars.all(c => c == letters.stand_in) and (known.is_empty() or suffixes.has(known))
 }
 
 fn is_alphanumeric(c: Char) -> Bool { unicode.is_letter(c) or unicode.is_digit(c) }

@@ -88,3 +88,31 @@ test "a flag's offsets count the bytes of code" {
   expect headline.recase("`é` ISRO day", Style { markup: true }).doubts
     == [Doubt { word: "ISRO", start: 5, end: 9, reason: :kept_as_acronym }]
 }
+
+test "an address with a placeholder in it is still an address" {
+  address = each(
+    `https://example.com/{{ user name }}/edit?tab={a|b}&of=x`,
+    `{scheme}://host/docs`,
+    `{sub}.example.com/docs`,
+    `example.com:{port}/docs`,
+    `localhost:{port}/docs`,
+    `my-site.com{path}`,
+    `example.{domain}/docs`,
+    `{user}@example.com`,
+    `first-last@{host}`,
+    `@{user}-bot`,
+    `#{tag}-day`,
+    `~/{project}/src`,
+    `docs/{name}.md`,
+    `docs/{name}.{ext}`,
+    `main.rs:{line}/col`,
+    `.{name}rc`,
+  )
+  expect marked_title("go to {address}, or not") == "Go to {address}, or Not"
+  expect marked_flags("go to {address}, or not") == ""
+}
+
+// A placeholder doesn't make one of what's around it.
+expect marked_title(`the {a}.{b}-day trial`) == `The {a}.{b}-Day Trial`
+expect marked_sentence(`Things To Do:{n} Of Them`) == `Things to do:{n} of them`
+expect marked_title(`what to live for:{n}-day plans`) == `What to Live For:{n}-Day Plans`
