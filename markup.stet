@@ -28,18 +28,21 @@ pub fn split(plain: [Char]) -> List<Unit> {
 
   tags = Tags.of(plain)
   ends = opener_ends(plain)
-  var units = List<Unit>(), start = 0
+  var units = List<Unit>(), start = 0, follows_bracket = false
   while start < plain.size {
     decreases plain.size - start
 
     found: (Kind?, Size)? = match plain[start] {
+      '{' if plain.get(start + 1) == '#' and ends[start] is some(end) => (none, end)  // An anchor
       '`' | '{' if ends[start] is some(end) => (:code, end)
+      '(' | '[' if follows_bracket and ends[start] is some(end) => (none, end)  // A link's target
       '<' => tag_at(plain, start, tags)
       else => none
     }
 
     (kind, end) = found else (Kind.text, start + 1)
     if kind is some(seen) { units.push(Unit { kind: seen, start, end }) }
+    follows_bracket = plain[start] == ']'  // The one that ends a target isn't at a start.
     start = end
   }
 
@@ -64,12 +67,16 @@ fn opener_ends(plain: [Char]) -> List<Size?> {
   }
 
   var ends: List<Size?> = List.filled(plain.size, none)
-  var braces = List<Size>()
+  var braces = List<Size>(), parentheses = List<Size>(), bracket: Size? = none
   var backticks = Map<Size, Size>()  // The end of the next run of each length
   for at, c in reverse plain {
     match c {
       '}' => braces.push(at + 1)
       '{' => ends[at] = braces.pop()
+      ')' => parentheses.push(at + 1)
+      '(' => ends[at] = parentheses.pop()
+      ']' => bracket = at + 1
+      '[' => ends[at] = bracket
       '`' if plain.get(at - 1) != '`' => {
         length = plain[at..].find_where(next => next != '`') else plain.size - at
         ends[at] = backticks.get(length)

@@ -1,0 +1,35 @@
+// Link targets and anchors, with the `markup` option on.
+
+import ./helpers { marked_flags, marked_sentence, marked_title, title }
+
+expect marked_title(`read [the guide](docs/setup_(old)) and [notes][ref] to go on {#go-on}`)
+  == `Read [the Guide](docs/setup_(old)) and [Notes][ref] to Go On {#go-on}`
+
+test "a target is read as if it weren't there" {
+  target = each(`(a: WHO "b")`, "((a)(b))", "()", "[]", "[a [b]", "(a ` \{ <b)", "(iphone)")
+  expect marked_title("[war]{target} of [and]{target}", ["iPhone"])
+    == "[War]{target} of [And]{target}"
+  expect marked_sentence("[War]{target}'S End") == "[War]{target}'s end"
+  expect marked_flags("[war]{target} of [and]{target}") == ""
+}
+
+test "a target is closed, and comes straight after a bracket" {
+  text = each("[a] (docs)", "[a] [docs]", "(a)(docs)", "[a](docs", "[a][docs", "[a](old (docs)")
+  expect marked_title(text) == title(text)
+}
+
+expect marked_title("[a]<i>(docs)</i>") == "[A]<i>(Docs)</i>"
+
+// A bracket that's inside markup starts no target.
+expect marked_title("[one][ref][two][ref](three)") == "[One][ref][Two][ref](Three)"
+expect marked_title("`a]`(docs)") == "`a]`(Docs)"
+
+// A link's text may have markup of its own.
+expect marked_title("[![build status](a.svg)](ci) of [`a]`](b)")
+  == "[![Build Status](a.svg)](ci) of [`a]`](b)"
+
+// An anchor is no word, unlike any other placeholder.
+expect marked_title(`{#top}the end to go on {#a {b}}`) == `{#top}The End to Go On {#a {b}}`
+expect marked_title(`{ #top} the end to go on {{#b}}`) == `{ #top} the End to Go on {{#b}}`
+expect marked_title(`van {#a} gogh`, ["van Gogh"]) == `van {#a} Gogh`
+expect marked_title("the \{#open end") == "The \{#open End"
