@@ -1,10 +1,11 @@
 // Finds a heading's markup. It's given plain characters (see letters.plain), so a heading and its
 // result have their markup in the same places.
 
+import ./entities
 import ./tags { Tags }
 
 // `text` is one character that isn't markup, and `code` may also be a placeholder.
-pub type Kind = text | code | line_break
+pub type Kind = text | code | line_break | entity
 
 // A stretch of a heading that's read as one character. `start` and `end` count characters.
 pub data Unit { kind: Kind, start: Size, end: Size }
@@ -36,6 +37,7 @@ pub fn split(plain: [Char]) -> List<Unit> {
       '{' if plain.get(start + 1) == '#' and ends[start] is some(end) => (none, end)  // An anchor
       '`' | '{' if ends[start] is some(end) => (:code, end)
       '(' | '[' if follows_bracket and ends[start] is some(end) => (none, end)  // A link's target
+      '&' if entities.end_of(plain, start) is some(end) => (:entity, end)
       '<' => tag_at(plain, start, tags)
       else => none
     }

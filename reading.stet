@@ -1,6 +1,7 @@
 // Turns a heading into the text that a reader sees, and puts a recased text back among the markup.
 // The rules only ever see that text, so they can't change markup or be misled by it.
 
+import ./entities
 import ./letters
 import ./markup { Unit, are_in_order }
 
@@ -39,6 +40,7 @@ pub fn chars_of(units: [Unit], heading: [Char]) -> List<Char> {
     :text => heading[unit.start]
     :code => '\u{fffc}'  // Unicode's mark for an object in a text
     :line_break => ' '
+    :entity => entities.char_of(heading[unit.start..unit.end])
   })
 }
 
