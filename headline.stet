@@ -34,7 +34,7 @@ pub fn recase(heading: Str, style: Style, names: Names = Names.empty()) -> Recas
   input = heading.char_list()
   seen = reading.of(input, style.markup)
   pieces = plan.pieces(seen.plain, style, names)
-  verdicts = shouting.judge(pieces, seen.chars)
+  verdicts = shouting.judge(pieces, seen.chars, seen.units)
   output = reading.write_back(seen.units, casing.apply(pieces, verdicts, seen.chars), input)
   Recased {
     text: Text.from_chars(output),

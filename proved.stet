@@ -4,6 +4,7 @@ import ./casing { follows_rule, recase_char }
 import ./doubts { is_flagged, is_guess, is_unflagged }
 import ./headline { Names, Style }
 import ./letters
+import ./markup { Unit }
 import ./names as name_lists { appears, joined, key_of, matches, spellings, standard_form }
 import ./plan { Piece, Rule, covers }
 import ./reading
@@ -136,7 +137,7 @@ pub proof fn findings_are_honored(heading: Str, style: Style, names: Names) {
   }
 
   spec pieces = plan.pieces(letters.plain_chars(heading), style, names)
-  spec verdicts = judge(pieces, written)
+  spec verdicts = judge(pieces, written, reading.of(written, style.markup).units)
   prove recased == casing.apply(pieces, verdicts, written)
   prove every index, token in all {
     is_honored(token, listed[index], places[index], written, recased)
@@ -199,7 +200,7 @@ pub proof fn guess_is_flagged(heading: Str, style: Style, names: Names) {
   spec recased = headline.recase(heading, style, names)
   spec text = reading.of(heading.char_list(), style.markup)
   spec pieces = plan.pieces(text.plain, style, names)
-  spec verdicts = judge(pieces, text.chars)
+  spec verdicts = judge(pieces, text.chars, text.units)
 
   claim every at, piece in pieces {
     if is_guess(piece, verdicts[at]) {
@@ -238,36 +239,39 @@ pub fn result_is_stable(heading: Str, style: Style, names: Names) -> Bool {
 
   spec written = heading.char_list()
   spec pieces = plan.pieces(letters.plain_chars(heading), style, names)
+  spec units = reading.of(written, style.markup).units
   prove letters.plain_chars(once) == letters.plain_chars(heading)
-  prove once.char_list() == casing.apply(pieces, judge(pieces, written), written)
-  prove twice.char_list() == casing.apply(pieces, judge(pieces, once.char_list()), once.char_list())
-  proof second_pass_changes_nothing(pieces, written, once.char_list(), twice.char_list())
+  prove once.char_list() == casing.apply(pieces, judge(pieces, written, units), written)
+  prove twice.char_list()
+    == casing.apply(pieces, judge(pieces, once.char_list(), units), once.char_list())
+  proof second_pass_changes_nothing(pieces, units, written, once.char_list(), twice.char_list())
   twice == once
 }
 
 proof fn second_pass_changes_nothing(
   pieces: [Piece],
+  units: [Unit],
   written: [Char],
   once: [Char],
   twice: [Char],
 ) {
   require covers(pieces, written.size), once.size == written.size, twice.size == written.size
-  require judge(pieces, written) returns _, judge(pieces, once) returns _
+  require judge(pieces, written, units) returns _, judge(pieces, once, units) returns _
   require every at, piece in pieces {
-    follows_rule(piece, judge(pieces, written)[at].keeps_capitals, written, once)
+    follows_rule(piece, judge(pieces, written, units)[at].keeps_capitals, written, once)
   }
 
   require every at, piece in pieces {
-    follows_rule(piece, judge(pieces, once)[at].keeps_capitals, once, twice)
+    follows_rule(piece, judge(pieces, once, units)[at].keeps_capitals, once, twice)
   }
 
   claim twice == once
 
-  spec first = judge(pieces, written)
-  spec before = shapes_of(pieces, written)
-  spec after = shapes_of(pieces, once)
+  spec first = judge(pieces, written, units)
+  spec before = shapes_of(pieces, written, units)
+  spec after = shapes_of(pieces, once, units)
   prove every at, piece in pieces { after[at] == calmed(before[at], first[at].keeps_capitals) } by {
-    shape_after_recasing(piece, first[at].keeps_capitals, written, once)
+    shape_after_recasing(piece, first[at].keeps_capitals, units, written, once)
   }
 
   verdicts_stand(pieces, before, after)
@@ -285,10 +289,19 @@ spec fn calmed(shape: Shape, keeps_capitals: Bool) -> Shape {
   if keeps_capitals or shape is :not_judged { shape } else { :quiet }
 }
 
-proof fn shape_after_recasing(piece: Piece, keeps_capitals: Bool, before: [Char], after: [Char]) {
+proof fn shape_after_recasing(
+  piece: Piece,
+  keeps_capitals: Bool,
+  units: [Unit],
+  before: [Char],
+  after: [Char],
+) {
   require piece.start <= piece.end, follows_rule(piece, keeps_capitals, before, after)
-  claim shape_of(piece.rule, after[piece.start..piece.end])
-    == calmed(shape_of(piece.rule, before[piece.start..piece.end]), keeps_capitals)
+  claim shape_of(piece.rule, after[piece.start..piece.end], units[piece.start..piece.end])
+    == calmed(
+      shape_of(piece.rule, before[piece.start..piece.end], units[piece.start..piece.end]),
+      keeps_capitals,
+    )
 }
 
 // A second pass finds no more shouting than the first, so it lets the same words keep their

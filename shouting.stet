@@ -6,6 +6,7 @@
 
 import ./forms { Look }
 import ./letters
+import ./markup { Unit }
 import ./plan { Piece, Rule, covers }
 
 // How a piece was written. A `quiet` word has no capital after its first letter.
@@ -13,16 +14,18 @@ pub type Shape = not_judged | quiet | mixed | all_capitals
 
 pub data Verdict { shape: Shape, is_amid_shouting: Bool, keeps_capitals: Bool }
 
-// Returns a verdict for each piece.
-pub fn judge(pieces: [Piece], chars: [Char]) -> List<Verdict> {
-  proved require covers(pieces, chars.size)
+// Returns a verdict for each piece. `units` says how each of `chars` was written.
+pub fn judge(pieces: [Piece], chars: [Char], units: [Unit]) -> List<Verdict> {
+  proved require covers(pieces, chars.size), units.size == chars.size
   claim never panics
 
-  judge_shapes(pieces, shapes_of(pieces, chars))
+  judge_shapes(pieces, shapes_of(pieces, chars, units))
 }
 
-pub fn shapes_of(pieces: [Piece], chars: [Char]) -> List<Shape> {
-  pieces.map(piece => shape_of(piece.rule, chars[piece.start..piece.end]))
+pub fn shapes_of(pieces: [Piece], chars: [Char], units: [Unit]) -> List<Shape> {
+  pieces.map(piece => {
+    shape_of(piece.rule, chars[piece.start..piece.end], units[piece.start..piece.end])
+  })
 }
 
 pub fn judge_shapes(pieces: [Piece], shapes: [Shape]) -> List<Verdict> {
@@ -47,13 +50,30 @@ table keeps_capitals(shape: Shape, look: Look, is_amid_shouting: Bool) -> Bool {
   :all_capitals         | _                            | _     => false
 }
 
-pub fn shape_of(rule: Rule, chars: [Char]) -> Shape {
+pub fn shape_of(rule: Rule, chars: [Char], units: [Unit]) -> Shape {
+  proved require units.size == chars.size
+
   :word(word) = rule else return :not_judged
   if chars.is_empty() or not chars[1..].any(c => letters.is_capital(c)) { return :quiet }
 
   // A first word is about to get a capital, so "iOS" is judged there as "IOS" would be.
-  starts_small = letters.is_small(chars[0]) and not word.opens
+  // So is a common word whose other capitals can't all be lowered, or "g&#79;" would only start to
+  // shout once it had become "G&#79;".
+  starts_small = letters.is_small(chars[0])
+    and not word.opens
+    and not (word.look is :common and has_lasting_capital(chars[1..], units[1..]))
   if starts_small or chars[1..].any(c => letters.is_small(c)) { :mixed } else { :all_capitals }
+}
+
+// Returns true if one of `chars` is a capital that's written as markup, and so is never lowered.
+fn has_lasting_capital(chars: [Char], units: [Unit]) -> Bool {
+  proved require units.size == chars.size
+
+  for at, c in chars {
+    if letters.is_capital(c) and units[at].kind is not :text { return true }
+  }
+
+  false
 }
 
 // A heading is shouted if no word is quiet, and at least two in capitals aren't plainly acronyms.

@@ -67,3 +67,10 @@ test "a flag takes in its word's entities" {
   expect recased.doubts
     == [Doubt { word: "&Eacute;T&Eacute;", start: 7, end: 24, reason: :kept_as_acronym }]
 }
+
+// A capital that can't be lowered mustn't look like new shouting once the letter before it is
+// raised.
+expect marked_title("we g&#79; WHO") == "We G&#79; Who"
+expect marked_title("we g&#111; WHO") == "We G&#111; WHO"
+expect marked_title("we gO WHO") == "We Go WHO"
+expect marked_flags("the p&#72; of WHO") == "p&#72; possible_name, WHO kept_as_acronym"
