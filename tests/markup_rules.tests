@@ -1,0 +1,169 @@
+// The rules for the `markup` option, tried on generated headings. Each heading is built from its
+// text and its markup, so the tests know which is which and the package has to find out.
+
+import headline { Recased, Style }
+import unicode
+import ./generated { Part, Writing, heading_of, name_list, names, pick, words, write }
+
+const hidden: List<Text> = [
+  "<em>",
+  "</B>",
+  `<a href="the > IPHONE: of">`,
+  "<nasa of/>",
+  `{#the-END}`,
+]
+
+const codes: List<Text> = [
+  "`the: VERY iphone`",
+  "``a ` b``",
+  `{npm}`,
+  `{{ van gogh. of }}`,
+  "<kbd>a <b>WHO</b></KBD>",
+]
+
+const others: List<Text> = [
+  "<br>", "&rsquo;", "&eacute;", "&Eacute;", "&#79;", "&#x73;", "&nasa;", "](the (OF) npm)",
+  "][who]",
+]
+
+// `markup` picks what goes in before the character at `at`.
+data Insertion { at: u8, markup: u8 }
+
+// Returns `heading` as stretches of text, with one of `choices` between each and the next.
+fn with_markup(heading: Str, insertions: [Insertion], choices: [Text]) -> List<Text> {
+  chars = heading.char_list()
+  var stretches = List<Text>(), start = 0
+  for insertion in insertions {
+    // Two runs of backticks would merge if there were nothing between them.
+    end = start + 1 + Int(insertion.at) % 8
+    if end > chars.size { break }
+    stretches.push(Text.from_chars(chars[start..end]))
+    stretches.push(pick(choices, insertion.markup))
+    start = end
+  }
+
+  stretches + [Text.from_chars(chars[start..])]
+}
+
+fn recase(heading: Str, style: Style, markup: Bool = true) -> Recased {
+  headline.recase(heading, Style { ..style, markup }, name_list(names))
+}
+
+fn without(text: Str, pieces: [Text]) -> Text {
+  var left: Text = text
+  for piece in pieces { left = left.replace(piece, "") }
+  left
+}
+
+fn flags_without(recased: Recased, pieces: [Text]) -> List<Text> {
+  recased.doubts.map(doubt => "{without(doubt.word, pieces)} {doubt.reason.name}")
+}
+
+test "a heading with no markup comes out the same with the option on" (
+  parts: List<Part>,
+  style: Style,
+) {
+  heading = heading_of(parts)
+  expect recase(heading, style) == recase(heading, style, markup: false)
+}
+
+test "markup comes back as it was written, only case changes, and a result is stable" (
+  parts: List<Part>,
+  insertions: List<Insertion>,
+  style: Style,
+) {
+  stretches = with_markup(heading_of(parts), insertions, hidden + codes + others)
+  heading = stretches.join("")
+  once = recase(heading, style)
+  expect unicode.fold_simple(once.text) == unicode.fold_simple(heading)
+  expect recase(once.text, style).text == once.text
+  for doubt in once.doubts { expect once.text[doubt.start..doubt.end] == doubt.word }
+
+  var start = 0
+  for at, stretch in stretches {
+    if at % 2 == 1 {
+      expect once.text.char_list()[start..].starts_with(stretch.char_list())
+    }
+
+    start += stretch.char_count()
+  }
+}
+
+test "a tag or an anchor, anywhere, changes no case and no flag" (
+  parts: List<Part>,
+  insertions: List<Insertion>,
+  style: Style,
+) {
+  heading = heading_of(parts)
+  bare = recase(heading, style, markup: false)
+  marked = recase(with_markup(heading, insertions, hidden).join(""), style)
+  expect without(marked.text, hidden) == bare.text
+  expect flags_without(marked, hidden) == flags_without(bare, [])
+}
+
+// `between` picks what follows the word.
+data Emphasis { word: u8, writing: Writing, opens: Bool, closes: Bool, between: u8 }
+
+test "emphasis around words changes the case of nothing, even amid other markup and openers" (
+  parts: List<Emphasis>,
+  style: Style,
+) {
+  // Nothing closes these, so each word is text.
+  openers: List<Text> = [" <b ", " < ", " [", "] ", "](", " & ", " <code>", " <i x=", "\{"]
+  gaps = codes + others + openers + [" ", " ", " ", " ", "-", ": ", ". ", "'", "/", ""]
+  var bare = "", marked = ""
+  for part in parts {
+    word = write(pick(words + names, part.word), part.writing)
+    gap = pick(gaps, part.between)
+
+    bare.add(word + gap)
+    marked.add(if part.opens { "<em>{word}" } else { word })
+    marked.add(if part.closes { "</em>{gap}" } else { gap })
+  }
+
+  expect without(recase(marked, style).text, ["<em>", "</em>"]) == recase(bare, style).text
+}
+
+test "an entity is read as its character, and a letter that's one keeps its case" (
+  parts: List<Part>,
+  encoded: u16,
+  style: Style,
+) {
+  heading = heading_of(parts)
+  usual = Style { ..style, small_words: headline.usual_small_words }
+  bare = recase(heading, usual, markup: false).text.char_list()
+  var written = "", wanted = ""
+  for at, c in heading.char_list() {
+    // The one difference that a capital entity makes has its examples in entities.tests.
+    is_entity =
+      (encoded >> (at % 16)) & 1 == 1 and not (c is 'A'..='Z' and follows_small(heading, at))
+    written.add(if is_entity { "&#{Int(c)};" } else { "{c}" })
+    wanted.add(if is_entity { "&#{Int(c)};" } else { "{bare[at]}" })
+  }
+
+  expect recase(written, usual).text == wanted
+}
+
+// Returns true if there's a small letter between the last space and the character at `at`.
+fn follows_small(heading: Str, at: Size) -> Bool {
+  before = heading.char_list()[..at]
+  gap = before.find_last_where(c => c == ' ') else -1
+  before[gap + 1..].any(c => unicode.is_lower(c))
+}
+
+test "code is treated as an address is" (before: List<Part>, after: List<Part>, style: Style) {
+  code = each(codes)
+  (left, right) = ("{heading_of(before)} ", "{each(" ", ": ", ". ", ", ")}{heading_of(after)}")
+  address = recase("{left}@handle{right}", style, markup: false)
+  marked = recase(left + code + right, style)
+  expect marked.text == address.text.replace("@handle", code)
+  expect flags_without(marked, []) == flags_without(address, [])
+}
+
+test "any text is stable, whatever markup it happens to have" (a: Text, b: Text, style: Style) {
+  (open, close) = each(("<", ">"), ("<a ", ">"), ("&", ";"), ("&#", ";"), ("](", ")"), ("`", "`"))
+  heading = a + open + b + close + a
+  once = recase(heading, style).text
+  expect unicode.fold_simple(once) == unicode.fold_simple(heading)
+  expect recase(once, style).text == once
+}
