@@ -31,6 +31,12 @@ pub fn recase(heading: Str, style: Style, names: Names = Names.empty()) -> Recas
   claim terminates
   claim letters.same_letters(result.text.char_list(), heading.char_list())
 
+  // Markup comes back exactly as it was written.
+  claim every at, c in heading.char_list() {
+    reading.is_text(reading.of(heading.char_list(), style.markup).units, at)
+      or result.text.char_list()[at] == c
+  }
+
   input = heading.char_list()
   seen = reading.of(input, style.markup)
   pieces = plan.pieces(seen.plain, style, names)

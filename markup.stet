@@ -72,6 +72,14 @@ fn opener_ends(plain: [Char]) -> List<Size?> {
   var braces = List<Size>(), parentheses = List<Size>(), bracket: Size? = none
   var backticks = Map<Size, Size>()  // The end of the next run of each length
   for at, c in reverse plain {
+    invariant every end in braces { at < end <= plain.size }
+    invariant every end in parentheses { at < end <= plain.size }
+    invariant if bracket is some(end) { at < end <= plain.size }
+    invariant every _, end in backticks { at < end <= plain.size }
+    invariant ends.size == plain.size and every i, found in ends {
+      if found is some(end) { i < end <= plain.size }
+    }
+
     match c {
       '}' => braces.push(at + 1)
       '{' => ends[at] = braces.pop()

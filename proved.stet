@@ -1,13 +1,16 @@
 // The proofs of the rules in NOTES.md that span several modules. No caller imports this file.
+//
+// `text` is what's read of a heading, which is all of it unless the style has `markup` on. Tokens
+// and pieces count its characters, and its units say where each of those is in the heading.
 
 import ./casing { follows_rule, recase_char }
 import ./doubts { is_flagged, is_guess, is_unflagged }
 import ./headline { Names, Style }
 import ./letters
-import ./markup { Unit }
+import ./markup { Unit, are_in_order }
 import ./names as name_lists { appears, joined, key_of, matches, spellings, standard_form }
 import ./plan { Piece, Rule, covers }
-import ./reading
+import ./reading { Reading }
 import ./shouting { Shape, Verdict, judge, judge_shapes, shape_of, shapes_of }
 import ./structure { Place }
 import ./tokens { Token, seen }
@@ -27,9 +30,9 @@ pub proof fn listed_name_gets_its_spelling(
   require Names.of(list) returns built and identical(built, names)
   require headline.recase(heading, style, names) returns _, entry < list.size
 
-  spec written = heading.char_list()
+  spec text = reading.of(heading.char_list(), style.markup)
   spec recased = headline.recase(heading, style, names).text.char_list()
-  spec all = tokens.split(letters.plain_chars(heading))
+  spec all = tokens.split(text.plain)
   spec keys = all.map(token => key_of(token))
   spec name = standard_form(list[entry])
 
@@ -46,15 +49,17 @@ pub proof fn listed_name_gets_its_spelling(
   spec chars = token.text.char_list()
   spec offset = joined(keys, first, at).size
 
-  // The heading keeps its own kind of apostrophe, hyphen or space, and its invisible characters.
+  // The heading keeps its own kind of apostrophe, hyphen or space, its invisible characters and its
+  // markup.
   claim every i in token.start..token.end {
-    if tokens.standard(letters.plain(written[i])) == letters.plain(written[i])
-        and not letters.is_invisible(letters.plain(written[i])) {
-      name.get(offset + seen(chars[..i - token.start]).size) == recased[i]
+    if text.units[i].kind is :text
+        and tokens.standard(text.plain[i]) == text.plain[i]
+        and not letters.is_invisible(text.plain[i]) {
+      name.get(offset + seen(chars[..i - token.start]).size) == recased[text.units[i].start]
     }
   }
 
-  prove tokens.is_cut_from(token, letters.plain_chars(heading))
+  prove tokens.is_cut_from(token, text.plain)
   prove every i, c in chars {
     letters.is_invisible(c) or keys[at].get(seen(chars[..i]).size) == c
   } by {
@@ -102,13 +107,13 @@ spec fn is_no_rival(other: [Char], keys: [List<Char>], at: Int, size: Int, first
 }
 
 // The first word of the heading, and the first after each mark that starts a subtitle, gets its
-// capital under every style, unless it's part of a name.
+// capital under every style, unless it's part of a name or starts with an entity.
 pub proof fn first_word_is_capitalized(heading: Str, style: Style, names: Names, word: Size) {
   require headline.recase(heading, style, names) returns _
 
-  spec written = heading.char_list()
+  spec text = reading.of(heading.char_list(), style.markup)
   spec recased = headline.recase(heading, style, names).text.char_list()
-  spec all = tokens.split(letters.plain_chars(heading))
+  spec all = tokens.split(text.plain)
   spec is_named = spellings(names, all).map(spelling => spelling is not none)
 
   require spellings(names, all) returns _            // recase makes this call itself.
@@ -116,7 +121,10 @@ pub proof fn first_word_is_capitalized(heading: Str, style: Style, names: Names,
   require word < all.size, structure.is_first_word(all, is_named, word)
   require all[word].kind is :word, not is_named[word]
 
-  claim recased[all[word].start] == letters.capital(written[all[word].start])
+  spec first = text.units[all[word].start]
+  claim if first.kind is :text {
+    recased[first.start] == letters.capital(heading.char_list()[first.start])
+  }
 
   findings_are_honored(heading, style, names)
 }
@@ -126,21 +134,26 @@ pub proof fn first_word_is_capitalized(heading: Str, style: Style, names: Names,
 pub proof fn findings_are_honored(heading: Str, style: Style, names: Names) {
   require headline.recase(heading, style, names) returns _
 
-  spec written = heading.char_list()
+  spec text = reading.of(heading.char_list(), style.markup)
   spec recased = headline.recase(heading, style, names).text.char_list()
-  spec all = tokens.split(letters.plain_chars(heading))
+  spec all = tokens.split(text.plain)
   spec listed = spellings(names, all)
   spec places = structure.places(all, listed.map(spelling => spelling is not none))
+  spec pieces = plan.pieces(text.plain, style, names)
+  spec verdicts = judge(pieces, text.chars, text.units)
+  spec honored = casing.apply(pieces, verdicts, text.chars)
 
   claim every index, token in all {
-    is_honored(token, listed[index], places[index], written, recased)
+    is_honored(token, listed[index], places[index], text.chars, honored)
   }
 
-  spec pieces = plan.pieces(letters.plain_chars(heading), style, names)
-  spec verdicts = judge(pieces, written, reading.of(written, style.markup).units)
-  prove recased == casing.apply(pieces, verdicts, written)
+  // That's what goes into the result, wherever there's no markup.
+  claim every at, unit in text.units {
+    if unit.kind is :text { recased[unit.start] == honored[at] }
+  }
+
   prove every index, token in all {
-    is_honored(token, listed[index], places[index], written, recased)
+    is_honored(token, listed[index], places[index], text.chars, honored)
   } by {
     piece_is_honored(
       pieces[index],
@@ -148,8 +161,8 @@ pub proof fn findings_are_honored(heading: Str, style: Style, names: Names) {
       token,
       listed[index],
       places[index],
-      written,
-      recased,
+      text.chars,
+      honored,
     )
   }
 }
@@ -219,14 +232,20 @@ pub proof fn name_is_never_flagged(heading: Str, style: Style, names: Names, at:
   require headline.recase(heading, style, names) returns _
 
   spec recased = headline.recase(heading, style, names)
-  spec all = tokens.split(letters.plain_chars(heading))
+  spec text = reading.of(heading.char_list(), style.markup)
+  spec all = tokens.split(text.plain)
 
   require spellings(names, all) returns _  // recase makes this call itself.
   require at < all.size, spellings(names, all)[at] is not none
 
-  claim is_unflagged(all[at].start, all[at].end, recased.text.char_list(), recased.doubts)
+  claim is_unflagged(
+    text.units[all[at].start].start,
+    text.units[all[at].end - 1].end,
+    recased.text.char_list(),
+    recased.doubts,
+  )
 
-  spec pieces = plan.pieces(letters.plain_chars(heading), style, names)
+  spec pieces = plan.pieces(text.plain, style, names)
   prove pieces[at].rule is :listed(_)
 }
 
@@ -237,109 +256,151 @@ pub fn result_is_stable(heading: Str, style: Style, names: Names) -> Bool {
   once = headline.recase(heading, style, names).text
   twice = headline.recase(once, style, names).text
 
-  spec written = heading.char_list()
-  spec pieces = plan.pieces(letters.plain_chars(heading), style, names)
-  spec units = reading.of(written, style.markup).units
+  spec before = reading.of(heading.char_list(), style.markup)
+  spec after = reading.of(once.char_list(), style.markup)
+  spec units = before.units
+  spec pieces = plan.pieces(before.plain, style, names)
+  spec first = casing.apply(pieces, judge(pieces, before.chars, units), before.chars)
   prove letters.plain_chars(once) == letters.plain_chars(heading)
-  prove once.char_list() == casing.apply(pieces, judge(pieces, written, units), written)
-  prove twice.char_list()
-    == casing.apply(pieces, judge(pieces, once.char_list(), units), once.char_list())
-  proof second_pass_changes_nothing(pieces, units, written, once.char_list(), twice.char_list())
+  prove after.units == units
+  prove once.char_list() == reading.write_back(units, first, heading.char_list())
+  proof reading.reads_back(units, first, heading.char_list(), once.char_list())
+  prove after.plain == before.plain
+
+  spec second = casing.apply(pieces, judge(pieces, after.chars, units), after.chars)
+  prove twice.char_list() == reading.write_back(units, second, once.char_list())
+  proof second_pass_changes_nothing(pieces, units, before.chars, first, after.chars, second)
   twice == once
 }
 
+// `first` is what the rules make of `written`, and `once` is what's read of that when its markup is
+// back. `second` is what the rules make of `once`.
 proof fn second_pass_changes_nothing(
   pieces: [Piece],
   units: [Unit],
   written: [Char],
+  first: [Char],
   once: [Char],
-  twice: [Char],
+  second: [Char],
 ) {
-  require covers(pieces, written.size), once.size == written.size, twice.size == written.size
+  require covers(pieces, units.size), second.size == units.size
+  require reading.is_read_back(units, first, written, once)
   require judge(pieces, written, units) returns _, judge(pieces, once, units) returns _
   require every at, piece in pieces {
-    follows_rule(piece, judge(pieces, written, units)[at].keeps_capitals, written, once)
+    follows_rule(piece, judge(pieces, written, units)[at].keeps_capitals, written, first)
   }
 
   require every at, piece in pieces {
-    follows_rule(piece, judge(pieces, once, units)[at].keeps_capitals, once, twice)
+    follows_rule(piece, judge(pieces, once, units)[at].keeps_capitals, once, second)
   }
 
-  claim twice == once
+  claim every at, unit in units {
+    if unit.kind is :text { second[at] == once[at] }
+  }
 
-  spec first = judge(pieces, written, units)
+  spec verdicts = judge(pieces, written, units)
+  spec again = judge(pieces, once, units)
   spec before = shapes_of(pieces, written, units)
   spec after = shapes_of(pieces, once, units)
-  prove every at, piece in pieces { after[at] == calmed(before[at], first[at].keeps_capitals) } by {
-    shape_after_recasing(piece, first[at].keeps_capitals, units, written, once)
+  prove every at, piece in pieces {
+    is_no_louder(after[at], before[at], verdicts[at].keeps_capitals)
+  } by {
+    shape_after_recasing(piece, verdicts[at].keeps_capitals, units, written, first, once)
   }
 
   verdicts_stand(pieces, before, after)
   prove every at, piece in pieces {
-    every i in piece.start..piece.end { twice[i] == once[i] }
+    agree_on_text(units, second, once, piece.start, piece.end)
   } by {
-    piece_is_stable(piece, first[at].keeps_capitals, written, once, twice)
+    piece_is_stable(
+      piece,
+      verdicts[at].keeps_capitals,
+      again[at].keeps_capitals,
+      units,
+      written,
+      first,
+      once,
+      second,
+    )
   }
 
-  equal_in_every_piece(pieces, twice, once, pieces.size)
+  equal_in_every_piece(pieces, units, second, once, pieces.size)
 }
 
-// A word's shape once it has been recased.
-spec fn calmed(shape: Shape, keeps_capitals: Bool) -> Shape {
-  if keeps_capitals or shape is :not_judged { shape } else { :quiet }
+// How a word's shape may change when it's recased. One that loses its capitals is quiet, unless
+// some of them are entities.
+spec fn is_no_louder(after: Shape, before: Shape, keeps_capitals: Bool) -> Bool {
+  after == before
+    or (not keeps_capitals and before is :mixed | :all_capitals and after is :quiet | :mixed)
 }
 
 proof fn shape_after_recasing(
   piece: Piece,
   keeps_capitals: Bool,
   units: [Unit],
-  before: [Char],
-  after: [Char],
+  written: [Char],
+  first: [Char],
+  once: [Char],
 ) {
-  require piece.start <= piece.end, follows_rule(piece, keeps_capitals, before, after)
-  claim shape_of(piece.rule, after[piece.start..piece.end], units[piece.start..piece.end])
-    == calmed(
-      shape_of(piece.rule, before[piece.start..piece.end], units[piece.start..piece.end]),
-      keeps_capitals,
-    )
+  require piece.start <= piece.end, follows_rule(piece, keeps_capitals, written, first)
+  require reading.is_read_back(units, first, written, once)
+
+  spec own = units[piece.start..piece.end]
+  spec before = shape_of(piece.rule, written[piece.start..piece.end], own)
+
+  require if before is :mixed and piece.rule is :word(word) {
+    keeps_capitals or word.look is :common
+  }
+
+  claim is_no_louder(
+    shape_of(piece.rule, once[piece.start..piece.end], own),
+    before,
+    keeps_capitals,
+  )
 }
 
-// A second pass finds no more shouting than the first, so it lets the same words keep their
-// capitals.
+// A second pass finds no more shouting than the first, so a word that kept its capitals does again.
 proof fn verdicts_stand(pieces: [Piece], before: [Shape], after: [Shape]) {
   require before.size == pieces.size, after.size == pieces.size
   require judge_shapes(pieces, before) returns _, judge_shapes(pieces, after) returns _
   require every at in 0..pieces.size {
-    after[at] == calmed(before[at], judge_shapes(pieces, before)[at].keeps_capitals)
+    is_no_louder(after[at], before[at], judge_shapes(pieces, before)[at].keeps_capitals)
   }
 
   claim every at in 0..pieces.size {
-    judge_shapes(pieces, after)[at].keeps_capitals
-      == judge_shapes(pieces, before)[at].keeps_capitals
+    if judge_shapes(pieces, before)[at].keeps_capitals {
+      judge_shapes(pieces, after)[at].keeps_capitals
+    }
   }
 }
 
 proof fn piece_is_stable(
   piece: Piece,
+  kept_capitals: Bool,
   keeps_capitals: Bool,
+  units: [Unit],
   written: [Char],
+  first: [Char],
   once: [Char],
-  twice: [Char],
+  second: [Char],
 ) {
-  require follows_rule(piece, keeps_capitals, written, once),
-    follows_rule(piece, keeps_capitals, once, twice)
-  claim every at in piece.start..piece.end { twice[at] == once[at] }
+  require follows_rule(piece, kept_capitals, written, first),
+    follows_rule(piece, keeps_capitals, once, second)
+  require reading.is_read_back(units, first, written, once), keeps_capitals or not kept_capitals
+  claim agree_on_text(units, second, once, piece.start, piece.end)
 }
 
-proof fn equal_in_every_piece(pieces: [Piece], a: [Char], b: [Char], count: Int) {
-  require covers(pieces, a.size), b.size == a.size, 0 <= count <= pieces.size
-  require every piece in pieces {
-    every at in piece.start..piece.end { a[at] == b[at] }
+// From `start` to just before `end`, `a` and `b` have the same characters, apart from markup.
+spec fn agree_on_text(units: [Unit], a: [Char], b: [Char], start: Size, end: Size) -> Bool {
+  end <= units.size and end <= a.size and end <= b.size and every at in start..end {
+    if units[at].kind is :text { a[at] == b[at] }
   }
+}
 
-  claim if count > 0 {
-    every at in 0..pieces[count - 1].end { a[at] == b[at] }
-  }
+proof fn equal_in_every_piece(pieces: [Piece], units: [Unit], a: [Char], b: [Char], count: Int) {
+  require covers(pieces, units.size), 0 <= count <= pieces.size
+  require every piece in pieces { agree_on_text(units, a, b, piece.start, piece.end) }
+  claim if count > 0 { agree_on_text(units, a, b, 0, pieces[count - 1].end) }
 
-  if count > 0 { equal_in_every_piece(pieces, a, b, count - 1) }
+  if count > 0 { equal_in_every_piece(pieces, units, a, b, count - 1) }
 }

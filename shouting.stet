@@ -78,12 +78,19 @@ fn has_lasting_capital(chars: [Char], units: [Unit]) -> Bool {
 
 // A heading is shouted if no word is quiet, and at least two in capitals aren't plainly acronyms.
 fn is_shouted(pieces: [Piece], shapes: [Shape]) -> Bool {
-  claim if result {
-    every shape in shapes { shape is not :quiet }
-  }
+  claim result
+    == (every shape in shapes { shape is not :quiet } and any b in 0..shapes.size {
+      is_loud(pieces, shapes, b) and any a in 0..b { is_loud(pieces, shapes, a) }
+    })
 
   var loud_words = 0
   for at, shape in shapes {
+    invariant every done in 0..at { shapes[done] is not :quiet }
+    invariant (loud_words >= 1) == any a in 0..at { is_loud(pieces, shapes, a) }
+    invariant (loud_words >= 2) == any b in 0..at {
+      is_loud(pieces, shapes, b) and any a in 0..b { is_loud(pieces, shapes, a) }
+    }
+
     if shape is :quiet { return false }
     if shape is :all_capitals
         and pieces[at].rule is :word(word)
@@ -93,6 +100,13 @@ fn is_shouted(pieces: [Piece], shapes: [Shape]) -> Bool {
   }
 
   loud_words >= 2
+}
+
+spec fn is_loud(pieces: [Piece], shapes: [Shape], at: Int) -> Bool {
+  0 <= at < min(pieces.size, shapes.size)
+    and shapes[at] is :all_capitals
+    and pieces[at].rule is :word(word)
+    and word.look is not :acronym | :unpronounceable
 }
 
 // Returns true if a word that's plainly shouted is one space or one mark from the piece at `at`.

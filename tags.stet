@@ -68,6 +68,11 @@ fn attribute_ends(plain: [Char]) -> List<Size?> {
 
   var ends: List<Size?> = List.filled(plain.size, none), end: Size? = none
   for at, c in reverse plain {
+    invariant if end is some(known) { at < known <= plain.size }
+    invariant ends.size == plain.size and every i, found in ends {
+      if found is some(known) { i < known <= plain.size }
+    }
+
     match c {
       '>' => end = at + 1
       '<' => end = none
