@@ -76,9 +76,6 @@ fn opener_ends(plain: [Char]) -> List<Size?> {
     invariant every end in parentheses { at < end <= plain.size }
     invariant if bracket is some(end) { at < end <= plain.size }
     invariant every _, end in backticks { at < end <= plain.size }
-    invariant ends.size == plain.size and every i, found in ends {
-      if found is some(end) { i < end <= plain.size }
-    }
 
     match c {
       '}' => braces.push(at + 1)

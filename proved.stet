@@ -79,8 +79,6 @@ pub proof fn listed_name_gets_its_spelling(
     name_lists.same_place_same_name(names, keys, first, name, end, best.name, best.end)
   }
 
-  prove chars.size == token.end - token.start
-  prove offset + keys[at].size <= name.size
   prove every i in 0..keys[at].size { letters.plain(name[offset + i]) == keys[at][i] }
 
   spec spelling = spellings(names, all)[at] else []

@@ -113,8 +113,4 @@ pub spec fn is_read_back(units: [Unit], recased: [Char], before: [Char], after: 
 pub proof fn reads_back(units: [Unit], recased: [Char], heading: [Char], output: [Char]) {
   require is_written_back(units, recased, heading, output)
   claim is_read_back(units, recased, chars_of(units, heading), chars_of(units, output))
-
-  prove every unit in units {
-    unit.kind is :text or output[unit.start..unit.end] == heading[unit.start..unit.end]
-  }
 }

@@ -85,11 +85,7 @@ fn is_shouted(pieces: [Piece], shapes: [Shape]) -> Bool {
 
   var loud_words = 0
   for at, shape in shapes {
-    invariant every done in 0..at { shapes[done] is not :quiet }
     invariant (loud_words >= 1) == any a in 0..at { is_loud(pieces, shapes, a) }
-    invariant (loud_words >= 2) == any b in 0..at {
-      is_loud(pieces, shapes, b) and any a in 0..b { is_loud(pieces, shapes, a) }
-    }
 
     if shape is :quiet { return false }
     if shape is :all_capitals
