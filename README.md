@@ -32,8 +32,31 @@ demo/main.stet is a longer example, which recases its arguments. NOTES.md has th
 | `small_words` | `headline.usual_small_words` | The words that stay lowercase in title case |
 | `capitalize_last_word` | `true` | `Something to Live For`, or `Something to Live for` |
 | `capitalize_after_hyphen` | `true` | `Well-Known`, or `Well-known` |
+| `markup` | `false` | Whether to leave code, placeholders, tags, link targets and entities alone |
 
 To add to the usual list, write `Style { small_words: headline.usual_small_words + ["with"] }`.
+
+## Markup
+Turn `markup` on for headings from web pages, Markdown or message templates:
+
+```stet
+heading = "using `git rebase`: <em>don&rsquo;t</em> skip [the guide](docs/setup)"
+Console.print(headline.recase(heading, Style { markup: true }).text)
+```
+
+```text
+Using `git rebase`: <em>Don&rsquo;t</em> Skip [the Guide](docs/setup)
+```
+
+Markup comes back exactly as it was written, and the text around it is recased as a reader sees it.
+
+| Markup | Examples | It's read as |
+|-|-|-|
+| Code, a placeholder | `` `git rebase` ``, `<kbd>esc</kbd>`, `{n}th`, `{{ user.name }}` | One word, which stays as written like an address |
+| A tag, a link's target, an anchor | `<em>`, `(docs/setup)` or `[ref]` after a `]`, `{#top}` | Nothing, except that `<br>` is a space |
+| An entity | `&rsquo;`, `&eacute;`, `&#8221;` | The character that it stands for |
+
+An opener that's never closed is plain text.
 
 ## Names
 Build the list once with `Names.of`, and use it for every heading. It fails with a `Conflict` if two
@@ -42,7 +65,8 @@ acronyms too, and for sentence case your proper nouns, since an unlisted `Paris`
 
 ## Doubts
 Each doubt has the `word`, its `start` and `end` as byte offsets in the result, and a `reason`.
-Listing a word as a name settles it.
+Listing a word as a name settles it. The offsets count any markup, and `word` takes in its entities
+and any tags in its middle, as in `W</b>HO`.
 
 | Reason | Example, in the result |
 |-|-|
@@ -69,16 +93,25 @@ otherwise. Listing a name, such as `DR Congo` or `NASA`, mends that one.
 | `Wait... The End` | `Wait... the End` | Nor does an ellipsis |
 | `Meet at nine a.m.` | `Meet at Nine A.M.` | Only digits make a time of day |
 | `The 2020 P.M. Race` | `The 2020 p.m. Race` | Any digits do |
-| `&amp;` | `&Amp;` | Markup and code, such as `std::vector`, are taken for words |
+| `&amp;` | `&Amp;` | Markup is taken for words unless `markup` is on, and unmarked code such as `std::vector` always is |
 | `Edit .config/nvim` | `Edit .config/Nvim` | A leading period makes an address of just one word |
 | `Ignore *.env` | `Ignore *.Env` | A period after a star makes none |
 | `"Cats (2019)"/dogs` | `"Cats (2019)"/dogs` | A quote after a bracket is taken to open a path |
 | `Mail ann@myhost` | `Mail Ann@Myhost` | The only known host with no period is `localhost` |
 
+With `markup` on, there are these too:
+
+| Heading | Result | Why |
+|-|-|-|
+| `&eacute;lan vital` | `&eacute;lan Vital` | A letter that's written as an entity keeps its case, even in a first word or a listed name |
+| `<p>one</p><p>two</p>` | `<p>One</p><p>two</p>` | No tag but `br` parts words |
+| `See {base}/docs` | `See {base}/Docs` | A slash after a placeholder starts no path, as in `{price}/Month` |
+
 ## What's proved
 These hold for every heading, style and list of names, whenever `recase` returns:
 - Only the case of letters changes.
 - Recasing a result, with the same style and names, gives the same text.
+- Whatever was found to be markup comes back exactly as it was written.
 
 `recase` always ends, given the time and memory. It can't panic either, except in the one step that
 fits a name to a word whose accents are part of their letters. That step's index is checked at run
@@ -87,7 +120,9 @@ time.
 `Names.of` keeps every entry that isn't blank, and makes none up. It only refuses a list in which
 two entries differ in nothing but case.
 
-The rest start from the words, addresses and marks that the heading was cut into:
+The rest start from the words, addresses and marks that the heading's text was cut into. With
+`markup` off, that text is the whole heading. With it on, a letter that's written as an entity keeps
+its case instead of getting the one that's given here.
 - Wherever those spell a listed name, it's found, and its letters get the listed spelling, even at
   the start. Where names overlap, that's the longest one, and then the earliest. Nothing else is
   taken for a name. That covers a word with an invisible character, such as a soft hyphen. In a word
@@ -103,6 +138,13 @@ The rest start from the words, addresses and marks that the heading was cut into
   `WHO`, or long and unknown with no shouting around it.
 
 ## What's only tested
+- **Finding markup,** on examples and against a slow model. So markup that isn't recognized has no
+  protection from the proofs.
+- **How the text around markup is read,** on examples and generated headings: that tags such as
+  `<em>` change no case, that code is treated as an address is, and that an entity is read as its
+  character. The named entities are checked against Stet's html library.
+- **That time stays in step with length,** on repetitive headings. Those with markup, or with openers
+  that never close, are two megabytes long.
 - **Cutting a heading into words, addresses and marks,** on examples and generated headings. So an
   address that isn't recognized has no protection from the proofs, and a name is missed if it's cut
   out as part of a longer word or address.

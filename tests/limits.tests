@@ -1,6 +1,6 @@
 // The wrong answers that README.md gives as limits. When one is mended, take it out of both.
 
-import ./helpers { flags, sentence, title }
+import ./helpers { flags, marked_flags, marked_title, sentence, title }
 
 test "each limit comes out as README.md says, with no flag" {
   (heading, recased) = each(
@@ -25,3 +25,13 @@ test "each limit comes out as README.md says, with no flag" {
 expect sentence("Senator Thanks Bill") == "Senator thanks bill"
 expect flags("Senator Thanks Bill", :sentence) == ""
 expect title("nasa in DR Congo", ["DR Congo", "NASA"]) == "NASA in DR Congo"
+
+test "so does each limit of the markup option" {
+  (heading, recased) = each(
+    ("&eacute;lan vital", "&eacute;lan Vital"),
+    ("<p>one</p><p>two</p>", "<p>One</p><p>two</p>"),
+    (`See {base}/docs`, `See {base}/Docs`),
+  )
+  expect marked_title(heading) == recased
+  expect marked_flags(heading) == ""
+}
