@@ -245,6 +245,16 @@ pub proof fn name_is_never_flagged(heading: Str, style: Style, names: Names, at:
 
   spec pieces = plan.pieces(text.plain, style, names)
   prove pieces[at].rule is :listed(_)
+
+  // Without these steps, the proof needs a long search.
+  spec verdicts = judge(pieces, text.chars, text.units)
+  spec honored = casing.apply(pieces, verdicts, text.chars)
+  spec output = reading.write_back(text.units, honored, heading.char_list())
+  spec found = doubts.find(pieces, verdicts, text, output, style.case)
+  spec piece = pieces[at]
+  prove piece.start == all[at].start and piece.end == all[at].end
+  prove is_unflagged(text.units[piece.start].start, text.units[piece.end - 1].end, output, found)
+  prove recased.text.char_list() == output and recased.doubts == found
 }
 
 // Recases a heading twice, and reports whether the second time changed nothing.
