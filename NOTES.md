@@ -1,14 +1,17 @@
 # Notes
 
 ## Open questions
-- Should punctuation tie a word to code or a placeholder? The ticket only names letters and digits.
-  For now the marks that are inside any other word do too, so `user_{id}`, `{name}.js` and
-  `` `grep`'ing `` stay as written, where they would become `User_{id}`, `{name}.Js` and `'Ing`.
+- What should a shouted plural become? The ticket leaves a word that ends in a capital `S` as it
+  was, but `WHY CEOS QUIT` then gives `Ceos`, which is a plural and would change on a second pass.
+  Rule 2 outranks that. So for now, just where the `S` is lowered as shouting, the word comes out as
+  the plural at once (`Why CEOs Quit`), even as a first word. Any guess about shouting is still
+  flagged, but its first letter isn't. The other stable choice is to leave `CEOS` in capitals.
 
 ## Rules that must always hold
 1. Only the case of letters ever changes. Nothing is added, dropped, moved or replaced.
 2. Recasing a result, with the same style and names, changes nothing.
 3. A listed name always gets its listed spelling, even at the start, and no part of it is flagged.
+   The same goes for its plural, wherever that stands in the heading.
 4. Otherwise the first word of a heading or subtitle is capitalized, however small it is.
 5. An address comes back exactly as it was written, unless all of it is part of a listed name.
 6. A guess between an acronym and shouting is flagged. A long word amid shouting isn't a guess.
@@ -76,10 +79,16 @@
 - A slash after a closing quote or bracket starts no path (`„iPhone“/iPad`). `"`, `“`, `«` and `»`
   close when they're straight after a word, or after one of `.?!+#®™`.
 - `t.me/ann` and `example.com-based` aren't addresses. They can be recased, and are flagged.
-- A name matches whole words, with or without an ending such as `'s`, so a plural needs its own
-  entry. The kind of apostrophe, hyphen or space doesn't matter, nor does how an accent is encoded.
-  Soft hyphens and invisible joiners are ignored. Punctuation that's part of a listed name starts
-  no subtitle.
+- A name matches whole words, with or without an ending such as `'s`. The kind of apostrophe, hyphen
+  or space doesn't matter, nor does how an accent is encoded. Soft hyphens and invisible joiners are
+  ignored. Punctuation that's part of a listed name starts no subtitle.
+- A plural is a whole word that spells a listed name, in any case, and then a lowercase `s`. Like
+  the name, it counts neither for nor against shouting, and says nothing of whether the heading was
+  in title case. A word that ends in a capital `S` is judged as if the name weren't listed.
+- A name only has a plural if it's one word of two or more letters, with no digit or punctuation,
+  and doesn't end in `s` or `S`. An accent isn't a letter, and a leading `ʻ` counts as punctuation.
+- A word that's itself a listed name, or part of one, is never a plural. Nor is a common word
+  (`gas`, `bills`) or one of the style's small words. One that goes both ways (`aids`) can be.
 - A listed name wins over an address that it wholly covers, but isn't respelled inside a longer one.
 - Two spellings of one name are refused. Where different names overlap in a heading, the longer one
   decides the letters that they share, or the earlier one if they're equally long.
@@ -109,6 +118,8 @@
 - Code or a placeholder is one word, with any letters or digits joined to it (`{n}th`), and is
   treated as an address is. It stays as written, is never flagged or part of a name, and can be a
   first word, a last word or part of a compound. Nothing in it starts a subtitle or is shouting.
+- The marks that are inside any other word tie one to code or a placeholder too, so `user_{id}`,
+  `{name}.js` and `` `grep`'ing `` stay as written.
 - An address with code or a placeholder in it is still an address, even where that stands for its
   host, ending or port (`ann@{host}`, `my-file.{ext}`, `example.com:{port}/docs`). A slash after one
   starts no path (`{price}/Month`).
