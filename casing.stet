@@ -8,53 +8,43 @@ pub fn apply(pieces: [Piece], verdicts: [Verdict], chars: [Char]) -> List<Char> 
   proved require covers(pieces, chars.size), verdicts.size == pieces.size
   claim never panics
   claim letters.same_letters(result, chars)
-  claim every at, piece in pieces {
-    follows_rule(piece, verdicts[at].keeps_capitals, chars, result)
-  }
+  claim every at, piece in pieces { follows_rule(piece, verdicts[at], chars, result) }
 
   var recased = List<Char>()
   for at, piece in pieces {
     invariant recased.size == (if at == 0 { 0 } else { pieces[at - 1].end })
 
     written = chars[piece.start..piece.end]
-    recased.append(recase_piece(piece.rule, verdicts[at].keeps_capitals, written))
+    recased.append(recase_piece(piece.rule, verdicts[at], written))
   }
 
   recased
 }
 
 // Within `piece`, `after` is what its rule makes of `before`.
-pub spec fn follows_rule(
-  piece: Piece,
-  keeps_capitals: Bool,
-  before: [Char],
-  after: [Char],
-) -> Bool {
+pub spec fn follows_rule(piece: Piece, verdict: Verdict, before: [Char], after: [Char]) -> Bool {
   piece.end <= before.size and piece.end <= after.size and every at in piece.start..piece.end {
-    after[at] == recase_char(
-      piece.rule,
-      keeps_capitals,
-      before[at],
-      at - piece.start,
-      piece.end - piece.start,
-    )
+    after[at]
+      == recase_char(piece.rule, verdict, before[at], at - piece.start, piece.end - piece.start)
   }
 }
 
-fn recase_piece(rule: Rule, keeps_capitals: Bool, chars: [Char]) -> List<Char> {
+fn recase_piece(rule: Rule, verdict: Verdict, chars: [Char]) -> List<Char> {
   claim letters.same_letters(result, chars)
 
-  List.filled_by(chars.size, at => recase_char(rule, keeps_capitals, chars[at], at, chars.size))
+  List.filled_by(chars.size, at => recase_char(rule, verdict, chars[at], at, chars.size))
 }
 
 // `c` is at position `at` in a piece of `size` characters.
-pub fn recase_char(rule: Rule, keeps_capitals: Bool, c: Char, at: Int, size: Int) -> Char {
+pub fn recase_char(rule: Rule, verdict: Verdict, c: Char, at: Int, size: Int) -> Char {
   claim letters.plain(result) == letters.plain(c)
 
   case = match rule {
     :listed(spelling) => return as_listed(spelling.get(at), c)
     :fixed(first, rest) => if at == 0 { first } else { rest }
-    :word(word) => case_in_word(word, keeps_capitals, at == 0)
+    :word(word) if verdict.is_plural and word.stem is some(stem) =>
+      return as_listed(stem.get(at), c)
+    :word(word) => case_in_word(word, verdict.keeps_capitals, at == 0)
   }
 
   match case {

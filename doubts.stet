@@ -115,6 +115,7 @@ pub fn find(
       :listed(_) => none
       :fixed(first, _) => about_form(piece.form, first is :as_written, change)
         else about_start(piece, first is :unsure, change)
+      :word(_) if verdicts[at].is_plural => none
       :word(word) => about_capitals(word, verdicts[at], change)
         else about_first_letter(word, change, case, capitals_stand_out)
         else about_start(piece, word.first is :unsure and not verdicts[at].keeps_capitals, change)
@@ -141,7 +142,7 @@ pub fn find(
 fn is_lowercase_major_word(piece: Piece, written: [Char]) -> Bool {
   :word(word) = piece.rule else return false
   is_major = word.look is not :common or piece.end - piece.start > longest_minor_word
-  is_major and written[piece.start..piece.end].all(c => letters.is_small(c))
+  is_major and word.stem is none and written[piece.start..piece.end].all(c => letters.is_small(c))
 }
 
 // Many styles of title case leave "with" and "from" in lowercase.

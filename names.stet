@@ -207,6 +207,33 @@ pub fn spellings(names: Names, all: [Token]) -> List<List<Char>?> {
   })
 }
 
+// What comes before the s of a plural, as the name spells it.
+pub type Stem = List<Char> where it.size > 0
+
+// Returns the stem of a word that's a listed name and then an s, if that name has a plural.
+pub fn stem_of(names: Names, word: Token) -> Stem? {
+  claim never panics except [fit_accents]
+
+  singular = try without_s(word)
+  key = key_of(singular)
+  (_, name) = try longest_name(names, [key], 0)
+  if has_plural(key) { fit(name, singular) } else { none }
+}
+
+// Returns what comes before the s that a word is seen to end in.
+pub fn without_s(word: Token) -> Token? {
+  chars = word.text.char_list()
+  last = try chars.find_last_where(c => not letters.is_invisible(c))
+  if last == 0 or chars[last] != 's' { return none }
+  Token { ..word, end: word.start + last, text: Text.from_chars(chars[..last]) }
+}
+
+fn has_plural(key: [Char]) -> Bool {
+  key.all(c => unicode.is_letter(c) or letters.is_accent(c))
+    and key.count(c => unicode.is_letter(c)) >= 2
+    and key.last() != 's'
+}
+
 // Returns the name that each token is part of. A name has to cover whole tokens. Where names
 // overlap, the longest decides, and then the earliest.
 pub fn matches(names: Names, keys: [List<Char>]) -> List<Match?> {

@@ -4,7 +4,7 @@
 // half of why recasing a result changes nothing, and shouting.stet has the other half.
 
 import ./forms { Form, Look }
-import ./names { Names, spellings }
+import ./names { Names, Stem, spellings, stem_of }
 import ./structure { Place }
 import ./style { Style, small_word_set }
 import ./tokens { Token }
@@ -29,6 +29,9 @@ pub data Word {
 
   // It's the first word of the heading or a subtitle.
   opens: Bool,
+
+  // It has this if it spells a listed name and an s, and so may be that name's plural.
+  stem: Stem?,
 }
 
 // A stretch of a heading, counted in characters. Only a word has a `form`.
@@ -75,8 +78,7 @@ pub fn pieces(plain: [Char], style: Style, names: Names) -> List<Piece> {
     rule: Rule = if listed[at] is some(spelling) {
       :listed(spelling)
     } else if form is some(known) {
-      text = tokens.visible(token.text)
-      word_rule(text, known, places[at], style, small_words.has(text))
+      word_rule(token, known, places[at], style, small_words, names)
     } else if token.kind is :ending {
       :fixed(:small, :small)
     } else {
@@ -90,12 +92,28 @@ pub fn pieces(plain: [Char], style: Style, names: Names) -> List<Piece> {
   found
 }
 
-fn word_rule(text: Str, form: Form, place: Place, style: Style, is_small: Bool) -> Rule {
+fn word_rule(
+  token: Token,
+  form: Form,
+  place: Place,
+  style: Style,
+  small_words: Set<Text>,
+  names: Names,
+) -> Rule {
+  text = tokens.visible(token.text)
+  is_small = small_words.has(text)
   opens = place.start is :certain
   (first, rest): (LetterCase, LetterCase) = match form {
     :ordinary => {
       look = forms.look(text, is_small)
-      return :word(Word { look, first: spared(first_letter(place, style, is_small), place), opens })
+      usual = spared(first_letter(place, style, is_small), place)
+      stem: Stem? = if text.ends_with("s") and look is not :common {
+        stem_of(names, token)
+      } else {
+        none
+      }
+
+      return :word(Word { look, first: usual, opens, stem })
     }
     :letter => (lone_letter(text, place, style, is_small), :as_written)
     :initials => (:capital, :capital)

@@ -155,7 +155,7 @@ pub proof fn findings_are_honored(heading: Str, style: Style, names: Names) {
   } by {
     piece_is_honored(
       pieces[index],
-      verdicts[index].keeps_capitals,
+      verdicts[index],
       token,
       listed[index],
       places[index],
@@ -192,15 +192,14 @@ spec fn is_honored(
 
 proof fn piece_is_honored(
   piece: Piece,
-  keeps_capitals: Bool,
+  verdict: Verdict,
   token: Token,
   listed: List<Char>?,
   place: Place,
   written: [Char],
   recased: [Char],
 ) {
-  require plan.suits(piece, token, listed, place),
-    follows_rule(piece, keeps_capitals, written, recased)
+  require plan.suits(piece, token, listed, place), follows_rule(piece, verdict, written, recased)
   claim is_honored(token, listed, place, written, recased)
 }
 
@@ -295,11 +294,11 @@ proof fn second_pass_changes_nothing(
   require reading.is_read_back(units, first, written, once)
   require judge(pieces, written, units) returns _, judge(pieces, once, units) returns _
   require every at, piece in pieces {
-    follows_rule(piece, judge(pieces, written, units)[at].keeps_capitals, written, first)
+    follows_rule(piece, judge(pieces, written, units)[at], written, first)
   }
 
   require every at, piece in pieces {
-    follows_rule(piece, judge(pieces, once, units)[at].keeps_capitals, once, second)
+    follows_rule(piece, judge(pieces, once, units)[at], once, second)
   }
 
   claim every at, unit in units {
@@ -313,23 +312,14 @@ proof fn second_pass_changes_nothing(
   prove every at, piece in pieces {
     is_no_louder(after[at], before[at], verdicts[at].keeps_capitals)
   } by {
-    shape_after_recasing(piece, verdicts[at].keeps_capitals, units, written, first, once)
+    shape_after_recasing(piece, verdicts[at], units, written, first, once)
   }
 
   verdicts_stand(pieces, before, after)
   prove every at, piece in pieces {
     agree_on_text(units, second, once, piece.start, piece.end)
   } by {
-    piece_is_stable(
-      piece,
-      verdicts[at].keeps_capitals,
-      again[at].keeps_capitals,
-      units,
-      written,
-      first,
-      once,
-      second,
-    )
+    piece_is_stable(piece, verdicts[at], again[at], units, written, first, once, second)
   }
 
   equal_in_every_piece(pieces, units, second, once, pieces.size)
@@ -344,26 +334,26 @@ spec fn is_no_louder(after: Shape, before: Shape, keeps_capitals: Bool) -> Bool 
 
 proof fn shape_after_recasing(
   piece: Piece,
-  keeps_capitals: Bool,
+  verdict: Verdict,
   units: [Unit],
   written: [Char],
   first: [Char],
   once: [Char],
 ) {
-  require piece.start <= piece.end, follows_rule(piece, keeps_capitals, written, first)
+  require piece.start <= piece.end, follows_rule(piece, verdict, written, first)
   require reading.is_read_back(units, first, written, once)
 
   spec own = units[piece.start..piece.end]
   spec before = shape_of(piece.rule, written[piece.start..piece.end], own)
 
   require if before is :mixed and piece.rule is :word(word) {
-    keeps_capitals or word.look is :common
+    verdict.keeps_capitals or word.look is :common
   }
 
   claim is_no_louder(
     shape_of(piece.rule, once[piece.start..piece.end], own),
     before,
-    keeps_capitals,
+    verdict.keeps_capitals,
   )
 }
 
@@ -384,17 +374,17 @@ proof fn verdicts_stand(pieces: [Piece], before: [Shape], after: [Shape]) {
 
 proof fn piece_is_stable(
   piece: Piece,
-  kept_capitals: Bool,
-  keeps_capitals: Bool,
+  verdict: Verdict,
+  again: Verdict,
   units: [Unit],
   written: [Char],
   first: [Char],
   once: [Char],
   second: [Char],
 ) {
-  require follows_rule(piece, kept_capitals, written, first),
-    follows_rule(piece, keeps_capitals, once, second)
-  require reading.is_read_back(units, first, written, once), keeps_capitals or not kept_capitals
+  require follows_rule(piece, verdict, written, first), follows_rule(piece, again, once, second)
+  require reading.is_read_back(units, first, written, once)
+  require again.keeps_capitals or not verdict.keeps_capitals
   claim agree_on_text(units, second, once, piece.start, piece.end)
 }
 

@@ -12,14 +12,31 @@ import ./plan { Piece, Rule, covers }
 // How a piece was written. A `quiet` word has no capital after its first letter.
 pub type Shape = not_judged | quiet | mixed | all_capitals
 
-pub data Verdict { shape: Shape, is_amid_shouting: Bool, keeps_capitals: Bool }
+pub data Verdict {
+  shape: Shape,
+  is_amid_shouting: Bool,
+  keeps_capitals: Bool,
+
+  // The word comes out as the plural of a listed name.
+  is_plural: Bool = false,
+}
 
 // Returns a verdict for each piece. `units` says how each of `chars` was written.
 pub fn judge(pieces: [Piece], chars: [Char], units: [Unit]) -> List<Verdict> {
   proved require covers(pieces, chars.size), units.size == chars.size
   claim never panics
 
-  judge_shapes(pieces, shapes_of(pieces, chars, units))
+  var verdicts = judge_shapes(pieces, shapes_of(pieces, chars, units))
+  for at, piece in pieces {
+    verdicts[at].is_plural = is_written_as_plural(piece.rule, chars[piece.start..piece.end])
+  }
+
+  verdicts
+}
+
+// The s has to be lowercase, since "HTTPS" isn't the plural of "HTTP".
+fn is_written_as_plural(rule: Rule, chars: [Char]) -> Bool {
+  rule is :word(word) and word.stem is some(stem) and chars.get(stem.size) == 's'
 }
 
 pub fn shapes_of(pieces: [Piece], chars: [Char], units: [Unit]) -> List<Shape> {
@@ -54,6 +71,7 @@ pub fn shape_of(rule: Rule, chars: [Char], units: [Unit]) -> Shape {
   proved require units.size == chars.size
 
   :word(word) = rule else return :not_judged
+  if is_written_as_plural(rule, chars) { return :not_judged }
   if chars.is_empty() or not chars[1..].any(c => letters.is_capital(c)) { return :quiet }
 
   // A first word is about to get a capital, so "iOS" is judged there as "IOS" would be.

@@ -24,6 +24,8 @@ test "each limit comes out as README.md says, with no flag" {
 
 expect sentence("Senator Thanks Bill") == "Senator thanks bill"
 expect flags("Senator Thanks Bill", :sentence) == ""
+expect sentence("how to store apples", ["Apple"]) == "How to store Apples"
+expect flags("how to store apples", :sentence, ["Apple"]) == ""
 expect title("nasa in DR Congo", ["DR Congo", "NASA"]) == "NASA in DR Congo"
 
 test "so does each limit of the markup option" {

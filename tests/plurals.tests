@@ -1,0 +1,103 @@
+// The plural of a listed name.
+
+import headline { Style }
+import ./helpers { flags, marked_flags, marked_sentence, marked_title, sentence, styled, title }
+
+test "one entry covers a name and its plural, in title case" {
+  (heading, names, recased): (Text, List<Text>, Text) = each(
+    ("why ceos want better apis", ["CEO", "API"], "Why CEOs Want Better APIs"),
+    (
+      "Iphones: npms and the ceos' pay",
+      ["iPhone", "npm", "CEO"],
+      "iPhones: npms and the CEOs' Pay",
+    ),
+    ("ex-ceos, “IPHONEs” and cEos/apis", ["CEO", "iPhone"], "Ex-CEOs, “iPhones” and CEOs/Apis"),
+    ("plan b. iphones win", ["iPhone"], "Plan B. iPhones Win"),
+  )
+  expect title(heading, names) == recased
+  expect flags(heading, :title, names) == ""
+}
+
+test "and in sentence case" {
+  (heading, names, recased): (Text, List<Text>, Text) = each(
+    ("Why Americans Hate Mondays", ["American", "Monday"], "Why Americans hate Mondays"),
+    (`On "Iphones" and "mondays"`, ["iPhone", "Monday"], `On "iPhones" and "Mondays"`),
+    ("what gas does to bills", ["GA", "DOE", "Bill"], "What gas does to bills"),
+    (
+      "the uss and the xs of new yorkers",
+      ["US", "X", "New Yorker"],
+      "The uss and the xs of new yorkers",
+    ),
+  )
+  expect sentence(heading, names) == recased
+  expect flags(heading, :sentence, names) == ""
+}
+
+// A capital S makes no plural.
+expect title("moving to HTTPS", ["HTTP"]) == "Moving to HTTPS"
+expect flags("moving to HTTPS", :title, ["HTTP"]) == ""
+expect title("the APIS report", ["API"]) == "The APIS Report"
+expect flags("the APIS report", :title, ["API"]) == "APIS kept_as_acronym"
+expect title("iphoneS and apiS", ["iPhone", "API"]) == "IphoneS and apiS"
+
+test "only a word of two or more letters that doesn't end in s has a plural" {
+  name = each(
+    "É",
+    "E\u{301}",
+    "iOS",
+    "Paris",
+    "MP3",
+    "O'Neil",
+    "AT&T",
+    "U.K",
+    "My_Lib",
+    "D*A",
+    "Wi-Fi",
+    "van Gogh",
+  )
+  heading = "the {name}s and the {name.lower_ascii()}s"
+  expect sentence(heading, [name]) == sentence(heading)
+  expect flags(heading, :sentence, [name]) == flags(heading, :sentence)
+}
+
+expect sentence("on pcs", ["PC"]) == "On PCs"
+
+// This is the name itself, since its last mark ends a word.
+expect sentence("on c++s", ["C++"]) == "On C++s"
+
+// No other ending makes one, and it has to be the whole word.
+expect sentence("on xboxes, ceoss, viceceos and ceos_pay", ["Xbox", "CEO"])
+  == "On xboxes, ceoss, viceceos and ceos_pay"
+
+expect sentence("see ceos.txt and #ceos", ["CEO"]) == "See ceos.txt and #ceos"
+
+// A small word counts as common, and one that goes both ways doesn't.
+expect styled("cats versus dogs", Style { small_words: ["versus"] }, ["VERSU"])
+  == "Cats versus Dogs"
+
+expect sentence("on aids", ["AID"]) == "On AIDs"
+
+// A listed name comes first.
+expect sentence("ios and the lakers", ["IO", "iOS", "LAKER", "the Lakers"]) == "iOS and the Lakers"
+
+// The heading keeps its own accents and invisible characters.
+expect sentence("on cafés and cafe\u{301}s", ["CafÉ"]) == "On CafÉs and CafE\u{301}s"
+
+expect sentence("on ce\u{ad}os, ceo\u{ad}s and ceos\u{2060}", ["CEO"])
+  == "On CE\u{ad}Os, CEO\u{ad}s and CEOs\u{2060}"
+
+expect sentence("on ceoś and ceos\u{301}", ["CEO"]) == "On ceoś and ceos\u{301}"
+
+// A plural is no evidence for or against shouting, or of a heading that wasn't in title case.
+expect sentence("OWLS, ceos, VOLES", ["CEO"]) == "Owls, CEOs, voles"
+expect sentence("WHO AMERICANs trust", ["American"]) == "WHO Americans trust"
+expect flags("Senator Thanks Bill For iphones", :sentence, ["iPhone"]) == ""
+
+test "a plural runs across tags, but isn't respelled in code or an address" {
+  heading = "<b>pdf</b>s and `pdfs` at https://example.com/pdfs"
+  expect marked_title(heading, ["PDF"]) == "<b>PDF</b>s and `pdfs` at https://example.com/pdfs"
+  expect marked_flags(heading, :title, ["PDF"]) == ""
+}
+
+expect marked_sentence(`on pdf&#115;, &#112;dfs, {n}pdfs and pdf{s}`, ["PDF"])
+  == `On PDF&#115;, &#112;DFs, {n}pdfs and pdf{s}`
