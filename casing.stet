@@ -42,8 +42,10 @@ pub fn recase_char(rule: Rule, verdict: Verdict, c: Char, at: Int, size: Int) ->
   case = match rule {
     :listed(spelling) => return as_listed(spelling.get(at), c)
     :fixed(first, rest) => if at == 0 { first } else { rest }
-    :word(word) if verdict.is_plural and word.stem is some(stem) =>
-      return as_listed(stem.get(at), c)
+    :word(word) if verdict.is_plural and word.stem is some(stem) => {
+      if at < stem.size { return as_listed(stem[at], c) }
+      LetterCase.small
+    }
     :word(word) => case_in_word(word, verdict.keeps_capitals, at == 0)
   }
 

@@ -115,7 +115,7 @@ pub fn find(
       :listed(_) => none
       :fixed(first, _) => about_form(piece.form, first is :as_written, change)
         else about_start(piece, first is :unsure, change)
-      :word(_) if verdicts[at].is_plural => none
+      :word(word) if verdicts[at].is_plural => about_capitals(word, verdicts[at], change)
       :word(word) => about_capitals(word, verdicts[at], change)
         else about_first_letter(word, change, case, capitals_stand_out)
         else about_start(piece, word.first is :unsure and not verdicts[at].keeps_capitals, change)

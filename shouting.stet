@@ -29,6 +29,7 @@ pub fn judge(pieces: [Piece], chars: [Char], units: [Unit]) -> List<Verdict> {
   var verdicts = judge_shapes(pieces, shapes_of(pieces, chars, units))
   for at, piece in pieces {
     verdicts[at].is_plural = is_written_as_plural(piece.rule, chars[piece.start..piece.end])
+      or is_lowered_to_plural(piece.rule, verdicts[at], units[piece.start..piece.end])
   }
 
   verdicts
@@ -37,6 +38,15 @@ pub fn judge(pieces: [Piece], chars: [Char], units: [Unit]) -> List<Verdict> {
 // The s has to be lowercase, since "HTTPS" isn't the plural of "HTTP".
 fn is_written_as_plural(rule: Rule, chars: [Char]) -> Bool {
   rule is :word(word) and word.stem is some(stem) and chars.get(stem.size) == 's'
+}
+
+// Shouting makes "Ceos" of "CEOS", and a second pass would make that "CEOs", so the first one does.
+// An S that's written as an entity is never lowered.
+fn is_lowered_to_plural(rule: Rule, verdict: Verdict, units: [Unit]) -> Bool {
+  rule is :word(word)
+    and word.stem is some(stem)
+    and not verdict.keeps_capitals
+    and units.get(stem.size)?.kind is some(:text)
 }
 
 pub fn shapes_of(pieces: [Piece], chars: [Char], units: [Unit]) -> List<Shape> {

@@ -101,3 +101,27 @@ test "a plural runs across tags, but isn't respelled in code or an address" {
 
 expect marked_sentence(`on pdf&#115;, &#112;dfs, {n}pdfs and pdf{s}`, ["PDF"])
   == `On PDF&#115;, &#112;DFs, {n}pdfs and pdf{s}`
+
+test "a shouted plural comes out as one, since a second pass would make it one" {
+  names: List<Text> = ["CEO", "API", "iPhone", "American", "HTTP"]
+  (heading, recased, flagged) = each(
+    (
+      "WHY CEOS WANT APIS",
+      "Why CEOs want APIs",
+      "CEOs lowered_as_shouting, APIs lowered_as_shouting",
+    ),
+    ("IPHONES SELL TO AMERICANS", "iPhones sell to Americans", ""),
+    ("on IPHONES", "On iPhones", "iPhones lowered_as_shouting"),
+    ("PLAN B. IPHONES WIN", "Plan B. iPhones win", ""),
+    ("MOVING TO HTTPS", "Moving to HTTPS", ""),
+  )
+  expect sentence(heading, names) == recased
+  expect flags(heading, :sentence, names) == flagged
+}
+
+// It's still evidence of shouting.
+expect sentence("WHO AMERICANS trust", ["American"]) == "Who Americans trust"
+
+// An S that's an entity stays a capital, so its word never becomes a plural.
+expect marked_title("IPHONE&#83; SELL WELL", ["iPhone"]) == "Iphone&#83; Sell Well"
+expect marked_title("&#73;PHONE<i>S</i> SELL WELL", ["iPhone"]) == "&#73;Phone<i>s</i> Sell Well"
