@@ -8,7 +8,7 @@ pub const words: List<Text> = [
   "owl's", "mp3", "u.s", "e.g", "q&a", "ph.d", "x_y", "élan", "straße", "οδός", "ǆem", "plan",
 ]
 
-const gaps: List<Text> = [
+pub const gaps: List<Text> = [
   " ", " ", " ", "-", ", ", ": ", ". ", "? ", " \"", "\" ", " '", "' ", "—", " - ", " (", ") ", "/",
   "", "\n", ".", "@", "'s ",
 ]
@@ -37,8 +37,9 @@ pub fn write(word: Str, writing: Writing) -> Text {
   text
 }
 
-pub fn heading_of(parts: [Part]) -> Text {
-  choices = words + names
+pub fn heading_of(parts: [Part]) -> Text { heading_from(words + names, parts) }
+
+pub fn heading_from(choices: [Text], parts: [Part]) -> Text {
   parts.map(part => write(pick(choices, part.word), part.writing) + pick(gaps, part.gap)).join("")
 }
 

@@ -119,6 +119,8 @@ test "a very long heading is recased" {
     "\"",
     "AB ",
     "van ",
+    "s",
+    "NPMS ",
     "a:",
     "-#",
     "=/",
