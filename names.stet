@@ -214,18 +214,16 @@ pub type Stem = List<Char> where it.size > 0
 pub fn stem_of(names: Names, word: Token) -> Stem? {
   claim never panics except [fit_accents]
 
-  singular = try without_s(word)
-  key = key_of(singular)
-  (_, name) = try longest_name(names, [key], 0)
-  if has_plural(key) { fit(name, singular) } else { none }
-}
+  key = key_of(word)
+  if key.last() != 's' { return none }
+  singular = key[..key.size - 1]
+  node = try follow(names.children, 0, singular)
+  name = try names.spellings.get(node)
+  if not has_plural(singular) { return none }
 
-// Returns what comes before the s that a word is seen to end in.
-pub fn without_s(word: Token) -> Token? {
-  chars = word.text.char_list()
-  last = try chars.find_last_where(c => not letters.is_invisible(c))
-  if last == 0 or chars[last] != 's' { return none }
-  Token { ..word, end: word.start + last, text: Text.from_chars(chars[..last]) }
+  spelling = fit(name.chars + ['s'], word)
+  ending = try word.text.char_list().find_last_where(c => not letters.is_invisible(c))
+  Stem.of(copy spelling[..ending])
 }
 
 fn has_plural(key: [Char]) -> Bool {
