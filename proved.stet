@@ -105,7 +105,7 @@ spec fn is_no_rival(other: [Char], keys: [List<Char>], at: Int, size: Int, first
 }
 
 // The first word of the heading, and the first after each mark that starts a subtitle, gets its
-// capital under every style, unless it's part of a name or starts with an entity.
+// capital under every style, unless it's a name's part or plural, or starts with an entity.
 pub proof fn first_word_is_capitalized(heading: Str, style: Style, names: Names, word: Size) {
   require headline.recase(heading, style, names) returns _
 
@@ -119,8 +119,9 @@ pub proof fn first_word_is_capitalized(heading: Str, style: Style, names: Names,
   require word < all.size, structure.is_first_word(all, is_named, word)
   require all[word].kind is :word, not is_named[word]
 
+  spec verdicts = judge(plan.pieces(text.plain, style, names), text.chars, text.units)
   spec first = text.units[all[word].start]
-  claim if first.kind is :text {
+  claim if first.kind is :text and not verdicts[word].is_plural {
     recased[first.start] == letters.capital(heading.char_list()[first.start])
   }
 
@@ -142,7 +143,7 @@ pub proof fn findings_are_honored(heading: Str, style: Style, names: Names) {
   spec honored = casing.apply(pieces, verdicts, text.chars)
 
   claim every index, token in all {
-    is_honored(token, listed[index], places[index], text.chars, honored)
+    is_honored(token, listed[index], places[index], verdicts[index], text.chars, honored)
   }
 
   // That's what goes into the result, wherever there's no markup.
@@ -151,7 +152,7 @@ pub proof fn findings_are_honored(heading: Str, style: Style, names: Names) {
   }
 
   prove every index, token in all {
-    is_honored(token, listed[index], places[index], text.chars, honored)
+    is_honored(token, listed[index], places[index], verdicts[index], text.chars, honored)
   } by {
     piece_is_honored(
       pieces[index],
@@ -169,6 +170,7 @@ spec fn is_honored(
   token: Token,
   listed: List<Char>?,
   place: Place,
+  verdict: Verdict,
   written: [Char],
   recased: [Char],
 ) -> Bool {
@@ -182,7 +184,7 @@ spec fn is_honored(
       }
     } else if token.kind is :address {
       recased[at] == written[at]
-    } else {
+    } else if not verdict.is_plural {
       if token.kind is :word and place.start is :certain and at == token.start {
         recased[at] == letters.capital(written[at])
       }
@@ -200,7 +202,7 @@ proof fn piece_is_honored(
   recased: [Char],
 ) {
   require plan.suits(piece, token, listed, place), follows_rule(piece, verdict, written, recased)
-  claim is_honored(token, listed, place, written, recased)
+  claim is_honored(token, listed, place, verdict, written, recased)
 }
 
 // Each word in capitals that could be an acronym or shouting is among the result's doubts.
@@ -326,10 +328,10 @@ proof fn second_pass_changes_nothing(
 }
 
 // How a word's shape may change when it's recased. One that loses its capitals is quiet, unless
-// some of them are entities.
+// some of them are entities, or it has become a plural, which isn't judged.
 spec fn is_no_louder(after: Shape, before: Shape, keeps_capitals: Bool) -> Bool {
   after == before
-    or (not keeps_capitals and before is :mixed | :all_capitals and after is :quiet | :mixed)
+    or (not keeps_capitals and before is :mixed | :all_capitals and after is not :all_capitals)
 }
 
 proof fn shape_after_recasing(
@@ -346,6 +348,8 @@ proof fn shape_after_recasing(
   spec own = units[piece.start..piece.end]
   spec before = shape_of(piece.rule, written[piece.start..piece.end], own)
 
+  require verdict.is_plural
+    == shouting.comes_out_as_plural(piece, verdict.keeps_capitals, written, units)
   require if before is :mixed and piece.rule is :word(word) {
     verdict.keeps_capitals or word.look is :common
   }
@@ -385,6 +389,9 @@ proof fn piece_is_stable(
   require follows_rule(piece, verdict, written, first), follows_rule(piece, again, once, second)
   require reading.is_read_back(units, first, written, once)
   require again.keeps_capitals or not verdict.keeps_capitals
+  require verdict.is_plural
+    == shouting.comes_out_as_plural(piece, verdict.keeps_capitals, written, units)
+  require again.is_plural == shouting.comes_out_as_plural(piece, again.keeps_capitals, once, units)
   claim agree_on_text(units, second, once, piece.start, piece.end)
 }
 

@@ -26,27 +26,38 @@ pub fn judge(pieces: [Piece], chars: [Char], units: [Unit]) -> List<Verdict> {
   proved require covers(pieces, chars.size), units.size == chars.size
   claim never panics
 
-  var verdicts = judge_shapes(pieces, shapes_of(pieces, chars, units))
-  for at, piece in pieces {
-    verdicts[at].is_plural = is_written_as_plural(piece.rule, chars[piece.start..piece.end])
-      or is_lowered_to_plural(piece.rule, verdicts[at], units[piece.start..piece.end])
-  }
+  verdicts = judge_shapes(pieces, shapes_of(pieces, chars, units))
+  List.filled_by(pieces.size, at => {
+    verdict = verdicts[at]
+    is_plural = comes_out_as_plural(pieces[at], verdict.keeps_capitals, chars, units)
+    Verdict { ..verdict, is_plural }
+  })
+}
 
-  verdicts
+pub fn comes_out_as_plural(
+  piece: Piece,
+  keeps_capitals: Bool,
+  chars: [Char],
+  units: [Unit],
+) -> Bool {
+  proved require piece.start <= piece.end <= chars.size, units.size == chars.size
+
+  is_written_as_plural(piece.rule, chars[piece.start..piece.end])
+    or (not keeps_capitals and is_lowered_to_plural(piece.rule, units[piece.start..piece.end]))
 }
 
 // The s has to be lowercase, since "HTTPS" isn't the plural of "HTTP".
 fn is_written_as_plural(rule: Rule, chars: [Char]) -> Bool {
-  rule is :word(word) and word.stem is some(stem) and chars.get(stem.size) == 's'
+  rule is :word(word)
+    and word.stem is some(stem)
+    and chars.get(stem.size) is some(s)
+    and not letters.is_capital(s)
 }
 
 // Shouting makes "Ceos" of "CEOS", and a second pass would make that "CEOs", so the first one does.
 // An S that's written as an entity is never lowered.
-fn is_lowered_to_plural(rule: Rule, verdict: Verdict, units: [Unit]) -> Bool {
-  rule is :word(word)
-    and word.stem is some(stem)
-    and not verdict.keeps_capitals
-    and units.get(stem.size)?.kind is some(:text)
+fn is_lowered_to_plural(rule: Rule, units: [Unit]) -> Bool {
+  rule is :word(word) and word.stem is some(stem) and units.get(stem.size)?.kind is some(:text)
 }
 
 pub fn shapes_of(pieces: [Piece], chars: [Char], units: [Unit]) -> List<Shape> {
