@@ -41,9 +41,10 @@ pub spec fn is_flagged(start: Int, end: Int, recased: [Char], doubts: [Doubt]) -
   }
 }
 
-// The piece is part of a listed name. Or it's initials or an ordinal, and isn't where a sentence
-// may start after a lone letter.
-spec fn is_settled(piece: Piece) -> Bool {
+// The piece is part of a listed name, or is written as its plural. Or it's initials or an ordinal,
+// and isn't where a sentence may start after a lone letter.
+spec fn is_settled(piece: Piece, verdict: Verdict) -> Bool {
+  if piece.rule is :word(_) { return verdict.is_plural and verdict.shape is :not_judged }
   has_own_rule =
     piece.rule is :fixed(_, _) and piece.form is some(:initials | :lowercase_initials | :ordinal)
   piece.rule is :listed(_) or (has_own_rule and not piece.follows_initial)
@@ -75,8 +76,8 @@ pub fn find(
     }
   }
 
-  claim every piece in pieces {
-    if is_settled(piece) {
+  claim every at, piece in pieces {
+    if is_settled(piece, verdicts[at]) {
       is_unflagged(seen.units[piece.start].start, seen.units[piece.end - 1].end, output, result)
     }
   }
@@ -100,8 +101,8 @@ pub fn find(
       output[..units[done.end - 1].end].sum(c => c.utf8_size()) <= offset
     }
 
-    invariant every done in pieces[..at] {
-      if is_settled(done) {
+    invariant every i, done in pieces[..at] {
+      if is_settled(done, verdicts[i]) {
         is_unflagged(units[done.start].start, units[done.end - 1].end, output, doubts)
       }
     }

@@ -54,6 +54,17 @@ pub spec fn suits(piece: Piece, token: Token, listed: List<Char>?, place: Place)
   piece.rule is :fixed(:capital, _) or (piece.rule is :word(word) and word.opens)
 }
 
+pub spec fn has_stem(rule: Rule) -> Bool { rule is :word(word) and word.stem is not none }
+
+// The token is an ordinary word that ends in s, and isn't common.
+pub spec fn may_be_plural(token: Token, form: Form, small_words: Set<Text>) -> Bool {
+  text = tokens.visible(token.text)
+  token.kind is :word
+    and form is :ordinary
+    and text.ends_with("s")
+    and forms.look(text, small_words.has(text)) is not :common
+}
+
 pub fn pieces(plain: [Char], style: Style, names: Names) -> List<Piece> {
   spec split = tokens.split(plain)
   spec named = spellings(names, split)
@@ -64,6 +75,16 @@ pub fn pieces(plain: [Char], style: Style, names: Names) -> List<Piece> {
   claim result.size == split.size
   claim every at, piece in result { suits(piece, split[at], named[at], placed[at]) }
 
+  // Each word that may be a plural is looked up, unless it's part of a name, and no other is.
+  claim every at, piece in result {
+    if named[at] is none
+        and may_be_plural(split[at], forms.of(split[at].text), small_word_set(style)) {
+      piece.rule is :word(word) and word.stem == stem_of(names, split[at])
+    } else {
+      not has_stem(piece.rule)
+    }
+  }
+
   all = tokens.split(plain)
   listed = spellings(names, all)
   places = structure.places(all, listed.map(spelling => spelling is not none))
@@ -73,6 +94,13 @@ pub fn pieces(plain: [Char], style: Style, names: Names) -> List<Piece> {
   for at, token in all {
     invariant found.size == at
     invariant every done in 0..at { suits(found[done], all[done], listed[done], places[done]) }
+    invariant every done in 0..at {
+      if listed[done] is none and may_be_plural(all[done], forms.of(all[done].text), small_words) {
+        found[done].rule is :word(word) and word.stem == stem_of(names, all[done])
+      } else {
+        not has_stem(found[done].rule)
+      }
+    }
 
     form: Form? = if token.kind is :word { forms.of(token.text) } else { none }
     rule: Rule = if listed[at] is some(spelling) {
@@ -100,6 +128,13 @@ fn word_rule(
   small_words: Set<Text>,
   names: Names,
 ) -> Rule {
+  proved require token.kind is :word
+  claim if may_be_plural(token, form, small_words) {
+    result is :word(word) and word.stem == stem_of(names, token)
+  } else {
+    not has_stem(result)
+  }
+
   text = tokens.visible(token.text)
   is_small = small_words.has(text)
   opens = place.start is :certain

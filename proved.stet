@@ -5,14 +5,18 @@
 
 import ./casing { follows_rule, recase_char }
 import ./doubts { is_flagged, is_guess, is_unflagged }
+import ./forms
 import ./headline { Names, Style }
 import ./letters
 import ./markup { Unit, are_in_order }
-import ./names as name_lists { appears, joined, key_of, matches, spellings, standard_form }
+import ./names as name_lists {
+  appears, is_plural_of, joined, key_of, matches, spellings, standard_form, stem_of,
+}
 import ./plan { Piece, Rule, covers }
 import ./reading { Reading }
 import ./shouting { Shape, Verdict, judge, judge_shapes, shape_of, shapes_of }
 import ./structure { Place }
+import ./style { small_word_set }
 import ./tokens { Token, seen }
 
 // Wherever whole tokens spell an entry of the list, each of them gets that entry's capitals, unless
@@ -102,6 +106,147 @@ spec fn is_no_rival(other: [Char], keys: [List<Char>], at: Int, size: Int, first
       }
     }
   }
+}
+
+// An uncommon word that spells an entry of the list and then a lowercase s gets that entry's
+// capitals and no flag, wherever it stands, unless it's part of a name itself. Its s is `ending`
+// characters into it.
+pub proof fn plural_gets_its_spelling(
+  heading: Str,
+  style: Style,
+  list: [Str],
+  names: Names,
+  entry: Size,
+  at: Size,
+  ending: Size,
+) {
+  require Names.of(list) returns built and identical(built, names)
+  require headline.recase(heading, style, names) returns _, entry < list.size
+
+  spec text = reading.of(heading.char_list(), style.markup)
+  spec recased = headline.recase(heading, style, names)
+  spec output = recased.text.char_list()
+  spec all = tokens.split(text.plain)
+  spec name = standard_form(list[entry])
+
+  require spellings(names, all) returns _  // recase makes this call itself.
+  require at < all.size, spellings(names, all)[at] is none
+
+  spec token = all[at]
+  spec chars = token.text.char_list()
+
+  require plan.may_be_plural(token, forms.of(token.text), small_word_set(style))
+  require stem_of(names, token) returns _  // And this one.
+  require is_plural_of(key_of(token), name)
+  require chars.find_last_where(c => not letters.is_invisible(c)) == ending
+  require text.chars.get(token.start + ending) == 's'
+
+  // The token has no accent that's part of its letter.
+  require key_of(token) == seen(chars)
+
+  claim every i in token.start..token.start + ending {
+    if text.units[i].kind is :text
+        and tokens.standard(text.plain[i]) == text.plain[i]
+        and not letters.is_invisible(text.plain[i]) {
+      name.get(seen(chars[..i - token.start]).size) == output[text.units[i].start]
+    }
+  }
+
+  spec s = text.units[token.start + ending]
+  claim if s.kind is :text { output[s.start] == 's' }
+  claim is_unflagged(
+    text.units[token.start].start,
+    text.units[token.end - 1].end,
+    output,
+    recased.doubts,
+  )
+
+  spec pieces = plan.pieces(text.plain, style, names)
+  spec verdicts = judge(pieces, text.chars, text.units)
+  spec honored = casing.apply(pieces, verdicts, text.chars)
+  spec written_back = reading.write_back(text.units, honored, heading.char_list())
+  spec found = doubts.find(pieces, verdicts, text, written_back, style.case)
+  spec piece = pieces[at]
+  spec stem = stem_of(names, token) else []
+  prove tokens.is_cut_from(token, text.plain)
+  prove names.has(name)
+  prove stem.size == ending and name_lists.is_stem(stem, chars, name)
+  prove piece.start == token.start and piece.end == token.end
+  prove piece.rule is :word(word) and word.stem == stem
+  prove verdicts[at].is_plural and verdicts[at].shape is :not_judged
+  prove output == written_back and recased.doubts == found
+  prove is_unflagged(
+    text.units[piece.start].start,
+    text.units[piece.end - 1].end,
+    written_back,
+    found,
+  )
+  prove every i, c in chars {
+    letters.is_invisible(c) or key_of(token).get(seen(chars[..i]).size) == c
+  } by {
+    place_among_seen(chars, i)
+  }
+
+  prove every i in 0..ending {
+    letters.is_invisible(chars[i]) or letters.plain(stem[i]) == chars[i]
+  }
+
+  stem_is_honored(piece, verdicts[at], stem, text.chars, honored)
+  prove every i in token.start..token.start + ending {
+    if text.units[i].kind is :text
+        and tokens.standard(text.plain[i]) == text.plain[i]
+        and not letters.is_invisible(text.plain[i]) {
+      name.get(seen(chars[..i - token.start]).size) == honored[i]
+    }
+  } by {
+    prove chars[i - token.start] == text.plain[i]
+    prove letters.plain(stem[i - token.start]) == letters.plain(text.chars[i])
+    prove honored[i] == stem[i - token.start]
+  }
+
+  prove every i, unit in text.units {
+    if unit.kind is :text { output[unit.start] == honored[i] }
+  }
+}
+
+proof fn stem_is_honored(
+  piece: Piece,
+  verdict: Verdict,
+  stem: [Char],
+  written: [Char],
+  recased: [Char],
+) {
+  require follows_rule(piece, verdict, written, recased), verdict.is_plural
+  require piece.rule is :word(word) and word.stem is some(own) and own == stem
+  require piece.start + stem.size < piece.end, written[piece.start + stem.size] == 's'
+  claim recased[piece.start + stem.size] == 's'
+  claim every at in piece.start..piece.start + stem.size {
+    if letters.plain(stem[at - piece.start]) == letters.plain(written[at]) {
+      recased[at] == stem[at - piece.start]
+    }
+  }
+}
+
+// No other word comes out as a plural: it's uncommon, it isn't part of a name, and it spells a name
+// that has a plural, and then an s. If that's a capital, the word was judged to be shouting.
+pub proof fn no_plural_is_made_up(heading: Str, style: Style, names: Names, at: Size) {
+  require headline.recase(heading, style, names) returns _
+
+  spec text = reading.of(heading.char_list(), style.markup)
+  spec all = tokens.split(text.plain)
+  spec pieces = plan.pieces(text.plain, style, names)
+  spec verdicts = judge(pieces, text.chars, text.units)
+
+  require spellings(names, all) returns _  // recase makes this call itself.
+  require at < all.size, verdicts[at].is_plural
+  require stem_of(names, all[at]) returns _  // And this one.
+
+  claim spellings(names, all)[at] is none
+  claim plan.may_be_plural(all[at], forms.of(all[at].text), small_word_set(style))
+  claim any name: List<Char> { names.has(name) and is_plural_of(key_of(all[at]), name) }
+  claim not verdicts[at].keeps_capitals
+
+  prove plan.has_stem(pieces[at].rule)
 }
 
 // The first word of the heading, and the first after each mark that starts a subtitle, gets its
