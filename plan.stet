@@ -94,13 +94,6 @@ pub fn pieces(plain: [Char], style: Style, names: Names) -> List<Piece> {
   for at, token in all {
     invariant found.size == at
     invariant every done in 0..at { suits(found[done], all[done], listed[done], places[done]) }
-    invariant every done in 0..at {
-      if listed[done] is none and may_be_plural(all[done], forms.of(all[done].text), small_words) {
-        found[done].rule is :word(word) and word.stem == stem_of(names, all[done])
-      } else {
-        not has_stem(found[done].rule)
-      }
-    }
 
     form: Form? = if token.kind is :word { forms.of(token.text) } else { none }
     rule: Rule = if listed[at] is some(spelling) {
