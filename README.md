@@ -63,6 +63,12 @@ Build the list once with `Names.of`, and use it for every heading. It fails with
 entries differ only in case. A name may have several words, or punctuation, as `C++` does. List your
 acronyms too, and for sentence case your proper nouns, since an unlisted `Paris` loses its capital.
 
+One entry covers its plural too. With `CEO` and `API` listed, `why ceos want better apis` gives
+`Why CEOs Want Better APIs`. That's for a name of one word and two or more letters, with no digit or
+punctuation, that doesn't end in `s`. List any other plural, such as `MP3s` or `Xboxes`, yourself.
+A common word such as `bills` is never taken for a plural. Nor is a word with a capital `S`, such as
+`HTTPS`, unless it's lowered as shouting: `WHY CEOS QUIT` gives `Why CEOs Quit`, with a flag.
+
 ## Doubts
 Each doubt has the `word`, its `start` and `end` as byte offsets in the result, and a `reason`.
 Listing a word as a name settles it. The offsets count any markup, and `word` takes in its entities
@@ -87,6 +93,7 @@ otherwise. Listing a name, such as `DR Congo` or `NASA`, mends that one.
 | `DR Congo` | `Dr Congo` | A common word in capitals is taken for shouting |
 | `nasa lands` | `Nasa Lands` | An acronym in lowercase is taken for a word |
 | `Senator Thanks Bill`, in sentence case | `Senator thanks bill` | Nothing marks a name that's a common word |
+| `how to store apples`, in sentence case with `Apple` listed | `How to store Apples` | Any uncommon word that looks like a name's plural is taken for one |
 | `Sonata in A Major` | `Sonata in a Major` | The `A` is taken for the article |
 | `The 'N' Word` | `The 'n' Word` | The quote is taken for the apostrophe of `Rock 'n' Roll` |
 | `Made in the U.S.A. The Story` | `Made in the U.S.A. the Story` | The period of `U.S.A.` or `Inc.` never ends a sentence |
@@ -128,11 +135,15 @@ its case instead of getting the one that's given here.
   taken for a name. That covers a word with an invisible character, such as a soft hyphen. In a word
   with an accent that's part of its letter (`é` as one character), the spelling that comes out is
   only tested.
+- A word that was found to be ordinary and uncommon, and that spells a name with a plural and then a
+  lowercase `s`, gets the listed spelling and no flag wherever it stands, unless it's part of a name
+  itself. In a word with an accent that's part of its letter, that's only tested. No other word
+  comes out as a plural, except such a word with a capital `S` that didn't keep its capitals.
 - No part of a name that was found is flagged. Nor is a word that was taken for initials (`a.m.`,
   `U.S.`) or an ordinal, unless it follows a lone letter's period.
 - The first word of the heading, and the first after each mark that NOTES.md says starts a subtitle,
-  gets its first character's capital, if there is one, unless it's an address or part of a name. No
-  other word is taken for a first word, except after a quote.
+  gets its first character's capital, if there is one, unless it's an address or part of a name, or
+  comes out as a plural. No other word is taken for a first word, except after a quote.
 - An address is unchanged, unless all of it is part of a name.
 - A word in capitals is flagged if it was judged to be short and unknown, or known both ways like
   `WHO`, or long and unknown with no shouting around it.
@@ -153,6 +164,9 @@ its case instead of getting the one that's given here.
   `(1)`) mostly have examples.
 - **The word after a lone letter's period,** the case of `a.m.` and `p.m.`, and which words are
   initials or ordinals, on examples and generated headings.
+- **Which words are ordinary or common,** and so can or can't be plurals, on examples. That a plural
+  is no evidence about shouting, and what becomes of a word with a capital `S`, are also tried on
+  generated headings.
 - **Judging a word in capitals,** and the doubts other than those above, mostly on examples.
 - **Which spaces, hyphens, apostrophes and accents count as the same** in a name, and which
   characters are ignored. So is ignoring them in the list's entries, and in the search for a word

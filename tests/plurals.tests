@@ -119,6 +119,9 @@ test "a shouted plural comes out as one, since a second pass would make it one" 
   expect flags(heading, :sentence, names) == flagged
 }
 
+expect title("WHY CEOS QUIT", ["CEO"]) == "Why CEOs Quit"
+expect flags("WHY CEOS QUIT", :title, ["CEO"]) == "CEOs lowered_as_shouting"
+
 // It's still evidence of shouting.
 expect sentence("WHO AMERICANS trust", ["American"]) == "Who Americans trust"
 
