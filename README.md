@@ -125,28 +125,37 @@ fits a name to a word whose accents are part of their letters. That step's index
 time.
 
 `Names.of` keeps every entry that isn't blank, and makes none up. It only refuses a list in which
-two entries differ in nothing but case.
+two entries differ in nothing but case, once their spaces, apostrophes, hyphens and accents have
+been made alike.
 
-The rest start from the words, addresses and marks that the heading's text was cut into. With
-`markup` off, that text is the whole heading. With it on, a letter that's written as an entity keeps
-its case instead of getting the one that's given here.
-- Wherever those spell a listed name, it's found, and its letters get the listed spelling, even at
-  the start. Where names overlap, that's the longest one, and then the earliest. Nothing else is
-  taken for a name. That covers a word with an invisible character, such as a soft hyphen. In a word
-  with an accent that's part of its letter (`é` as one character), the spelling that comes out is
-  only tested.
-- A word that was found to be ordinary and uncommon, and that spells a name with a plural and then a
-  lowercase `s`, gets the listed spelling and no flag wherever it stands, unless it's part of a name
-  itself. In a word with an accent that's part of its letter, that's only tested. No other word
-  comes out as a plural, except such a word with a capital `S` that didn't keep its capitals.
-- No part of a name that was found is flagged. Nor is a word that was taken for initials (`a.m.`,
-  `U.S.`) or an ordinal, unless it follows a lone letter's period.
-- The first word of the heading, and the first after each mark that NOTES.md says starts a subtitle,
-  gets its first character's capital, if there is one, unless it's an address or part of a name, or
-  comes out as a plural. No other word is taken for a first word, except after a quote.
-- An address is unchanged, unless all of it is part of a name.
-- A word in capitals is flagged if it was judged to be short and unknown, or known both ways like
-  `WHO`, or long and unknown with no shouting around it.
+The rules below have these gaps in common:
+- They start from the words, addresses and marks that the heading was cut into, and that cutting is
+  only tested. A word that's mistaken for part of an address gets no capital and no listed spelling,
+  and an address that's mistaken for words may be recased.
+- A name's or a plural's spelling is proved for words in ASCII, even with a soft hyphen in them. For
+  a word such as `Beyoncé` or `Москва`, it's only tested.
+- With `markup` on, a letter that's written as an entity keeps its case, whatever the rule says.
+
+With those gaps, these are proved:
+- **Names.** A listed name gets its listed spelling and no flag, unless it's inside a longer word or
+  address. Where names overlap, the longest wins, and then the earliest. Nothing else is taken for a
+  name.
+- **Plurals.** A word that spells a name with a plural, and then a lowercase `s`, gets the listed
+  spelling and no flag, unless it's common or part of a name itself. Nothing else comes out as a
+  plural, except such a word whose capital `S` is lowered as shouting. Telling which words are
+  ordinary and uncommon, and so can be plurals, is only tested.
+- **First words.** The first word of the heading, and of each subtitle, starts with a capital if its
+  first character has one, unless it's an address, part of a name or a plural. A number counts as a
+  word, so `10 ways to save` needs no capital. NOTES.md says which marks start a subtitle.
+- **Addresses.** An address is unchanged, unless all of it is part of a name.
+- **Guesses.** A word that's judged to be a guess between an acronym and shouting is flagged. That's
+  a short unknown word in capitals, one that goes both ways like `WHO`, or a long unknown one with
+  no shouting around it.
+- **Initials and ordinals.** A word that's taken for one (`a.m.`, `U.S.`, `21st`) isn't flagged,
+  unless it follows a lone letter's period.
+
+The case that any other word gets is only tested. That includes keeping small words lowercase in
+title case, and lowering words in sentence case.
 
 ## What's only tested
 - **Finding markup,** on examples and against a slow model. So markup that isn't recognized has no
@@ -156,9 +165,7 @@ its case instead of getting the one that's given here.
   character. The named entities are checked against Stet's html library.
 - **That time stays in step with length,** on repetitive headings. Those with markup, or with openers
   that never close, are two megabytes long.
-- **Cutting a heading into words, addresses and marks,** on examples and generated headings. So an
-  address that isn't recognized has no protection from the proofs, and a name is missed if it's cut
-  out as part of a longer word or address.
+- **Cutting a heading into words, addresses and marks,** on examples and generated headings.
 - **Small words, compounds and quotations,** on examples, and on generated headings against a model
   that gives each word's case. Lone letters, numbers, initials and a heading's numbering (`I.`,
   `(1)`) mostly have examples.
@@ -168,10 +175,10 @@ its case instead of getting the one that's given here.
   is no evidence about shouting, and what becomes of a word with a capital `S`, are also tried on
   generated headings.
 - **Judging a word in capitals,** and the doubts other than those above, mostly on examples.
-- **Which spaces, hyphens, apostrophes and accents count as the same** in a name, and which
-  characters are ignored. So is ignoring them in the list's entries, and in the search for a word
-  whose letters aren't all ASCII. A name is tried around each letter that has two encodings, which
-  also tests the step that could panic. Hangul's syllables are only sampled.
+- **Which spaces, hyphens, apostrophes and accents count as the same** in a name or an entry of the
+  list, and which characters are ignored.
+- **Names and plurals that aren't in ASCII.** A name is tried around each letter that has two
+  encodings, which also tests the step that could panic. Hangul's syllables are only sampled.
 - **The pairing of each letter with its capital,** for every character in Unicode. For A to Z it's
   proved.
 
