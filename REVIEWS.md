@@ -62,3 +62,89 @@ Of the limits that README.md does give, these would hurt most:
   `Std::Vector`, and `&Amp;` with `markup` off.
 - Capitals that were right and are lost: `Dr Congo`, `Portland, or`, `Sonata in a Major`,
   `Senator thanks bill`, `U.S.A. the Story` and `Wait... the End`.
+
+## 2027-01-07, at bd21ee8
+A second look at the same code, where the first didn't go. The five bugs above still stand, and
+aren't repeated. I called the built library on about 950 hand-written headings in both cases, with
+Markdown links, templates, numbering, fractions, invisible characters, mixed capitals, names beside
+addresses, and a style's own small words. I also ran 889 headings from real Markdown files, and read
+some of those that changed.
+
+These found nothing new:
+- 100,000 generated headings with no plural or markup in them got the same text and flags as before
+  the plurals ticket, with `markup` on, with the names reordered, and with small words repeated.
+- 12,000 headings made of two different long runs were slow only as in bug 5 above. 160,000 stacked
+  accents, 200,000 names and 100,000 small words each took under a second. A heading of 2 MB took
+  up to 400 MB of memory.
+- README.md's first example works in a new project, after `stet add`.
+
+### Bugs, worst first
+The style is the default, with no names, unless it says otherwise. The wrong word has no flag in
+1 to 5, 7 or 8.
+
+1. **A word or a name doesn't run across a Markdown link.** With `markup` on,
+   `Working With [Widget](docs/widget)s` should come back as it is, as it does with `<a>` tags.
+   NOTES.md says that a word, an address or a name can run across a target. It gives
+   `Working With [Widget](docs/widget)S`, and ``[`Future`](docs/future)s`` gets an `S` too. Likewise:
+   - `Why [ceo](a)s Quit`, with `CEO` listed, gives `Why [CEO](a)S Quit`.
+   - `Visit [New](a) York`, in sentence case with `New York` listed, gives `Visit [new](a) york`.
+     Only `york` is flagged.
+   - `The [On](docs)-Site Guide` gives `The [on](docs)-Site Guide`.
+2. **`#1-ranked` isn't recased.** `TEAM BEATS #1-RANKED RIVAL` and `team beats #1-ranked rival`
+   should give `Team Beats #1-Ranked Rival`, since `#1` is a number and not a `#tag`, and
+   `no. 1-ranked` is recased. They give `Team Beats #1-RANKED Rival` and `Team Beats #1-ranked Rival`.
+3. **The numbering `1.)` starts nothing.** `1.) The Basics` should come back as it is, as
+   `1. The Basics` and `1) The Basics` do, since a leading number starts a subtitle. It gives
+   `1.) the Basics`, and in sentence case `1.) the basics`.
+4. **A fraction such as `½` isn't counted as a number.** In sentence case, `½ cup of flour` should
+   come back as it is, as `1/2 cup of flour` does, since NOTES.md counts a number as a first word. It
+   gives `½ Cup of flour`. In title case, `½ of All Voters Stay Home` gives `½ Of All…`, and
+   `Cut Prices by ½` gives `Cut Prices By ½`.
+5. **A word isn't recased if an emoji, `?` or `!` and an address come straight after it.** This is
+   bug 4 above, with more marks than `...`. `watch👉https://example.com/a` should start `Watch`, by
+   the rule on first words, as `watch🚀#nasa` does. It comes back unchanged. So does
+   `BREAKING!https://example.com/a`, and `why?example.com is down` keeps its `why`. With `NASA`
+   listed, `nasa👉https://example.com/a` doesn't get the listed spelling.
+6. **A heading that has lowercase letters is taken to be all in capitals.** `YouTube SEO ROI` should
+   keep its acronyms, as `Youtube SEO ROI` does. By NOTES.md they're lowered only beside plain
+   shouting or in a heading that's all in capitals. It gives `YouTube Seo Roi`, and `Node.js ESM AST`
+   gives `Node.js Esm Ast`. `Amazon AWS IAM` is kept until `Amazon` is listed, and then gives
+   `Amazon Aws Iam`. The lowered words are flagged.
+7. **A first word such as `eSPORTS` loses its inner capitals.** `eSPORTS GROWS FAST` should give
+   `ESPORTS Grows Fast`, with a flag. NOTES.md says that an uncommon word with capitals inside it
+   stays as written, apart from a first word's capital, and `NEW eSPORTS GAME` does keep and flag it.
+   It gives `Esports Grows Fast`, and `iPHONE SALES FALL` gives `Iphone Sales Fall`.
+8. **A character that can't be seen changes the case of a word.** Each of these should get the case
+   that it gets without that character. With `markup` on, `&shy;` and `&#8203;` do the same.
+   - `State-of-the-Art`, with a word joiner (U+2060) or a zero-width space (U+200B) after each
+     hyphen, gives `State-Of-The-Art`. `The Built-In Oven` gives `The Built-in Oven`.
+   - `The End – A Story`, with a word joiner before the dash, gives `The End – a Story`.
+   - `international news`, with a zero-width space after `inter`, gives `InterNational News`.
+   - `approx. ten`, in sentence case with a soft hyphen after `ap`, gives `Approx. Ten`.
+9. **A clipped word is flagged.** In sentence case, `Get 'Em Now` rightly gives `Get 'em now`, but
+   flags `em` as a lost capital. NOTES.md says that it isn't flagged. `'Til` is the same.
+
+### For the owner to decide
+Each of these follows NOTES.md or could be meant, and isn't in README.md's limits or the table above.
+The wrong word has no flag.
+
+| Heading | Result | Remark |
+|-|-|-|
+| `[Video] The Best Guide`, `Home > The Page` | `[Video] the Best Guide`, `Home > the Page` | Also after `•`, `·` and `»` |
+| `Title - The Subtitle - The Site` | `Title - the Subtitle - the Site` | A web page's title is read as an aside |
+| `2.5 to 3 Million Flee` | `2.5 To 3 Million Flee` | An amount is taken for a section's number |
+| `Straight A Students`, `Ctrl+A Selects All`, `Vitamin-A-Rich Foods` | `Straight a Students`, `Ctrl+a…`, `Vitamin-a-Rich…` | More kinds of lone `A` |
+| `"[T]he End Is Near"`, `Your Child(ren)` | `"[T]He End Is Near"`, `Your Child(Ren)` | A bracket ends a word, except in `(s)` and `(es)` |
+| `SGT WINS MEDAL`, `ROAD CLOSED AT MAIN RD` | `SGT Wins Medal`, `Road Closed at Main RD` | A known abbreviation with no vowel is kept as an acronym |
+| `Fujifilm GFX 50S Review` | `Fujifilm GFX 50s Review` | A model is taken for a decade |
+| `Made in 🇺🇸`, `Prices in €` | `Made In 🇺🇸`, `Prices In €` | A symbol isn't a last word |
+| `A Tale of…"The End"` | `A Tale Of…"the End"` | The quote is taken to close |
+| `Smile :) and Wave` | `Smile :) And Wave` | The colon starts a subtitle |
+| `java/asp.net jobs`, with `Java` and `ASP.NET` listed | `java/asp.net Jobs` | It's all taken for one address |
+| `Use the $HOME Variable`, `The __init__ Method` | `Use the $Home Variable`, `The __Init__ Method` | Code that stops working |
+| `Cats as well as Dogs`, with the small word `as well as` | `Cats as Well as Dogs` | An entry of several words is ignored, with no error |
+| `pie à la mode`, with the small words `à` and `la` | `Pie À la Mode` | Only if the two encode the accent differently. Names allow for that |
+| `{% if new %}the best guide{% endif %}`, with `markup` on | `{% if new %}the Best guide{% endif %}` | A template's block joins the word beside it |
+| `<a href="#x">#</a>the guide`, with `markup` on | `<a href="#x">#</a>the Guide` | A permalink makes a `#tag` of the first word |
+| `Lech Wa&lstrok;&eogon;sa`, with `markup` on | `Lech Wa&lstrok;&eogon;Sa` | An entity from HTML 5 ends a word |
+| `Run <tt>ls -la</tt>`, with `markup` on | `Run <tt>Ls -La</tt>` | Also in `pre`, `script` and `math` |
