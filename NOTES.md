@@ -1,12 +1,5 @@
 # Notes
 
-## Open questions
-- What should a shouted plural become? The ticket leaves a word that ends in a capital `S` as it
-  was, but `WHY CEOS QUIT` then gives `Ceos`, which is a plural and would change on a second pass.
-  Rule 2 outranks that. So for now, just where the `S` is lowered as shouting, the word comes out as
-  the plural at once (`Why CEOs Quit`), even as a first word. Any guess about shouting is still
-  flagged, but its first letter isn't. The other stable choice is to leave `CEOS` in capitals.
-
 ## Rules that must always hold
 1. Only the case of letters ever changes. Nothing is added, dropped, moved or replaced.
 2. Recasing a result, with the same style and names, changes nothing.
@@ -85,6 +78,9 @@
 - A plural is a whole word that spells a listed name, in any case, and then a lowercase `s`. Like
   the name, it counts neither for nor against shouting, and says nothing of whether the heading was
   in title case. A word that ends in a capital `S` is judged as if the name weren't listed.
+- Where that `S` is lowered as shouting, the word comes out as the plural, even as a first word:
+  `WHY CEOS QUIT` gives `Why CEOs Quit`. Any guess about shouting is still flagged, but its first
+  letter isn't.
 - A name only has a plural if it's one word of two or more letters, with no digit or punctuation,
   and doesn't end in `s` or `S`. An accent isn't a letter, and a leading `ʻ` counts as punctuation.
 - A word that's itself a listed name, or part of one, is never a plural. Nor is a common word
