@@ -66,6 +66,10 @@
   longer host such as `app.localhost`. So does an e-mail address with a colon and more. The
   punctuation at the end doesn't count as more. `ann@localhost` is an e-mail address, and
   `localhost` alone is an ordinary word.
+- Four numbers of one to three digits, joined by periods, start an address when `/`, `:` or `?` and
+  more come straight after them. It runs as far as it would after `example.com`, so a colon needs a
+  port, and it doesn't count as a number. A bare `192.0.2.1` does. The four can't be the end of
+  something longer, as in `v1.2.3.4/beta` and `1.2.3.4.5/beta`.
 - A period straight before a letter starts an address (`.env`) at the start of the heading, or after
   a space, an opening quote or backtick, or one of `([{<`, unless it ends an ellipsis (`. . .and`).
   The address is the period and one word, or all of a longer address that starts after the period.

@@ -12,7 +12,8 @@ pub data Stretch { end: Size, is_address: Bool }
 pub fn stretch_at(chars: [Char], start: Size) -> Stretch {
   proved require start < chars.size
   claim never panics
-  claim if result.is_address { start < result.end <= chars.size }
+  claim result.end <= chars.size
+  claim if result.is_address { start < result.end }
 
   if not is_alphanumeric(chars[start]) and not has_lead(chars, start) {
     return Stretch { end: start, is_address: false }
@@ -23,15 +24,22 @@ pub fn stretch_at(chars: [Char], start: Size) -> Stretch {
 
   // A path or a query can hold commas, brackets and the like.
   head = Text.from_chars(chars[start..end])
-  has_link = is_link(head) or goes_on_from_host(chars, start, end)
-  if has_link or is_path(head) {
-    while end < chars.size and not ends_link(chars[end]) { end += 1 }
+  has_link = is_link(head) or goes_on_from_host(chars, start, end) or starts_ip_link(chars, start)
+  if has_link or is_path(head) { end = link_end(chars, end) }
+
+  is_address = has_link or is_other_address(trimmed(chars[start..end]))
+  if not is_address {
+    return Stretch { end: inner_start(chars, start, end) else end, is_address }
   }
 
-  address_end = start + trimmed_size(chars[start..end])
-  is_address = has_link or is_other_address(Text.from_chars(chars[start..address_end]))
-  if is_address { return Stretch { end: address_end, is_address } }
-  Stretch { end: inner_start(chars, start, end) else end, is_address }
+  // An address of another kind may lead up to an IP number, as in "root@192.0.2.1/a,b".
+  if has_ip_link(chars, start, end) { end = link_end(chars, end) }
+  Stretch { end: start + trimmed_size(chars[start..end]), is_address }
+}
+
+// Returns true if a token's `text` is an address that starts with an IP number.
+pub fn is_at_ip_number(text: Str) -> Bool {
+  text.find_in(after_ip_number) is some(at) and is_ip_number(text[..at])
 }
 
 // Returns true if the character at `at` is the period that begins a name such as ".env".
@@ -71,9 +79,12 @@ fn is_quote(c: Char) -> Bool { letters.is_quote(c) or c == '`' }
 fn inner_start(chars: [Char], start: Size, end: Size) -> Size? {
   proved require start <= end <= chars.size
 
-  // Without a letter there's no address, and trying each mark would take quadratic time.
-  if not chars[start..end].any(c => unicode.is_letter(c)) { return none }
+  has_letter = chars[start..end].any(c => unicode.is_letter(c))
   for at in start + 1..end {
+    if starts_ip_link(chars, at) { return at }
+
+    // Any other address has a letter, and trying each mark without one would take quadratic time.
+    if not has_letter { continue }
     if (chars[at] is '@' | '#' or chars[at - 1] == '=') and has_lead(chars, at) { return at }
     if starts_localhost(chars, at) { return at }
   }
@@ -89,6 +100,44 @@ fn starts_localhost(chars: [Char], at: Size) -> Bool {
   chars[at] == 'l'
     and not (letters.continues_word(before) or ties_names(before))
     and Text.from_chars(chars[at..].first_items("localhost:".size)) is "localhost:" | "localhost/"
+}
+
+const after_ip_number = ascii_set("/:?")
+const longest_ip_number = 15
+
+// Returns true if an IP number is at `at`, and then what would make a link of a domain.
+fn starts_ip_link(chars: [Char], at: Size) -> Bool {
+  proved require at < chars.size
+
+  if not chars[at].is_digit() or is_inside_name(chars[..at]) { return false }
+  ahead = chars[at..].first_items(longest_ip_number + 1)
+  size = ahead.find_where(c => not c.is_digit() and c != '.') else return false
+  mark = at + size
+  is_at_ip_number(Text.from_chars(ahead[..size + 1]))
+    and has_more(chars[mark + 1..])
+    and (chars[mark] == '/' or not (is_separator(chars, mark) or is_separator(chars, mark + 1)))
+}
+
+fn has_ip_link(chars: [Char], start: Size, end: Size) -> Bool {
+  proved require start <= end <= chars.size
+
+  for at in start..end {
+    if starts_ip_link(chars, at) { return true }
+  }
+
+  false
+}
+
+fn is_ip_number(text: Str) -> Bool {
+  text.count(".") == 3
+    and text.split('.').all(part => 1 <= part.size <= 3 and part.bytes.all(byte => byte.is_digit()))
+}
+
+// Returns true if a number after `before` would be part of something longer, as in "v1" and "a.1".
+fn is_inside_name(before: [Char]) -> Bool {
+  name = if before.last() == '.' { before[..before.size - 1] } else { before }
+  name.last_where(c => not letters.is_accent(c) and not letters.is_invisible(c)) is some(c)
+    and is_alphanumeric(c)
 }
 
 // Returns true if the marks that begin a handle, a tag or a path are at `at`.
@@ -124,6 +173,16 @@ fn is_mailto(before: [Char]) -> Bool { Text.from_chars(before.last_items(6)) == 
 fn ends_link(c: Char) -> Bool {
   c is ' ' | '"' | '“' | '”' | '«' | '»' | '<' | '>' | '|' | '`' | '—'
 }
+
+// Returns where a link ends, if it has come as far as `at`.
+fn link_end(chars: [Char], at: Size) -> Size {
+  proved require at <= chars.size
+  claim at <= result <= chars.size
+
+  at + (chars[at..].find_where(ends_link) else chars.size - at)
+}
+
+fn trimmed(chars: [Char]) -> Text { Text.from_chars(chars[..trimmed_size(chars)]) }
 
 // Leaves out the punctuation and the possessive that belong to the sentence, but never the first
 // character.

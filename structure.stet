@@ -3,6 +3,7 @@
 part proofs/subtitle_marks
 
 import unicode
+import ./addresses
 import ./forms
 import ./letters { is_quote }
 import ./tokens { Token, visible }
@@ -84,7 +85,7 @@ pub fn places(tokens: [Token], is_named: [Bool]) -> List<Place> {
         is_clipped: is_clipped(tokens, at),
         suits_label: suits_label(tokens, at),
         follows_initial: next_start is :no and follows_initial(tokens, is_named, at),
-        follows_number: last_word is some(word) and starts_with_digit(tokens[word]),
+        follows_number: last_word is some(word) and is_number(tokens[word]),
       }
 
       next_start = if may_number_heading(tokens, at) { :possible } else { :no }
@@ -190,7 +191,7 @@ fn ends_sentence(tokens: [Token], period: Size) -> Bool {
 }
 
 fn is_abbreviation(token: Token) -> Bool {
-  if token.kind is not :word or starts_with_digit(token) { return false }
+  if token.kind is not :word or is_number(token) { return false }
   is_one_letter(token) or token.text.has('.') or vocabulary.abbreviations.has(token.text)
 }
 
@@ -237,7 +238,7 @@ fn is_between_numbers(tokens: [Token], at: Size) -> Bool {
   distance = if is_spaced { 2 } else { 1 }
   before = tokens.get(at - distance) else return false
   after = tokens.get(at + distance) else return false
-  starts_with_digit(before) and starts_with_digit(after)
+  is_number(before) and is_number(after)
 }
 
 // Languages and keyboards disagree on which quote opens, so this goes by what's beside it.
@@ -326,7 +327,7 @@ fn is_among(tokens: [Token], at: Int, words: Set<Text>) -> Bool {
 
 fn is_one_letter(token: Token) -> Bool {
   token.kind is :word
-    and not starts_with_digit(token)
+    and not is_number(token)
     and token.text.char_list().count(c => not letters.is_accent(c)) == 1
 }
 
@@ -338,23 +339,26 @@ fn may_number_heading(tokens: [Token], at: Size) -> Bool {
   if not is_first(tokens, at) and not is_bracketed { return false }
 
   label = tokens[at]
+  if addresses.is_at_ip_number(label.text) { return false }
   (head, tail) = label.text.cut('.')
   is_section = tail is some(rest)
-    and (starts_with_digit(label) or (head.size == 1 and rest.chars.any(c => unicode.is_digit(c))))
+    and (is_number(label) or (head.size == 1 and rest.chars.any(c => unicode.is_digit(c))))
   if is_space(tokens, at + 1) { return is_section and not is_bracketed }
 
-  (is_section or starts_with_digit(label) or is_one_letter(label) or forms.is_numeral(label.text))
+  (is_section or is_number(label) or is_one_letter(label) or forms.is_numeral(label.text))
     and mark_at(tokens, at + 1) is some('.' | ')' | ']')
     and is_space(tokens, at + 2)
     and not is_among(tokens, at + 3, vocabulary.letter_links)
 }
 
 fn is_leading_number(tokens: [Token], at: Int) -> Bool {
-  is_first(tokens, at) and starts_with_digit(tokens[at])
+  is_first(tokens, at) and is_number(tokens[at])
 }
 
-fn starts_with_digit(token: Token) -> Bool {
-  token.text.chars.first() is some(c) and unicode.is_digit(c)
+fn is_number(token: Token) -> Bool {
+  token.text.chars.first() is some(c)
+    and unicode.is_digit(c)
+    and not addresses.is_at_ip_number(token.text)
 }
 
 // The space around a heading means nothing, so these two ignore it.

@@ -55,7 +55,8 @@ pub fn split(plain: [Char]) -> List<Token> {
     (kind, end) = if address_end is some(at) {
       (Kind.address, at)
     } else {
-      next_token(chars, start)
+      // A word stops where an address may start, even in "max_192.0.2.1/a".
+      next_token(if start < checked_to { chars[..checked_to] } else { chars }, start)
     }
 
     tokens.push(Token { kind, start, end, text: Text.from_chars(chars[start..end]) })

@@ -108,7 +108,10 @@ spec fn has_abbreviation(tokens: [Token], at: Int) -> Bool {
 }
 
 spec fn has_number(tokens: [Token], at: Int) -> Bool {
-  0 <= at < tokens.size and tokens[at].text.char_list().first() is some(c) and unicode.is_digit(c)
+  0 <= at < tokens.size
+    and tokens[at].text.char_list().first() is some(c)
+    and unicode.is_digit(c)
+    and not addresses.is_at_ip_number(tokens[at].text)
 }
 
 spec fn has_mark(tokens: [Token], at: Int, mark: Char) -> Bool {

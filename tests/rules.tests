@@ -132,6 +132,10 @@ test "a very long heading is recased" {
     "/a_localhost/",
     "\{.a",
     " .a",
+    "1.",
+    "_1.1.1.1/",
+    "_1.1.1.1?",
+    "-1.1.1.1:",
   )
   check_any_heading("a" + unit.repeat(100_000 / unit.size), Style {}, name_list(names))
 }
