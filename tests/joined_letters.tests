@@ -1,6 +1,8 @@
 // A lone A that a slash, an en dash or a plus sign joins to a word.
 
-import ./helpers { flags, sentence, title }
+import headline { Style }
+import ./generated { Part, heading_of, name_list, names, pick, words, write }
+import ./helpers { flags, marked_title, sentence, title }
 
 test "the A of N/A isn't the article" {
   (heading, recased) = each(
@@ -15,3 +17,41 @@ test "the A of N/A isn't the article" {
 
 expect title("Rent-A-Car or A Boat") == "Rent-a-Car or a Boat"
 expect flags("Rent-A-Car or A Boat") == ""
+
+// Returns the result with a B in the place of `letter`, and where its flags are.
+fn outcome(before: Str, letter: Str, after: Str, style: Style) -> Text {
+  recased = headline.recase(before + letter + after, style, name_list(names))
+  var chars = recased.text.char_list()
+  at = before.char_count()
+  chars[at] = if chars[at] is 'A'..='Z' { 'B' } else { 'b' }
+  "{Text.from_chars(chars)} {recased.doubts.map(doubt => "{doubt.start} {doubt.reason.name}")}"
+}
+
+test "a joined A gets the case and flags that a B would" (
+  before: List<Part>,
+  neighbor: Part,
+  after: List<Part>,
+  style: Style,
+) {
+  usual = Style { ..style, small_words: headline.usual_small_words }
+  mark = each("/", "–", "+")
+  word = write(pick(words + ["10", "cat(s)", "example.com"], neighbor.word), neighbor.writing)
+  gap = pick([" ", " ", "-", ", ", ". "], neighbor.gap)
+  (left, right) = each((" {word}{mark}", gap), (gap, "{mark}{word} "))
+  (a, b) = each(("a", "b"), ("A", "B"))
+  (lead, rest) = (heading_of(before) + left, right + heading_of(after))
+  expect outcome(lead, a, rest, usual) == outcome(lead, b, rest, usual)
+}
+
+expect marked_title("use `ctrl`+a or n/<b>a</b> now") == "Use `ctrl`+A or N/<b>A</b> Now"
+
+test "a mark joins nothing if there's a space or no word beside it" {
+  mark = each("/", "–", "+")
+  expect title("cars{mark} A boat") == "Cars{mark} a Boat"
+  expect title("(cars){mark}A boat") == "(Cars){mark}a Boat"
+  expect flags("we got A{mark} grades") == "A possible_label"
+}
+
+// No other small word or letter is affected.
+expect title("cats and/or dogs+the rest") == "Cats and/or Dogs+the Rest"
+expect flags("The A/V Club", :sentence) == "V possible_label"
