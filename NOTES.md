@@ -55,6 +55,9 @@
   `Plan`, straight before punctuation (`A's`, `A*`), at either end of a compound, and as the last
   word. They also keep it where no article could stand: `an A`, `A to Z`, `Q & A`. A lone `A` that's
   lowered isn't flagged.
+- Where `/`, `–` or `+` joins a lone `A` or `a` to a word on either side, with no space, it gets the
+  case and flags that a `B` or `b` would (`N/A`, `Z–A`, `Ctrl+A`). A number or an address counts as
+  that word.
 - An apostrophe before `n`, `em`, `til`, `tis`, `twas` or `bout` stands for lost letters, so the word
   is lowercase (`Rock 'n' Roll`) unless it's a first word. That overrides the rule above, and
   isn't flagged.

@@ -95,6 +95,7 @@ otherwise. Listing a name, such as `DR Congo` or `NASA`, mends that one.
 | `Senator Thanks Bill`, in sentence case | `Senator thanks bill` | Nothing marks a name that's a common word |
 | `how to store apples`, in sentence case with `Apple` listed | `How to store Apples` | Any uncommon word that looks like a name's plural is taken for one |
 | `Sonata in A Major` | `Sonata in a Major` | The `A` is taken for the article |
+| `Rent a Car/a Boat` | `Rent a Car/A Boat` | An article that `/`, `–` or `+` joins to a word is taken for the `A` of `N/A` |
 | `The 'N' Word` | `The 'n' Word` | The quote is taken for the apostrophe of `Rock 'n' Roll` |
 | `Made in the U.S.A. The Story` | `Made in the U.S.A. the Story` | The period of `U.S.A.` or `Inc.` never ends a sentence |
 | `Wait... The End` | `Wait... the End` | Nor does an ellipsis |

@@ -1,6 +1,5 @@
 // Finds the words whose case was a guess.
 
-import ./forms { Form }
 import ./letters
 import ./markup { are_in_order }
 import ./plan { Piece, Word, covers }
@@ -114,7 +113,7 @@ pub fn find(
 
     reason: Reason? = match piece.rule {
       :listed(_) => none
-      :fixed(first, _) => about_form(piece.form, first is :as_written, change)
+      :fixed(first, _) => about_form(piece, first is :as_written, change)
         else about_start(piece, first is :unsure, change)
       :word(word) if verdicts[at].is_plural => about_capitals(word, verdicts[at], change)
       :word(word) => about_capitals(word, verdicts[at], change)
@@ -181,8 +180,9 @@ fn about_first_letter(word: Word, change: Change, case: Case, capitals_stand_out
   if is_deliberate { :possible_name } else if word.look is :common { none } else { :lost_capital }
 }
 
-fn about_form(form: Form?, is_left_alone: Bool, change: Change) -> Reason? {
-  match try form {
+fn about_form(piece: Piece, is_left_alone: Bool, change: Change) -> Reason? {
+  match try piece.form {
+    :letter if piece.is_joined_a => none
     :letter => if is_left_alone and change.written[0] is 'A' | 'V' { :possible_label } else { none }
     :code if change.written.has('.') and change.written.any(c => letters.is_small(c)) =>
       :possible_address

@@ -35,7 +35,14 @@ pub data Word {
 }
 
 // A stretch of a heading, counted in characters. Only a word has a `form`.
-pub data Piece { start: Size, end: Size, form: Form?, rule: Rule, follows_initial: Bool }
+pub data Piece {
+  start: Size,
+  end: Size,
+  form: Form?,
+  rule: Rule,
+  follows_initial: Bool,
+  is_joined_a: Bool,
+}
 
 // The pieces follow each other, with no gaps, from 0 to `size`.
 pub spec fn covers(all: [Piece], size: Int) -> Bool {
@@ -107,7 +114,14 @@ pub fn pieces(plain: [Char], style: Style, names: Names) -> List<Piece> {
     }
 
     follows_initial = form is not none and places[at].follows_initial
-    found.push(Piece { start: token.start, end: token.end, form, rule, follows_initial })
+    found.push(Piece {
+      start: token.start,
+      end: token.end,
+      form,
+      rule,
+      follows_initial,
+      is_joined_a: places[at].is_joined_a,
+    })
   }
 
   found
@@ -163,12 +177,12 @@ fn spared(first: LetterCase, place: Place) -> LetterCase {
 
 // A letter's case often has a meaning, as in "Plan B" and "the x axis", so sentence case keeps it.
 fn lone_letter(letter: Str, place: Place, style: Style, is_small: Bool) -> LetterCase {
-  usual = first_letter(place, style, is_small)
+  usual = first_letter(place, style, is_small and not place.is_joined_a)
   if letter == "i" or usual is :capital { return :capital }
   if place.is_clipped { return :small }
 
   // A capital V is more often a numeral or an initial than it is "versus".
-  may_be_word = letter == "a" or (is_small and letter != "v")
+  may_be_word = if letter == "a" { not place.is_joined_a } else { is_small and letter != "v" }
   is_word = may_be_word
     and not place.suits_label
     and not place.is_last

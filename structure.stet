@@ -30,6 +30,9 @@ pub data Place {
   // A lone letter here may be a label or an initial, as in "Plan A" and "A. Smith".
   suits_label: Bool = false,
 
+  // The word is a lone A that's taken for the letter and never the article, as in "N/A".
+  is_joined_a: Bool = false,
+
   // All that suggests a start is a lone letter's period, as in "Part I. The" and "John F. Kennedy".
   follows_initial: Bool = false,
 
@@ -84,6 +87,7 @@ pub fn places(tokens: [Token], is_named: [Bool]) -> List<Place> {
         precedes_hyphen: is_hyphen(tokens, after_endings(tokens, at)),
         is_clipped: is_clipped(tokens, at),
         suits_label: suits_label(tokens, at),
+        is_joined_a: is_joined_a(tokens, at),
         follows_initial: next_start is :no and follows_initial(tokens, is_named, at),
         follows_number: last_word is some(word) and is_number(tokens[word]),
       }
@@ -300,6 +304,18 @@ fn suits_label(tokens: [Token], at: Size) -> Bool {
 
   is_space(tokens, at - 1)
     and (is_among(tokens, at - 2, vocabulary.before_label) or follows_paired_letter(tokens, at))
+}
+
+fn is_joined_a(tokens: [Token], at: Size) -> Bool {
+  proved require at < tokens.size
+
+  (joins_words(tokens, at - 1) or joins_words(tokens, at + 1)) and visible(tokens[at].text) == "a"
+}
+
+fn joins_words(tokens: [Token], at: Int) -> Bool {
+  mark_at(tokens, at) is some('/' | '–' | '+')
+    and tokens.get(at - 1)?.kind is some(:word | :address | :ending)
+    and tokens.get(at + 1)?.kind is some(:word | :address)
 }
 
 // The word may have marks of its own before it, as in "Plan B. (The Sequel)".

@@ -7,6 +7,7 @@ test "each limit comes out as README.md says, with no flag" {
     ("DR Congo", "Dr Congo"),
     ("nasa lands", "Nasa Lands"),
     ("Sonata in A Major", "Sonata in a Major"),
+    ("Rent a Car/a Boat", "Rent a Car/A Boat"),
     ("The 'N' Word", "The 'n' Word"),
     ("Made in the U.S.A. The Story", "Made in the U.S.A. the Story"),
     ("Wait... The End", "Wait... the End"),
