@@ -1,5 +1,8 @@
 // An emoji is no word, and no part of one.
 
+import headline { Style }
+import unicode
+import ./generated { Part, heading_from, name_list, names, words }
 import ./helpers { flags, sentence, title }
 
 test "the word after ℹ️ can be a first word" {
@@ -8,4 +11,33 @@ test "the word after ℹ️ can be a first word" {
   expect flags(heading) == ""
   expect sentence("\u{2139} about the project") == "\u{2139} About the project"
   expect flags("\u{2139} about the project", :sentence) == ""
+}
+
+// Returns the result and its flags, once `emoji` has stood in for each ⚠ of `heading`.
+fn outcome(heading: Str, emoji: Str, style: Style) -> Text {
+  recased = headline.recase(heading.replace("⚠", emoji), style, name_list(names))
+  flagged = recased.doubts.map(doubt => "{doubt.word} {doubt.reason.name}")
+  "{recased.text} {flagged}".replace(emoji, "⚠")
+}
+
+// It stands where a letter would make a word, a handle, a path, a dotted name or a domain.
+const places = "⚠ the⚠end: @⚠1-a #⚠1 /⚠,1 of .⚠ a⚠/ipad ⚠.com ⚠@⚠.1 ⚠'s to ⚠"
+
+test "every emoji in Unicode is read as ⚠ is" {
+  set_time_limit(120s)
+  ranges = unicode.property_ranges("Emoji") else panic("no such property")
+  wanted = outcome(places, "⚠", Style {})
+  for range in ranges.chunks(2) {
+    for code in range[0]..=range[1] {
+      // The digits, # and * are only emoji on a keycap.
+      emoji = Char.of(u32(code)) else continue
+      if code > 127 { expect outcome(places, "{emoji}", Style {}) == wanted }
+    }
+  }
+}
+
+test "ℹ is read as ⚠ is, wherever it stands" (parts: List<Part>, style: Style) {
+  warnings: List<Text> = ["⚠", "⚠\u{fe0f}", "a⚠", "⚠\u{fe0f}of", "#⚠", "⚠.com", "⚠1"]
+  heading = heading_from(warnings + words, parts)
+  expect outcome(heading, "\u{2139}", style) == outcome(heading, "⚠", style)
 }
