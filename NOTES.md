@@ -46,6 +46,7 @@
   written, apart from a capital at the start. Ordinals and decades are lowercase (`21st`, `1990s`).
   After a leading `2.1`, `A.1`, `I.`, `a)` or `(1)`, the next word is treated like the start of a
   quotation.
+- ℹ (U+2139) is a mark like ⚠ or any other emoji, though Unicode calls it a letter.
 - `’`, `‘`, `ʼ`, `´` and `′` count as apostrophes. Stars between letters are part of the word.
 - Single letters joined by periods or `&` are capitals (`U.S.`, `Q&A`), except for `e.g.`, `i.e.`
   and `a.k.a.` `a.m.` and `p.m.` are lowercase where the word before them starts with a digit,

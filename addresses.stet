@@ -48,7 +48,7 @@ pub fn starts_dotted_name(chars: [Char], at: Size) -> Bool {
   claim never panics
   claim if result { at + 1 < chars.size }
 
-  if chars[at] != '.' or not unicode.is_letter(chars.get(at + 1) else ' ') { return false }
+  if chars[at] != '.' or not letters.is_letter(chars.get(at + 1) else ' ') { return false }
   before = chars[..at]
   match before.last() else ' ' {
     ' ' => not awaits_last_period(before)
@@ -79,7 +79,7 @@ fn is_quote(c: Char) -> Bool { letters.is_quote(c) or c == '`' }
 fn inner_start(chars: [Char], start: Size, end: Size) -> Size? {
   proved require start <= end <= chars.size
 
-  has_letter = chars[start..end].any(c => unicode.is_letter(c))
+  has_letter = chars[start..end].any(c => letters.is_letter(c))
   for at in start + 1..end {
     if starts_ip_link(chars, at) { return at }
 
@@ -250,7 +250,7 @@ fn is_email(text: Str) -> Bool {
     and not is_alphanumeric(rest.chars.first() else ' ')
   (is_local or host.has('.') or host.chars.has(letters.stand_in))
     and not user.is_empty()
-    and text.chars.any(c => unicode.is_letter(c))
+    and text.chars.any(c => letters.is_letter(c))
 }
 
 fn is_path(text: Str) -> Bool {
@@ -258,7 +258,7 @@ fn is_path(text: Str) -> Bool {
 }
 
 fn is_other_address(text: Str) -> Bool {
-  if not text.chars.any(c => unicode.is_letter(c)) { return false }
+  if not text.chars.any(c => letters.is_letter(c)) { return false }
 
   is_email(text)
     or text.starts_with("@")
@@ -284,4 +284,4 @@ fn is_suffix(text: Str, suffixes: Set<Text>) -> Bool {
   more.chars.all(c => c == letters.stand_in) and (known.is_empty() or suffixes.has(known))
 }
 
-fn is_alphanumeric(c: Char) -> Bool { unicode.is_letter(c) or unicode.is_digit(c) }
+fn is_alphanumeric(c: Char) -> Bool { letters.is_letter(c) or unicode.is_digit(c) }

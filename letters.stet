@@ -55,7 +55,10 @@ pub fn is_quote(mark: Char) -> Bool {
   mark is '"' | '\'' | '“' | '”' | '„' | '‘' | '‚' | '«' | '»' | '‹' | '›'
 }
 
-pub fn starts_word(c: Char) -> Bool { unicode.is_letter(c) or unicode.is_digit(c) }
+// Unicode counts one emoji, ℹ, as a letter.
+pub fn is_letter(c: Char) -> Bool { unicode.is_letter(c) and c != '\u{2139}' }
+
+pub fn starts_word(c: Char) -> Bool { is_letter(c) or unicode.is_digit(c) }
 
 // Accents, soft hyphens and invisible joiners don't end a word.
 pub fn continues_word(c: Char) -> Bool { starts_word(c) or is_invisible(c) or is_accent(c) }
