@@ -24,6 +24,23 @@ expect marked_title("[a]<i>(docs)</i>") == "[A]<i>(Docs)</i>"
 expect marked_title("[one][ref][two][ref](three)") == "[One][ref][Two][ref](Three)"
 expect marked_title("`a]`(docs)") == "`a]`(Docs)"
 
+test "a word or a name runs across a link" {
+  (heading, recased) = each(
+    (
+      "why [ceo](a)s like [widget][w]s and [`Future`](b)s",
+      "Why [CEO](a)s Like [Widget][w]s and [`Future`](b)s",
+    ),
+    (
+      "the [on](docs)-site guide to ![the logo](a.png)",
+      "The [On](docs)-Site Guide to ![the Logo](a.png)",
+    ),
+  )
+  expect marked_title(heading, ["CEO"]) == recased
+  expect marked_flags(heading, :title, ["CEO"]) == ""
+  expect marked_sentence("visit [new](a) york", ["New York"]) == "Visit [New](a) York"
+  expect marked_flags("visit [new](a) york", :sentence, ["New York"]) == ""
+}
+
 // A link's text may have markup of its own.
 expect marked_title("[![build status](a.svg)](ci) of [`a]`](b)")
   == "[![Build Status](a.svg)](ci) of [`a]`](b)"
