@@ -4,7 +4,7 @@ import random
 
 const fragments: List<Text> = """
   `|`|``|\{|}|\{#|(|)|[|]|](|][|<|>|<a |<b|</|/|<br|<code>|</code>|<var |</var|=|="|"|= '|'| |&
-  &#|&#x|;|amp|a|1|-|\\|é
+  &#|&#x|;|amp|a|1|-|!|![|\\|é
   """.split_in(ascii_set("|\n"))
   .map(fragment => copy fragment)
 
@@ -96,17 +96,37 @@ fn slow_markup(chars: [Char], start: Int, follows_bracket: Bool) -> (Kind?, Int)
   }
 }
 
+// Returns the position of the [ that matches the ] that `units` end with, unless it's an image's.
+fn slow_link_start(chars: [Char], units: [Unit]) -> Int? {
+  var depth = 0
+  for unit in reverse units {
+    if unit.kind is not :text { continue }
+    if chars[unit.start] == ']' { depth += 1 }
+    if chars[unit.start] == '[' { depth -= 1 }
+    if depth == 0 {
+      return if chars.get(unit.start - 1) == '!' { none } else { unit.start }
+    }
+  }
+
+  none
+}
+
 fn slow_split(chars: [Char]) -> List<Unit> {
-  var units = List<Unit>(), start = 0
+  var units = List<Unit>(), link_brackets = List<Int>(), start = 0
   while start < chars.size {
     follows_bracket = units.last() == Unit { kind: :text, start: max(start - 1, 0), end: start }
       and chars[start - 1] == ']'
     (kind, end) = slow_markup(chars, start, follows_bracket) else (Kind.text, start + 1)
     if kind is some(seen) { units.push(Unit { kind: seen, start, end }) }
+    is_target = kind is none and chars[start] is '(' | '['
+    if is_target and slow_link_start(chars, units) is some(open) {
+      link_brackets.extend([open, start - 1])
+    }
+
     start = end
   }
 
-  units
+  units.filter(unit => not link_brackets.has(unit.start))
 }
 
 fn check_against_model(choices: [Int]) {

@@ -41,6 +41,14 @@ test "a word or a name runs across a link" {
   expect marked_flags("visit [new](a) york", :sentence, ["New York"]) == ""
 }
 
+test "an image's brackets, and any that are no part of a link, still end a word" {
+  text = each("![cat](a)", "![cat][a]", "[cat]", "cat](a)", "[cat]](a)", "[[cat](a)]")
+  expect marked_title("on {text}dog").ends_with("Dog")
+}
+
+expect marked_title("[a [big] cat](a)s") == "[A [Big] Cat](a)s"
+expect marked_title("wow&#33;[cat](a)s") == "Wow&#33;[Cat](a)s"
+
 // A link's text may have markup of its own.
 expect marked_title("[![build status](a.svg)](ci) of [`a]`](b)")
   == "[![Build Status](a.svg)](ci) of [`a]`](b)"

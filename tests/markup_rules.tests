@@ -101,6 +101,26 @@ test "a tag or an anchor, anywhere, changes no case and no flag" (
   expect flags_without(marked, hidden) == flags_without(bare, [])
 }
 
+test "a link, anywhere, gives the case and flags that an a tag would" (
+  parts: List<Part>,
+  insertions: List<Insertion>,
+  style: Style,
+) {
+  close = each("](the (OF) npm)", "][who]")
+  stretches = with_markup(heading_of(parts), insertions, [""])
+  var linked = "", tagged = ""
+  for at, stretch in stretches {
+    // Every other stretch of text is a link's, unless a ! before it would make an image.
+    is_link = at % 4 == 2 and not linked.ends_with("!")
+    linked.add(if is_link { "[{stretch}{close}" } else { stretch })
+    tagged.add(if is_link { "<a>{stretch}</a>" } else { stretch })
+  }
+
+  (found, wanted) = (recase(linked, style), recase(tagged, style))
+  expect without(found.text, [close, "["]) == without(wanted.text, ["<a>", "</a>"])
+  expect flags_without(found, [close, "["]) == flags_without(wanted, ["<a>", "</a>"])
+}
+
 // `between` picks what follows the word.
 data Emphasis { word: u8, writing: Writing, opens: Bool, closes: Bool, between: u8 }
 
