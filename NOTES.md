@@ -117,6 +117,9 @@
   case. A quoted value may hold `<` and `>`. Its quote comes after `=` and any spaces, and is closed.
 - A link's target is `(` through its matching `)`, or `[` through the next `]`, straight after a `]`
   of the text. So in `[a][b][c]`, only `[b]` is one.
+- A link is `[text](target)` or `[text][ref]`, where the `[` is the one of the text that matches the
+  `]`. Its words, and those around it, get the case and flags that they would with `<a>text</a>` in
+  its place. An image's brackets (`![text](target)`), and any others, are punctuation.
 - An entity is `&`, then two or more ASCII letters or digits, or `#` and a decimal number, or `#x` or
   `#X` and a hexadecimal one, and then `;`.
 - Code or a placeholder is one word, with any letters or digits joined to it (`{n}th`), and is
@@ -127,13 +130,13 @@
 - An address with code or a placeholder in it is still an address, even where that stands for its
   host, ending or port (`ann@{host}`, `my-file.{ext}`, `example.com:{port}/docs`). A slash after one
   starts no path (`{price}/Month`).
-- Tags, targets and anchors are read as if they weren't there, so a word, an address or a name can
-  run across them. A `br` tag is read as a space.
+- Tags, targets, anchors and a link's brackets are read as if they weren't there, so a word, an
+  address or a name can run across them. A `br` tag is read as a space.
 - An entity is read as the character that it stands for, which never starts or ends markup. That
   covers numbers, the 252 names of HTML 4 in their own case, and `&apos;`. Any other is a symbol.
   The numbers 128 to 159 are read as a browser does, so `&#146;` is an apostrophe.
-- A flag runs from its word's first character to its last, with its entities and any tags between,
-  and offsets count the markup. A word whose first letter is an entity never loses or gains a
-  capital, so it isn't flagged for that.
+- A flag runs from its word's first character to its last, with any markup between, and offsets
+  count the markup. A word whose first letter is an entity never loses or gains a capital, so it
+  isn't flagged for that.
 - A common word with a capital entity after its first letter is judged as if that first letter were
   a capital, since it may get one and can't lose the other. So `g&#79;` is shouting, as `GO` is.

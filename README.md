@@ -53,7 +53,8 @@ Markup comes back exactly as it was written, and the text around it is recased a
 | Markup | Examples | It's read as |
 |-|-|-|
 | Code, a placeholder | `` `git rebase` ``, `<kbd>esc</kbd>`, `{n}th`, `{{ user.name }}` | One word, which stays as written like an address |
-| A tag, a link's target, an anchor | `<em>`, `(docs/setup)` or `[ref]` after a `]`, `{#top}` | Nothing, except that `<br>` is a space |
+| A tag, a target, an anchor | `<em>`, `(docs/setup)` or `[ref]` after a `]`, `{#top}` | Nothing, except that `<br>` is a space |
+| A link | `[Widget](docs/widget)s`, `[Widget][w]s` | Its text alone, as in `<a>Widget</a>s`. An image's brackets are punctuation |
 | An entity | `&rsquo;`, `&eacute;`, `&#8221;` | The character that it stands for |
 
 An opener that's never closed is plain text.
@@ -72,7 +73,7 @@ A common word such as `bills` is never taken for a plural. Nor is a word with a 
 ## Doubts
 Each doubt has the `word`, its `start` and `end` as byte offsets in the result, and a `reason`.
 Listing a word as a name settles it. The offsets count any markup, and `word` takes in its entities
-and any tags in its middle, as in `W</b>HO`.
+and any other markup in its middle, as in `W</b>HO`.
 
 | Reason | Example, in the result |
 |-|-|

@@ -29,14 +29,17 @@ pub fn split(plain: [Char]) -> List<Unit> {
 
   tags = Tags.of(plain)
   ends = opener_ends(plain)
-  var units = List<Unit>(), start = 0, follows_bracket = false
+  var units = List<Unit>(), targets = Set<Size>(), start = 0, follows_bracket = false
   while start < plain.size {
     decreases plain.size - start
 
     found: (Kind?, Size)? = match plain[start] {
       '{' if plain.get(start + 1) == '#' and ends[start] is some(end) => (none, end)  // An anchor
       '`' | '{' if ends[start] is some(end) => (:code, end)
-      '(' | '[' if follows_bracket and ends[start] is some(end) => (none, end)  // A link's target
+      '(' | '[' if follows_bracket and ends[start] is some(end) => {
+        targets.add(start)
+        (none, end)
+      }
       '&' if entities.end_of(plain, start) is some(end) => (:entity, end)
       '<' => tag_at(plain, start, tags)
       else => none
@@ -48,7 +51,29 @@ pub fn split(plain: [Char]) -> List<Unit> {
     start = end
   }
 
+  if not targets.is_empty() { hide_link_brackets(edit units, plain, targets) }
   units
+}
+
+// Takes out the brackets around a link's text, so that a word can run across them. An image keeps
+// its own. `targets` has the start of each link's or image's target.
+fn hide_link_brackets(edit units: List<Unit>, plain: [Char], targets: Set<Size>) {
+  proved require are_in_order(units, plain.size)
+  claim are_in_order(units, plain.size)
+
+  var openers = List<Size>(), hidden = Set<Size>()
+  for unit in units {
+    if plain[unit.start] == '[' { openers.push(unit.start) }
+    if plain[unit.start] != ']' { continue }
+
+    opener = openers.pop() else continue
+    if targets.has(unit.end) and plain.get(opener - 1) != '!' {
+      hidden.add(opener)
+      hidden.add(unit.start)
+    }
+  }
+
+  units.retain(unit => not hidden.has(unit.start))
 }
 
 // Returns what the tag at `start` is read as, if anything, and its end.

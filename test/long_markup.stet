@@ -16,6 +16,9 @@ const units: List<Text> = [
   "](",
   "][",
   "[a](b ",
+  "[",
+  "[a](b)",
+  "[[a][]",
   "<",
   "<a",
   "<a ",

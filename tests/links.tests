@@ -21,7 +21,7 @@ test "a target is closed, and comes straight after a bracket" {
 expect marked_title("[a]<i>(docs)</i>") == "[A]<i>(Docs)</i>"
 
 // A bracket that's inside markup starts no target.
-expect marked_title("[one][ref][two][ref](three)") == "[One][ref][Two][ref](Three)"
+expect marked_title("[one][ref][two][ref](three)") == "[One][ref][two][ref](Three)"
 expect marked_title("`a]`(docs)") == "`a]`(Docs)"
 
 test "a word or a name runs across a link" {
