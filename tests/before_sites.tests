@@ -1,6 +1,9 @@
 // Words that run up to a URL or a domain name, with marks but no space between them.
 
-import ./helpers { flags, title }
+import headline { Style }
+import unicode
+import ./generated { Part, heading_of, name_list, names, pick, words, write }
+import ./helpers { flags, marked_title, title }
 
 test "a word that's stuck to an address is recased" {
   (heading, recased) = each(
@@ -18,3 +21,122 @@ test "the same marks may be part of an address" {
   expect title("open {address} now") == "Open {address} Now"
   expect flags("open {address} now") == ""
 }
+
+const gaps: List<Text> = [
+  "...",
+  "....",
+  "?",
+  "!",
+  "?!",
+  "...?",
+  "👉",
+  "!👉🏽",
+  "\u{2139}\u{fe0f}",
+  "👩\u{200d}💻",
+  "🇺🇸",
+  "🏴\u{e0067}\u{e0062}\u{e0073}\u{e0063}\u{e0074}\u{e007f}",
+]
+
+const sites: List<Text> = [
+  "example.com",
+  "My-Site.co.uk/",
+  "café.fr",
+  "example.com:8000/of",
+  "example.com?a=the,end",
+  "https://ann@a.example/the...end!example.org",
+  "git+ssh://host/of",
+  "www.example.museum",
+  "mailto:ann@example.com",
+  "localhost:80/of",
+  "192.0.2.1/index.html",
+]
+
+// Returns the result and its flags, with `address` taken out of them.
+fn outcome(before: Str, address: Str, after: Str, style: Style) -> Text {
+  recased = headline.recase(before + address + after, style, name_list(names))
+  flagged = recased.doubts.map(doubt => "{doubt.word} {doubt.reason.name}")
+  "{recased.text} {flagged}".replace(address, "")
+}
+
+// Code is an address too, and where it starts is never in doubt.
+test "the words before a site are recased as they would be before code, and the site is kept" (
+  before: List<Part>,
+  stuck: List<Part>,
+  last: Part,
+  style: Style,
+) {
+  lead = heading_of(before)
+    + " "
+    + (stuck + [last])
+      .map(part => write(pick(words + names, part.word), part.writing) + pick(gaps, part.gap))
+      .join("")
+  marked = Style { ..style, markup: true }
+  expect outcome(lead, each(sites), ", go", marked) == outcome(lead, "`code`", ", go", marked)
+}
+
+test "every emoji in Unicode parts a word from a site" {
+  set_time_limit(120s)
+  ranges = unicode.property_ranges("Emoji") else panic("no such property")
+  for range in ranges.chunks(2) {
+    for code in range[0]..=range[1] {
+      c = Char.of(u32(code)) else continue
+      emoji = if code > 127 { "{c}" } else { "{c}\u{fe0f}\u{20e3}" }  // A keycap
+      expect title("nasa{emoji}example.com", ["NASA"]) == "NASA{emoji}example.com"
+    }
+  }
+}
+
+test "an address among those words is kept too" {
+  other = each("my-site.com", "read-me.md", ".env")
+  gap = each("...", "!", "👉")
+  heading = "{other}{gap}then{gap}example.org"
+  expect title(heading) == "{other}{gap}Then{gap}example.org"
+  expect flags(heading) == ""
+  expect title("go{gap}my-site.com{gap}example.org") == "Go{gap}my-site.com{gap}example.org"
+}
+
+test "no mark ends an address that has begun" {
+  start = each(
+    "https://a.example/",
+    "www.",
+    "example.com/",
+    "example.com?",
+    "page.php?",
+    "localhost/",
+    "192.0.2.1?",
+    "/",
+    "c:\\",
+    "#",
+    "@",
+    "ann@",
+    "a=/",
+    "a=192.0.2.1/",
+    "a-#",
+  )
+  address = "{start}the{each(gaps)}end{each("!", "...")}example.org"
+  expect title("see {address} now").ends_with("{address[1..]} Now")
+}
+
+test "no mark parts a word from an e-mail address or a file's name" {
+  end = each(
+    "bob@example.com",
+    "www.bob@example.com",
+    "example.com!bob@example.org",
+    "git@example.com:a/b",
+    "notes.md",
+    "docs/index.html",
+  )
+  address = "ann{each(gaps)}{end}"
+  expect title("see {address} now") == "See {address} Now"
+}
+
+expect title("see ann!main.rs:12 now") == "See ann!main.rs:12 Now"
+
+test "nor does any other mark part one from a site" {
+  gap = each(".", "..", "-", "+", "=", "/", "→", "!.", "*!", "!a=")
+  expect title("see the{gap}example.com now") == "See the{gap}example.com Now"
+}
+
+expect title("the dog's/cat's...example.com") == "The Dog's/Cat's...example.com"
+expect title("what to look for?example.com") == "What to Look for?example.com"
+expect marked_title("see...[example.com](a) now") == "See...[example.com](a) Now"
