@@ -74,12 +74,17 @@
   more come straight after them. It runs as far as it would after `example.com`, so a colon needs a
   port, and it doesn't count as a number. A bare `192.0.2.1` does. The four can't be the end of
   something longer, as in `v1.2.3.4/beta` and `1.2.3.4.5/beta`.
+- Where only `...`, `?`, `!` or emoji lie between a word and a URL or a domain name after it, the
+  word is no part of the address, and is recased like any other. A longer row of periods counts, and
+  so does an emoji of several characters. The `?` or `!` starts no subtitle there. Those marks don't
+  end an address that has begun, or part a word from an e-mail address or a file's name.
 - A period straight before a letter starts an address (`.env`) at the start of the heading, or after
   a space, an opening quote or backtick, or one of `([{<`, unless it ends an ellipsis (`. . .and`).
   The address is the period and one word, or all of a longer address that starts after the period.
 - A slash after a closing quote or bracket starts no path (`„iPhone“/iPad`). `"`, `“`, `«` and `»`
   close when they're straight after a word, or after one of `.?!+#®™`.
-- `t.me/ann` and `example.com-based` aren't addresses. They can be recased, and are flagged.
+- `t.me/ann`, `example.com-based` and `example.com...wait` aren't addresses. They can be recased,
+  and are flagged.
 - A name matches whole words, with or without an ending such as `'s`. The kind of apostrophe, hyphen
   or space doesn't matter, nor does how an accent is encoded. Soft hyphens and invisible joiners are
   ignored. Punctuation that's part of a listed name starts no subtitle.

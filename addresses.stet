@@ -1,6 +1,7 @@
 // Finds web and e-mail addresses, handles, paths and file names, whose case may matter.
 
 import unicode
+import ./gaps
 import ./letters
 import ./vocabulary
 
@@ -24,7 +25,7 @@ pub fn stretch_at(chars: [Char], start: Size) -> Stretch {
 
   // A path or a query can hold commas, brackets and the like.
   head = Text.from_chars(chars[start..end])
-  has_link = is_link(head) or goes_on_from_host(chars, start, end) or starts_ip_link(chars, start)
+  has_link = is_url(head, chars, start, end) or is_file_link(head)
   if has_link or is_path(head) { end = link_end(chars, end) }
 
   is_address = has_link or is_other_address(trimmed(chars[start..end]))
@@ -35,6 +36,88 @@ pub fn stretch_at(chars: [Char], start: Size) -> Stretch {
   // An address of another kind may lead up to an IP number, as in "root@192.0.2.1/a,b".
   if has_ip_link(chars, start, end) { end = link_end(chars, end) }
   Stretch { end: start + trimmed_size(chars[start..end]), is_address }
+}
+
+// Returns where the last site starts that only a gap parts from a word, in the run that begins at
+// `start`. A site is a URL or a domain name, as in "wait...example.com".
+pub fn site_after_words(chars: [Char], start: Size) -> Size? {
+  proved require start < chars.size
+  claim never panics
+  claim terminates
+
+  if not is_alphanumeric(chars[start]) { return none }
+
+  var site: Size? = none, from = start, follows_word = false
+  loop {
+    invariant from < chars.size
+    decreases chars.size - from
+
+    end = part_end(chars, from)
+    next = gaps.end_of(chars, end)
+    is_last = next == end or next == chars.size or is_separator(chars, next)
+    if is_last and from == start { return none }
+
+    if not starts_site(chars, from, end) {
+      // The whole run may be an e-mail address, as "ann!bob@example.com" is.
+      if chars[from..end].has('@') { return none }
+    } else if follows_word {
+      site = from
+    }
+
+    if is_last or runs_past_gap(chars, from, end) { return site }
+    follows_word = end > from
+      and can_end_word(chars[end - 1])
+      and not is_other_address(trimmed(chars[from..end]))
+    from = next
+  }
+}
+
+// Returns the end of the gap that begins at `start`, or else of the part that does.
+pub fn next_cut(chars: [Char], start: Size) -> Size {
+  proved require start < chars.size
+  claim start < result <= chars.size
+
+  gap_end = gaps.end_of(chars, start)
+  if gap_end > start { gap_end } else { part_end(chars, start + 1) }
+}
+
+// A part is as much of a run as lies between two gaps.
+fn part_end(chars: [Char], start: Size) -> Size {
+  proved require start <= chars.size
+  claim start <= result <= chars.size
+
+  var end = start
+  while end < chars.size and not is_separator(chars, end) and not gaps.starts_at(chars, end) {
+    end += 1
+  }
+
+  end
+}
+
+// Returns true if the part from `start` to `end` has a host or a scheme from its first character.
+fn starts_site(chars: [Char], start: Size, end: Size) -> Bool {
+  proved require start < chars.size, start <= end <= chars.size
+
+  text = trimmed(chars[start..end])
+  name = text[..text.find_in(after_host) else text.size]
+  is_alphanumeric(chars[start])
+    and name.chars.all(c => letters.continues_word(c) or c is '.' | '-' | '_' | '+')
+    and (has_suffix(name, vocabulary.top_level_domains)
+      or is_url(Text.from_chars(chars[start..end]), chars, start, end))
+}
+
+// Returns true if an address starts in the part from `start` to `end`, and takes in the gap after
+// it. That gap may be what makes it a link, as in "example.com?a".
+fn runs_past_gap(chars: [Char], start: Size, end: Size) -> Bool {
+  proved require start <= end < chars.size - 1
+
+  head_end = end + 2
+  head = Text.from_chars(chars[start..head_end])
+  is_url(head, chars, start, head_end)
+    or is_file_link(head)
+    or is_path(head)
+    or has_lead(chars, start)
+    or inner_start(chars, start, end) is not none
 }
 
 // Returns true if a token's `text` is an address that starts with an IP number.
@@ -153,8 +236,11 @@ fn has_lead(chars: [Char], at: Size) -> Bool {
 fn closes_phrase(chars: [Char], at: Int) -> Bool {
   mark = chars.get(at) else return false
   if mark is not '"' | '“' | '«' | '»' | '`' { return mark is ')' | ']' | '”' }
-  before = chars.get(at - 1) else return false
-  letters.continues_word(before) or before is '.' | '?' | '!' | '+' | '#' | '®' | '™'
+  chars.get(at - 1) is some(before) and can_end_word(before)
+}
+
+fn can_end_word(c: Char) -> Bool {
+  letters.continues_word(c) or c is '.' | '?' | '!' | '+' | '#' | '®' | '™'
 }
 
 fn is_separator(chars: [Char], at: Size) -> Bool {
@@ -194,11 +280,19 @@ fn trimmed_size(chars: [Char]) -> Size {
   if size > 2 and chars[size - 2] == '\'' and chars[size - 1] == 's' { size - 2 } else { size }
 }
 
-fn is_link(text: Str) -> Bool {
-  if text.contains("://") or text.starts_with("www.") or text.starts_with("mailto:") { return true }
-  goes_on(text, after_host, vocabulary.top_level_domains)
-    or goes_on(text, after_file, vocabulary.file_extensions)
+// `text` is the run from `start` to `end`.
+fn is_url(text: Str, chars: [Char], start: Size, end: Size) -> Bool {
+  proved require start < chars.size, start <= end <= chars.size
+
+  text.contains("://")
+    or text.starts_with("www.")
+    or text.starts_with("mailto:")
+    or goes_on(text, after_host, vocabulary.top_level_domains)
+    or goes_on_from_host(chars, start, end)
+    or starts_ip_link(chars, start)
 }
+
+fn is_file_link(text: Str) -> Bool { goes_on(text, after_file, vocabulary.file_extensions) }
 
 const after_host = ascii_set("/:?#")
 const after_file = ascii_set(":?#")

@@ -36,7 +36,7 @@ pub fn split(plain: [Char]) -> List<Token> {
   claim every token in result { is_cut_from(token, plain) }
 
   chars = plain.map(c => standard(c))
-  var tokens = List<Token>(), start = 0, checked_to = 0
+  var tokens = List<Token>(), start = 0, checked_to = 0, site = 0, cut = 0
   while start < chars.size {
     decreases chars.size - start
 
@@ -47,7 +47,10 @@ pub fn split(plain: [Char]) -> List<Token> {
 
     // Each stretch is looked at once, or a long one would take quadratic time.
     if first >= checked_to {
-      stretch = addresses.stretch_at(chars, first)
+      // Up to the site in "wait...example.com", what's between two gaps is read by itself.
+      if first >= site { site = addresses.site_after_words(chars, first) else first }
+      if first >= cut and first < site { cut = addresses.next_cut(chars, first) }
+      stretch = addresses.stretch_at(if first < cut { chars[..cut] } else { chars }, first)
       checked_to = stretch.end
       if stretch.is_address { address_end = stretch.end }
     }

@@ -136,6 +136,11 @@ test "a very long heading is recased" {
     "_1.1.1.1/",
     "_1.1.1.1?",
     "-1.1.1.1:",
+    "!",
+    "!a",
+    "...a.com",
+    "👉a👉a.com",
+    "!a!a.md",
   )
   check_any_heading("a" + unit.repeat(100_000 / unit.size), Style {}, name_list(names))
 }
