@@ -135,6 +135,11 @@ test "a slash joins words after quotes or brackets, and starts a path inside the
   expect title("on {open}/ipad{close} apps", ["iPad"]) == "On {open}/ipad{close} Apps"
 }
 
+expect title(`"cats (2019)"/ipad`, ["iPad"]) == `"Cats (2019)"/iPad`
+expect flags(`"cats (2019)"/ipad`, :title, ["iPad"]) == ""
+expect title(`try ("/etc/hosts") first`) == `Try ("/etc/hosts") First`
+expect flags(`try ("/etc/hosts") first`) == ""
+
 test "a quote that can open or close does as a straight one does before a path" (
   before: List<Part>,
   word: Part,
