@@ -135,6 +135,18 @@ test "a slash joins words after quotes or brackets, and starts a path inside the
   expect title("on {open}/ipad{close} apps", ["iPad"]) == "On {open}/ipad{close} Apps"
 }
 
+test "a slash starts no path after a closing bracket and any quote, though other marks do" {
+  quote = each("\"'`“”„‘’‚«»‹›".char_list())
+  lead = "on cats {each("(2019)", "[2019]")}{quote}"
+  expect title("{lead}/ipad apps", ["iPad"]).ends_with("/iPad Apps")
+  expect title("{lead} /ipad apps", ["iPad"]).ends_with("/ipad Apps")
+
+  path = each("./ipad", "~/ipad", "\\ipad")
+  if quote != '”' {
+    expect title("{lead}{path} apps", ["iPad"]).ends_with("{path} Apps")
+  }
+}
+
 expect title(`"cats (2019)"/ipad`, ["iPad"]) == `"Cats (2019)"/iPad`
 expect flags(`"cats (2019)"/ipad`, :title, ["iPad"]) == ""
 expect title(`try ("/etc/hosts") first`) == `Try ("/etc/hosts") First`
