@@ -82,7 +82,8 @@
   a space, an opening quote or backtick, or one of `([{<`, unless it ends an ellipsis (`. . .and`).
   The address is the period and one word, or all of a longer address that starts after the period.
 - A slash after a closing quote or bracket starts no path (`„iPhone“/iPad`). `"`, `“`, `«` and `»`
-  close when they're straight after a word, or after one of `.?!+#®™`.
+  close when they're straight after a word, or after one of `.?!+#®™`. Nor does a slash start one
+  where only a quote, of any kind, lies between it and a `)` or `]` (`"Cats (2019)"/iPad`).
 - `t.me/ann`, `example.com-based` and `example.com...wait` aren't addresses. They can be recased,
   and are flagged.
 - A name matches whole words, with or without an ending such as `'s`. The kind of apostrophe, hyphen

@@ -105,7 +105,6 @@ otherwise. Listing a name, such as `DR Congo` or `NASA`, mends that one.
 | `&amp;` | `&Amp;` | Markup is taken for words unless `markup` is on, and unmarked code such as `std::vector` always is |
 | `Edit .config/nvim` | `Edit .config/Nvim` | A leading period makes an address of just one word |
 | `Ignore *.env` | `Ignore *.Env` | A period after a star makes none |
-| `"Cats (2019)"/dogs` | `"Cats (2019)"/dogs` | A quote after a bracket is taken to open a path |
 | `wait...notes.md` | `wait...notes.md` | A word that runs up to a file's name or an e-mail address is taken for part of it |
 | `Mail ann@myhost` | `Mail Ann@Myhost` | The only known host with no period is `localhost` |
 | `Open [::1]:8000/docs` | `Open [::1]:8000/Docs` | The only known IP numbers are those like `192.0.2.1` |

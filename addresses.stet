@@ -227,6 +227,10 @@ fn is_inside_name(before: [Char]) -> Bool {
 fn has_lead(chars: [Char], at: Size) -> Bool {
   if is_alphanumeric(chars.get(at - 1) else ' ') { return false }
   if chars[at] is '@' | '#' { return true }
+  if chars[at] == '/' and chars[..at].last_items(2) is [')' | ']', mark] and is_quote(mark) {
+    return false
+  }
+
   ahead = Text.from_chars(chars[at..].first_items(3))
   ["/", "\\", "~/", "./", "../"].any(lead => ahead.starts_with(lead))
     and not closes_phrase(chars, at - 1)

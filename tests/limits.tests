@@ -16,7 +16,6 @@ test "each limit comes out as README.md says, with no flag" {
     ("&amp;", "&Amp;"),
     ("Edit .config/nvim", "Edit .config/Nvim"),
     ("Ignore *.env", "Ignore *.Env"),
-    (`"Cats (2019)"/dogs`, `"Cats (2019)"/dogs`),
     ("wait...notes.md", "wait...notes.md"),
     ("Mail ann@myhost", "Mail Ann@Myhost"),
     ("Open [::1]:8000/docs", "Open [::1]:8000/Docs"),
