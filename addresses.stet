@@ -219,8 +219,9 @@ fn is_ip_number(text: Str) -> Bool {
 // Returns true if a number after `before` would be part of something longer, as in "v1" and "a.1".
 fn is_inside_name(before: [Char]) -> Bool {
   name = if before.last() == '.' { before[..before.size - 1] } else { before }
-  name.last_where(c => not letters.is_accent(c) and not letters.is_invisible(c)) is some(c)
-    and is_alphanumeric(c)
+  last =
+    name.last_where(c => c == gaps.keycap or not (letters.is_accent(c) or letters.is_invisible(c)))
+  last is some(c) and is_alphanumeric(c)
 }
 
 // Returns true if the marks that begin a handle, a tag or a path are at `at`.

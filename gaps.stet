@@ -6,7 +6,9 @@ import ./letters
 
 // The digits, # and * are left out, since they're only emoji on a keycap. Ⓜ has a small form.
 const emoji: Set<Char> = plain_emoji()
-const keycap = '\u{20e3}'
+
+// This ends a keycap. Unicode counts it as an accent.
+pub const keycap = '\u{20e3}'
 
 // Returns the end of the gap that begins at `start`, or `start` itself if none does.
 pub fn end_of(chars: [Char], start: Size) -> Size {

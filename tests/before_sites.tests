@@ -76,12 +76,13 @@ test "the words before a site are recased as they would be before code, and the 
 
 test "every emoji in Unicode parts a word from a site" {
   set_time_limit(120s)
+  site = each("example.com", "192.0.2.1/admin")
   ranges = unicode.property_ranges("Emoji") else panic("no such property")
   for range in ranges.chunks(2) {
     for code in range[0]..=range[1] {
       c = Char.of(u32(code)) else continue
       emoji = if code > 127 { "{c}" } else { "{c}\u{fe0f}\u{20e3}" }  // A keycap
-      expect title("nasa{emoji}example.com", ["NASA"]) == "NASA{emoji}example.com"
+      expect title("nasa{emoji}{site}", ["NASA"]) == "NASA{emoji}{site}"
     }
   }
 }
