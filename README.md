@@ -164,14 +164,17 @@ title case, and lowering words in sentence case.
 - **Finding markup,** on examples and against a slow model. So markup that isn't recognized has no
   protection from the proofs.
 - **How the text around markup is read,** on examples and generated headings: that tags such as
-  `<em>` change no case, that code is treated as an address is, and that an entity is read as its
-  character. The named entities are checked against Stet's html library.
+  `<em>` change no case, that a link is read as an `<a>` tag is, that code is treated as an address
+  is, and that an entity is read as its character. The named entities are checked against Stet's
+  html library.
 - **That time stays in step with length,** on repetitive headings. Those with markup, or with openers
   that never close, are two megabytes long.
-- **Cutting a heading into words, addresses and marks,** on examples and generated headings.
+- **Cutting a heading into words, addresses and marks,** on examples and generated headings. Those
+  hold an address at an IP number to what one at a domain gets, and try words that run up to a URL
+  or a domain. Every emoji in Unicode is tried as a mark, and between a word and an address.
 - **Small words, compounds and quotations,** on examples, and on generated headings against a model
   that gives each word's case. Lone letters, numbers, initials and a heading's numbering (`I.`,
-  `(1)`) mostly have examples.
+  `(1)`) mostly have examples. The `A` of `N/A` is compared with a `B` on generated headings.
 - **The word after a lone letter's period,** the case of `a.m.` and `p.m.`, and which words are
   initials or ordinals, on examples and generated headings.
 - **Which words are ordinary or common,** and so can or can't be plurals, on examples. That a plural
