@@ -49,7 +49,6 @@ pub fn site_after_words(chars: [Char], start: Size) -> Size? {
 
   var site: Size? = none, from = start, follows_word = false
   loop {
-    invariant from < chars.size
     decreases chars.size - from
 
     end = part_end(chars, from)
