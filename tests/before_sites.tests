@@ -1,9 +1,9 @@
 // Words that run up to a URL or a domain name, with marks but no space between them.
 
-import headline { Style }
+import headline { Doubt, Style }
 import unicode
 import ./generated { Part, heading_of, name_list, names, pick, words, write }
-import ./helpers { flags, marked_title, title }
+import ./helpers { flags, marked_title, sentence, title }
 
 test "a word that's stuck to an address is recased" {
   (heading, recased) = each(
@@ -14,6 +14,18 @@ test "a word that's stuck to an address is recased" {
   )
   expect title(heading, ["NASA"]) == recased
   expect flags(heading, :title, ["NASA"]) == ""
+}
+
+test "a name of two words is found before an emoji and an IP number" {
+  heading = "visit new york👉192.0.2.1/Map"
+  expect sentence(heading, ["New York"]) == "Visit New York👉192.0.2.1/Map"
+  expect flags(heading, :sentence, ["New York"]) == ""
+}
+
+test "a shouted plural before an emoji and a site is lowered and flagged" {
+  recased = headline.recase("WHY CEOS👉example.com/Jobs", Style {}, name_list(["CEO"]))
+  expect recased.text == "Why CEOs👉example.com/Jobs"
+  expect recased.doubts == [Doubt { word: "CEOs", start: 4, end: 8, reason: :lowered_as_shouting }]
 }
 
 test "the same marks may be part of an address" {

@@ -2,7 +2,7 @@
 
 import headline { Style }
 import ./generated { Part, heading_of, name_list, names, pick, words, write }
-import ./helpers { flags, marked_title, sentence, title }
+import ./helpers { flags, marked_flags, marked_title, sentence, title }
 
 test "the A of N/A isn't the article" {
   (heading, recased) = each(
@@ -13,6 +13,19 @@ test "the A of N/A isn't the article" {
   expect flags(heading) == ""
   expect sentence("Handling N/A and n/a values") == "Handling N/A and n/a values"
   expect flags("Handling N/A and n/a values", :sentence) == ""
+}
+
+test "N/A keeps its capitals in a style that lowers last words and compounds" {
+  style = Style { capitalize_last_word: false, capitalize_after_hyphen: false }
+  recased = headline.recase("a well-known n/a value to look for", style)
+  expect recased.text == "A Well-known N/A Value to Look for"
+  expect recased.doubts.is_empty()
+}
+
+test "a slash that's an entity joins an A, and starts an IP number's path" {
+  heading = "n&#47;a at 192.0.2.1&#47;admin"
+  expect marked_title(heading) == "N&#47;A at 192.0.2.1&#47;admin"
+  expect marked_flags(heading) == ""
 }
 
 expect title("Rent-A-Car or A Boat") == "Rent-a-Car or a Boat"

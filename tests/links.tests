@@ -1,5 +1,6 @@
 // Link targets and anchors, with the `markup` option on.
 
+import headline { Doubt, Style }
 import ./helpers { marked_flags, marked_sentence, marked_title, title }
 
 expect marked_title(`read [the guide](docs/setup_(old)) and [notes][ref] to go on {#go-on}`)
@@ -39,6 +40,12 @@ test "a word or a name runs across a link" {
   expect marked_flags(heading, :title, ["CEO"]) == ""
   expect marked_sentence("visit [new](a) york", ["New York"]) == "Visit [New](a) York"
   expect marked_flags("visit [new](a) york", :sentence, ["New York"]) == ""
+}
+
+test "a flag takes in the end of a link that's in its word's middle" {
+  recased = headline.recase("[W](a)HO warns of floods", Style { markup: true })
+  expect recased.text == "[W](a)HO Warns of Floods"
+  expect recased.doubts == [Doubt { word: "W](a)HO", start: 1, end: 8, reason: :kept_as_acronym }]
 }
 
 test "an image's brackets, and any that are no part of a link, still end a word" {
