@@ -86,23 +86,51 @@ and any other markup in its middle, as in `W</b>HO`.
 | `:possible_address` | `end.start` |
 
 ## Limits
-Some wrong answers come with no flag. These are the known kinds, in title case unless it says
-otherwise. Listing a name, such as `DR Congo` or `NASA`, mends that one.
+These are the known kinds of wrong answer. Each is in title case and comes with no flag, unless it
+says otherwise. Where the wrong word is a name, such as `DR Congo` or `NASA`, listing it mends it.
+
+The start of a heading, a subtitle or a sentence can be missed or made up:
+
+| Heading | Result | Why |
+|-|-|-|
+| `Made in the U.S.A. The Story` | `Made in the U.S.A. the Story` | The period of `U.S.A.` or `Inc.` never ends a sentence |
+| `Wait... The End` | `Wait... the End` | Nor does an ellipsis |
+| `"Is It Over?" The Answer` | `"Is It Over?" the Answer` | Nor does a `?` before a closing quote |
+| `[Video] The Best Guide` | `[Video] the Best Guide` | A label in brackets is taken for the first word |
+| `## 2.1 The Basics`, `1.) The Basics` | `## 2.1 the Basics`, `1.) the Basics` | These two ways to number a heading aren't known |
+| `½ cup of flour`, in sentence case | `½ Cup of flour` | A fraction isn't taken for a number, so the next word comes first |
+
+A word can be misread:
+
+| Heading | Result | Why |
+|-|-|-|
+| `Senator Thanks Bill`, in sentence case | `Senator thanks bill` | Nothing marks a name that's a common word |
+| `o'brien wins` | `O'brien Wins` | Nor does anything mark a name with a second capital |
+| `how to store apples`, in sentence case with `Apple` listed | `How to store Apples` | Any uncommon word that looks like a name's plural is taken for one |
+| `Sonata in A Major`, `Straight A Students` | `Sonata in a Major`, `Straight a Students` | The `A` is taken for the article |
+| `Rent a Car/a Boat` | `Rent a Car/A Boat` | An article that `/`, `–` or `+` joins to a word is taken for the `A` of `N/A` |
+| `The 'N' Word` | `The 'n' Word` | The quote is taken for the apostrophe of `Rock 'n' Roll` |
+| `Meet at nine a.m.` | `Meet at Nine A.M.` | Only digits make a time of day |
+| `The 2020 P.M. Race` | `The 2020 p.m. Race` | Any digits do |
+| `Your 401(k) Plan`, `Cut to 5 mm`, `Use $HOME` | `Your 401(K) Plan`, `Cut to 5 Mm`, `Use $Home` | A label, a unit or a variable is taken for an ordinary word |
+| `&amp;` | `&Amp;` | Markup is taken for words unless `markup` is on, and unmarked code such as `std::vector` always is |
+| `international news`, with a zero-width space (U+200B) after `inter` | `InterNational News` | That space ends a word |
+
+Capitals can be misjudged:
 
 | Heading | Result | Why |
 |-|-|-|
 | `DR Congo` | `Dr Congo` | A common word in capitals is taken for shouting |
 | `nasa lands` | `Nasa Lands` | An acronym in lowercase is taken for a word |
-| `Senator Thanks Bill`, in sentence case | `Senator thanks bill` | Nothing marks a name that's a common word |
-| `how to store apples`, in sentence case with `Apple` listed | `How to store Apples` | Any uncommon word that looks like a name's plural is taken for one |
-| `Sonata in A Major` | `Sonata in a Major` | The `A` is taken for the article |
-| `Rent a Car/a Boat` | `Rent a Car/A Boat` | An article that `/`, `–` or `+` joins to a word is taken for the `A` of `N/A` |
-| `The 'N' Word` | `The 'n' Word` | The quote is taken for the apostrophe of `Rock 'n' Roll` |
-| `Made in the U.S.A. The Story` | `Made in the U.S.A. the Story` | The period of `U.S.A.` or `Inc.` never ends a sentence |
-| `Wait... The End` | `Wait... the End` | Nor does an ellipsis |
-| `Meet at nine a.m.` | `Meet at Nine A.M.` | Only digits make a time of day |
-| `The 2020 P.M. Race` | `The 2020 p.m. Race` | Any digits do |
-| `&amp;` | `&Amp;` | Markup is taken for words unless `markup` is on, and unmarked code such as `std::vector` always is |
+| `eSPORTS GROWS FAST` | `Esports Grows Fast` | A first word is judged as if it began with a capital |
+| `the #1-RANKED team` | `The #1-RANKED Team` | The shouting is taken for part of a `#tag` |
+| `YouTube SEO ROI` | `YouTube Seo Roi`, with all three words flagged | A word with capitals inside it doesn't show that a heading isn't shouted |
+| `Get 'Em Now`, in sentence case | `Get 'em now`, with `em` flagged | The case is right, but it's flagged as a lost capital |
+
+An address can be missed, or take in too much:
+
+| Heading | Result | Why |
+|-|-|-|
 | `Edit .config/nvim` | `Edit .config/Nvim` | A leading period makes an address of just one word |
 | `Ignore *.env` | `Ignore *.Env` | A period after a star makes none |
 | `wait...notes.md` | `wait...notes.md` | A word that runs up to a file's name or an e-mail address is taken for part of it |
@@ -116,6 +144,10 @@ With `markup` on, there are these too:
 | `&eacute;lan vital` | `&eacute;lan Vital` | A letter that's written as an entity keeps its case, even in a first word or a listed name |
 | `<p>one</p><p>two</p>` | `<p>One</p><p>two</p>` | No tag but `br` parts words |
 | `See {base}/docs` | `See {base}/Docs` | A slash after a placeholder starts no path, as in `{price}/Month` |
+| `Found %s Files`, `The End[^note]`, `The End <!-- omit in toc -->` | `Found %S Files`, `The End[^Note]`, `The End <!-- Omit in Toc -->` | Format codes, footnotes and comments aren't known as markup |
+
+One kind of heading is slow. A long run of `#` or `@` before `'s` takes quadratic time: about a
+second for 20,000 of them, and two minutes for 200,000.
 
 ## What's proved
 These hold for every heading, style and list of names, whenever `recase` returns:
