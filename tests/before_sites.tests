@@ -3,7 +3,7 @@
 import headline { Doubt, Style }
 import unicode
 import ./generated { Part, heading_of, name_list, names, pick, words, write }
-import ./helpers { flags, marked_title, sentence, title }
+import ./helpers { flags, marked_title, outcome, sentence, title }
 
 test "a word that's stuck to an address is recased" {
   (heading, recased) = each(
@@ -63,13 +63,6 @@ const sites: List<Text> = [
   "192.0.2.1/index.html",
 ]
 
-// Returns the result and its flags, with `address` taken out of them.
-fn outcome(before: Str, address: Str, after: Str, style: Style) -> Text {
-  recased = headline.recase(before + address + after, style, name_list(names))
-  flagged = recased.doubts.map(doubt => "{doubt.word} {doubt.reason.name}")
-  "{recased.text} {flagged}".replace(address, "")
-}
-
 // Code is an address too, and where it starts is never in doubt.
 test "the words before a site are recased as they would be before code, and the site is kept" (
   before: List<Part>,
@@ -83,7 +76,7 @@ test "the words before a site are recased as they would be before code, and the 
       .map(part => write(pick(words + names, part.word), part.writing) + pick(gaps, part.gap))
       .join("")
   marked = Style { ..style, markup: true }
-  expect outcome(lead, each(sites), ", go", marked) == outcome(lead, "`code`", ", go", marked)
+  expect outcome("{lead}□, go", each(sites), marked) == outcome("{lead}□, go", "`code`", marked)
 }
 
 test "every emoji in Unicode parts a word from a site" {

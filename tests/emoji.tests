@@ -2,8 +2,8 @@
 
 import headline { Style }
 import unicode
-import ./generated { Part, heading_from, name_list, names, words }
-import ./helpers { flags, sentence, title }
+import ./generated { Part, heading_from, words }
+import ./helpers { flags, outcome, sentence, title }
 
 test "the word after ℹ️ can be a first word" {
   heading = "ℹ️ the basics: ℹ️ a thing to look for ℹ️"
@@ -13,15 +13,8 @@ test "the word after ℹ️ can be a first word" {
   expect flags("\u{2139} about the project", :sentence) == ""
 }
 
-// Returns the result and its flags, once `emoji` has stood in for each ⚠ of `heading`.
-fn outcome(heading: Str, emoji: Str, style: Style) -> Text {
-  recased = headline.recase(heading.replace("⚠", emoji), style, name_list(names))
-  flagged = recased.doubts.map(doubt => "{doubt.word} {doubt.reason.name}")
-  "{recased.text} {flagged}".replace(emoji, "⚠")
-}
-
-// It stands where a letter would make a word, a handle, a path, a dotted name or a domain.
-const places = "⚠ the⚠end: @⚠1-a #⚠1 /⚠,1 of .⚠ a⚠/ipad ⚠.com ⚠@⚠.1 ⚠'s to ⚠"
+// Each □ stands where a letter would make a word, a handle, a path, a dotted name or a domain.
+const places = "□ the□end: @□1-a #□1 /□,1 of .□ a□/ipad □.com □@□.1 □'s to □"
 
 test "every emoji in Unicode is read as ⚠ is" {
   set_time_limit(120s)
@@ -37,7 +30,7 @@ test "every emoji in Unicode is read as ⚠ is" {
 }
 
 test "ℹ is read as ⚠ is, wherever it stands" (parts: List<Part>, style: Style) {
-  warnings: List<Text> = ["⚠", "⚠\u{fe0f}", "a⚠", "⚠\u{fe0f}of", "#⚠", "⚠.com", "⚠1"]
-  heading = heading_from(warnings + words, parts)
+  patterns: List<Text> = ["□", "□\u{fe0f}", "a□", "□\u{fe0f}of", "#□", "□.com", "□1"]
+  heading = heading_from(patterns + words, parts)
   expect outcome(heading, "\u{2139}", style) == outcome(heading, "⚠", style)
 }

@@ -1,8 +1,8 @@
 // Addresses whose host is an IP number.
 
 import headline { Style }
-import ./generated { Part, heading_from, heading_of, name_list, names, words }
-import ./helpers { flags, marked_title, sentence, title }
+import ./generated { Part, heading_from, heading_of, words }
+import ./helpers { flags, marked_title, outcome, sentence, title }
 
 test "an address at an IP number comes back as it was written" {
   heading = "log in at 192.0.2.1/admin or 192.0.2.1?page=one now"
@@ -15,13 +15,6 @@ test "an address at an IP number comes back as it was written" {
 expect title("192.0.2.1: the version 1.2.3/beta") == "192.0.2.1: The Version 1.2.3/Beta"
 expect flags("192.0.2.1: the version 1.2.3/beta") == ""
 
-// Returns the result and its flags, with `host` taken out of them.
-fn outcome(before: Str, host: Str, after: Str, style: Style) -> Text {
-  recased = headline.recase(before + host + after, style, name_list(names))
-  flagged = recased.doubts.map(doubt => "{doubt.word} {doubt.reason.name}")
-  "{recased.text} {flagged}".replace(host, "")
-}
-
 test "an IP number with more after it is read as a domain would be" (
   before: List<Part>,
   rest: List<Part>,
@@ -32,14 +25,13 @@ test "an IP number with more after it is read as a domain would be" (
   after = each("/", "/:", "/[", "/24", ":8000", ":8000/", "?", "?!")
     + "x"
     + heading_from(words + ["9", "a.m."], rest)
-  expect outcome(lead, host, after, style) == outcome(lead, "example.org", after, style)
+  expect outcome("{lead}□{after}", host, style) == outcome("{lead}□{after}", "example.org", style)
 }
 
 test "it isn't a number that starts a section, a range or a time" {
   after = each(" and more", ") and more", ". and more", " - 5 of them - a list", " p.m. news")
   style = Style { case: each(:title, :sentence) }
-  expect outcome("", "1.1.1.1", ":80{after}", style)
-    == outcome("", "example.org", ":80{after}", style)
+  expect outcome("□:80{after}", "1.1.1.1", style) == outcome("□:80{after}", "example.org", style)
 }
 
 test "it's left alone to its end after any mark" {

@@ -1,8 +1,8 @@
 // A lone A that a slash, an en dash or a plus sign joins to a word.
 
-import headline { Style }
+import headline { Doubt, Recased, Style }
 import ./generated { Part, heading_of, name_list, names, pick, words, write }
-import ./helpers { flags, marked_flags, marked_title, sentence, title }
+import ./helpers { flags, marked_flags, marked_title, sentence, title, with_usual_small_words }
 
 test "the A of N/A isn't the article" {
   (heading, recased) = each(
@@ -31,13 +31,13 @@ test "a slash that's an entity joins an A, and starts an IP number's path" {
 expect title("Rent-A-Car or A Boat") == "Rent-a-Car or a Boat"
 expect flags("Rent-A-Car or A Boat") == ""
 
-// Returns the result with a B in the place of `letter`, and where its flags are.
-fn outcome(before: Str, letter: Str, after: Str, style: Style) -> Text {
-  recased = headline.recase(before + letter + after, style, name_list(names))
+// Returns `recased` with a B, in the same case, in the place of the character at `at`.
+fn with_b_at(recased: Recased, at: Size) -> Recased {
   var chars = recased.text.char_list()
-  at = before.char_count()
   chars[at] = if chars[at] is 'A'..='Z' { 'B' } else { 'b' }
-  "{Text.from_chars(chars)} {recased.doubts.map(doubt => "{doubt.start} {doubt.reason.name}")}"
+  text = Text.from_chars(chars)
+  doubts = recased.doubts.map(doubt => Doubt { ..doubt, word: text[doubt.start..doubt.end] })
+  Recased { text, doubts }
 }
 
 test "a joined A gets the case and flags that a B would" (
@@ -46,14 +46,16 @@ test "a joined A gets the case and flags that a B would" (
   after: List<Part>,
   style: Style,
 ) {
-  usual = Style { ..style, small_words: headline.usual_small_words }
+  usual = with_usual_small_words(style)
   mark = each("/", "–", "+")
   word = write(pick(words + ["10", "cat(s)", "example.com"], neighbor.word), neighbor.writing)
   gap = pick([" ", " ", "-", ", ", ". "], neighbor.gap)
   (left, right) = each((" {word}{mark}", gap), (gap, "{mark}{word} "))
   (a, b) = each(("a", "b"), ("A", "B"))
   (lead, rest) = (heading_of(before) + left, right + heading_of(after))
-  expect outcome(lead, a, rest, usual) == outcome(lead, b, rest, usual)
+  with_a = headline.recase(lead + a + rest, usual, name_list(names))
+  with_b = headline.recase(lead + b + rest, usual, name_list(names))
+  expect with_b_at(with_a, lead.char_count()) == with_b
 }
 
 expect marked_title("use `ctrl`+a or n/<b>a</b> now") == "Use `ctrl`+A or N/<b>A</b> Now"

@@ -4,6 +4,7 @@
 import headline { Recased, Style }
 import unicode
 import ./generated { Part, Writing, heading_of, name_list, names, pick, words, write }
+import ./helpers { checked, flags_of, with_usual_small_words }
 
 const hidden: List<Text> = [
   "<em>",
@@ -55,10 +56,6 @@ fn without(text: Str, pieces: [Text]) -> Text {
   left
 }
 
-fn flags_without(recased: Recased, pieces: [Text]) -> List<Text> {
-  recased.doubts.map(doubt => "{without(doubt.word, pieces)} {doubt.reason.name}")
-}
-
 test "a heading with no markup comes out the same with the option on" (
   parts: List<Part>,
   style: Style,
@@ -74,10 +71,7 @@ test "markup comes back as it was written, only case changes, and a result is st
 ) {
   stretches = with_markup(heading_of(parts), insertions, hidden + codes + others)
   heading = stretches.join("")
-  once = recase(heading, style)
-  expect unicode.fold_simple(once.text) == unicode.fold_simple(heading)
-  expect recase(once.text, style).text == once.text
-  for doubt in once.doubts { expect once.text[doubt.start..doubt.end] == doubt.word }
+  once = checked(heading, Style { ..style, markup: true }, name_list(names))
 
   var start = 0
   for at, stretch in stretches {
@@ -98,7 +92,7 @@ test "a tag or an anchor, anywhere, changes no case and no flag" (
   bare = recase(heading, style, markup: false)
   marked = recase(with_markup(heading, insertions, hidden).join(""), style)
   expect without(marked.text, hidden) == bare.text
-  expect flags_without(marked, hidden) == flags_without(bare, [])
+  expect without(flags_of(marked), hidden) == flags_of(bare)
 }
 
 test "a link, anywhere, gives the case and flags that an a tag would" (
@@ -118,7 +112,7 @@ test "a link, anywhere, gives the case and flags that an a tag would" (
 
   (found, wanted) = (recase(linked, style), recase(tagged, style))
   expect without(found.text, [close, "["]) == without(wanted.text, ["<a>", "</a>"])
-  expect flags_without(found, [close, "["]) == flags_without(wanted, ["<a>", "</a>"])
+  expect without(flags_of(found), [close, "["]) == without(flags_of(wanted), ["<a>", "</a>"])
 }
 
 // `between` picks what follows the word.
@@ -150,7 +144,7 @@ test "an entity is read as its character, and a letter that's one keeps its case
   style: Style,
 ) {
   heading = heading_of(parts)
-  usual = Style { ..style, small_words: headline.usual_small_words }
+  usual = with_usual_small_words(style)
   bare = recase(heading, usual, markup: false).text.char_list()
   var written = "", wanted = ""
   for at, c in heading.char_list() {
@@ -177,13 +171,10 @@ test "code is treated as an address is" (before: List<Part>, after: List<Part>, 
   address = recase("{left}@handle{right}", style, markup: false)
   marked = recase(left + code + right, style)
   expect marked.text == address.text.replace("@handle", code)
-  expect flags_without(marked, []) == flags_without(address, [])
+  expect flags_of(marked) == flags_of(address)
 }
 
 test "any text is stable, whatever markup it happens to have" (a: Text, b: Text, style: Style) {
   (open, close) = each(("<", ">"), ("<a ", ">"), ("&", ";"), ("&#", ";"), ("](", ")"), ("`", "`"))
-  heading = a + open + b + close + a
-  once = recase(heading, style).text
-  expect unicode.fold_simple(once) == unicode.fold_simple(heading)
-  expect recase(once, style).text == once
+  _ = checked(a + open + b + close + a, Style { ..style, markup: true }, name_list(names))
 }

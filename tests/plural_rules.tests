@@ -4,17 +4,14 @@
 import headline { Recased, Style }
 import unicode
 import ./generated { Part, gaps, heading_from, heading_of, name_list, pick, words, write }
+import ./helpers { checked, with_usual_small_words }
 
 // In capitals, their plurals look short, long, unpronounceable, like an acronym and like a twin.
 // None is among the generated words, so listing one makes no difference to those.
 const singulars: List<Text> = ["CEO", "iPlayer", "MBA", "pdf", "AID", "ÉcrAn"]
 
 fn recase(heading: Str, style: Style, list: [Text]) -> Recased {
-  headline.recase(
-    heading,
-    Style { ..style, small_words: headline.usual_small_words },
-    name_list(list),
-  )
+  headline.recase(heading, with_usual_small_words(style), name_list(list))
 }
 
 // In `plural`, the word picks a name and the writing is that of all but its s.
@@ -84,14 +81,10 @@ test "among plurals, however they're written, only case changes and a result is 
     heading.add(if is_entity { "&#{Int(c)};" } else { "{c}" })
   }
 
-  once = recase(heading, style, singulars).text
-  expect unicode.fold_simple(once) == unicode.fold_simple(heading)
-  expect recase(once, style, singulars).text == once
+  _ = checked(heading, with_usual_small_words(style), name_list(singulars))
 }
 
 test "any name is safe with an s after it" (name: Text, style: Style) {
   heading = unicode.upper(name) + each("s", "S")
-  once = recase(heading, style, [name]).text
-  expect unicode.fold_simple(once) == unicode.fold_simple(heading)
-  expect recase(once, style, [name]).text == once
+  _ = checked(heading, with_usual_small_words(style), name_list([name]))
 }

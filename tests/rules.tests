@@ -1,23 +1,17 @@
 // The rules in NOTES.md, tried on generated headings. Nothing here calls the package's internals.
 
-import headline { Names, Style }
+import headline { Style }
 import unicode
 import ./generated { Part, Writing, heading_of, name_list, names, pick, words, write }
-
-fn check_any_heading(heading: Str, style: Style, listed: Names) {
-  once = headline.recase(heading, style, listed)
-  expect unicode.fold_simple(once.text) == unicode.fold_simple(heading)
-  expect headline.recase(once.text, style, listed).text == once.text
-  for doubt in once.doubts { expect once.text[doubt.start..doubt.end] == doubt.word }
-}
+import ./helpers { checked, with_usual_small_words }
 
 test "only case changes, and a result is stable" (parts: List<Part>, style: Style) {
-  usual = Style { ..style, small_words: headline.usual_small_words }
-  check_any_heading(heading_of(parts), each(style, usual), name_list(names))
+  usual = with_usual_small_words(style)
+  _ = checked(heading_of(parts), each(style, usual), name_list(names))
 }
 
 test "the same holds of any text and any name" (a: Text, name: Text, b: Text, style: Style) {
-  check_any_heading(a + unicode.upper(name) + b, style, name_list([name]))
+  _ = checked(a + unicode.upper(name) + b, style, name_list([name]))
 }
 
 test "a listed name gets its spelling" (
@@ -99,7 +93,7 @@ test "a lone letter that can't be a small word keeps its capital" (
   after: List<Part>,
   style: Style,
 ) {
-  usual = Style { ..style, small_words: headline.usual_small_words }
+  usual = with_usual_small_words(style)
   label = each("B", "V", "É", "Plan A", "A's", "A;", "A*", "[A]", "A—", "A-")
   lead = "{heading_of(before)} the "
   recased = headline.recase("{lead}{label} {heading_of(after)}", usual, name_list(names)).text
@@ -142,5 +136,5 @@ test "a very long heading is recased" {
     "👉a👉a.com",
     "!a!a.md",
   )
-  check_any_heading("a" + unit.repeat(100_000 / unit.size), Style {}, name_list(names))
+  _ = checked("a" + unit.repeat(100_000 / unit.size), Style {}, name_list(names))
 }
