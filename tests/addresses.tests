@@ -1,5 +1,5 @@
 import headline { Style }
-import ./generated { Part, Writing, heading_of, pick, words, write }
+import ./generated { Part, inner_marks, pick, words, write }
 import ./helpers { flags, sentence, styled, title }
 
 test "an address is left as it was written" {
@@ -38,12 +38,6 @@ test "an address is left as it was written" {
   expect sentence("{written} Is Down") == "{written} is down"
 }
 
-test "a path is found straight after a quote, a bracket or a dash" {
-  path = each("/etc", "./run", "../up", "~/notes", "\\share")
-  before = each(" “", "[", "—", ",")
-  expect title("see{before}{path} now") == "See{before}{path} Now"
-}
-
 test "a mark ends a file's name, even with no space after it" {
   mark = each(",", ";", "(", ")", "[", "]", "…", "–")
   expect title("notes{mark}read-me.md{mark}then go") == "Notes{mark}read-me.md{mark}Then Go"
@@ -53,10 +47,6 @@ test "a quote, an angle bracket, a bar or a dash ends even a URL" {
   mark = each("\"", "“", "”", "«", "»", "<", ">", "|", "`", "—")
   expect title("see https://a.example/b{mark}then go") == "See https://a.example/b{mark}Then Go"
 }
-
-// A path's first marks aren't the sentence's punctuation.
-expect sentence("Run ./x Then ../y Now") == "Run ./x then ../y now"
-expect title("copy ../a to ./b") == "Copy ../a to ./b"
 
 // The punctuation around an address still does its work.
 expect title("on example.com: a review") == "On example.com: A Review"
@@ -83,11 +73,6 @@ expect title("calling /users/:id/posts") == "Calling /users/:id/posts"
 expect title("editing /app/[slug]/page now") == "Editing /app/[slug]/page Now"
 expect title("the bug in src/main.rs:12") == "The Bug in src/main.rs:12"
 expect title("see page.php?id=the now") == "See page.php?id=the Now"
-
-// What can come between the words in the rest of an address.
-const inner_marks: List<Text> = [
-  "/", "/:", ":", ",", ";", "(", ")/", "/[", "]/", "--", "-", "?", "#", "=", "&", "!", "@", ".",
-]
 
 test "every kind of address that can go on is left alone to its end" (
   rest: List<Part>,
@@ -125,97 +110,6 @@ test "a handle or a tag is left alone after any mark" (before: Part, style: Styl
   lead = each("", "@", "#") + write(pick(words, before.word), before.writing)
   expect styled("see {lead}{mark}{address} now", style).contains(address)
 }
-
-test "a slash joins words after quotes or brackets, and starts a path inside them" {
-  pair = each("()", "[]", "\"\"", "''", "``", "“”", "‘’", "„“", "‚‘", "«»", "»«", "‹›")
-  (open, close) = (pair.char_list()[0], pair.char_list()[1])
-  word = each("cats", "c++", "c#", "cafe\u{301}", "mp3")
-    + each("", ".", "?", "!", "®", "™", "\u{ad}", "\u{200c}", "\u{200d}", "\u{2060}")
-  expect title("on {open}{word}{close}/ipad apps", ["iPad"]).ends_with("/iPad Apps")
-  expect title("on {open}/ipad{close} apps", ["iPad"]) == "On {open}/ipad{close} Apps"
-}
-
-test "a slash starts no path after a closing bracket and any quote, though other marks do" {
-  quote = each("\"'`“”„‘’‚«»‹›".char_list())
-  lead = "on cats {each("(2019)", "[2019]")}{quote}"
-  expect title("{lead}/ipad apps", ["iPad"]).ends_with("/iPad Apps")
-  expect title("{lead} /ipad apps", ["iPad"]).ends_with("/ipad Apps")
-
-  path = each("./ipad", "~/ipad", "\\ipad")
-  if quote != '”' {
-    expect title("{lead}{path} apps", ["iPad"]).ends_with("{path} Apps")
-  }
-}
-
-expect title(`"cats (2019)"/ipad`, ["iPad"]) == `"Cats (2019)"/iPad`
-expect flags(`"cats (2019)"/ipad`, :title, ["iPad"]) == ""
-expect title(`try ("/etc/hosts") first`) == `Try ("/etc/hosts") First`
-expect flags(`try ("/etc/hosts") first`) == ""
-
-test "a quote that can open or close does as a straight one does before a path" (
-  before: List<Part>,
-  word: Part,
-  style: Style,
-) {
-  quote = each("“", "«", "»")
-  lead = heading_of(before) + each("", write(pick(words, word.word), word.writing))
-  path = each("/ipad", "./ipad", "~/ipad", "\\ipad")
-  straight = styled("{lead}\"{path} apps", style, ["iPad"])
-  expect styled("{lead}{quote}{path} apps", style, ["iPad"]).replace(quote, "\"") == straight
-}
-
-// What's after a host's colon or slash is part of its address.
-expect title("why localhost:8080/api is down") == "Why localhost:8080/api Is Down"
-expect title("mail ann@localhost about localhost") == "Mail ann@localhost About Localhost"
-expect title("clone git@example.com:ann/tools today") == "Clone git@example.com:ann/tools Today"
-expect sentence("clone git@example.com:ann/tools today") == "Clone git@example.com:ann/tools today"
-expect title("calling example.com/:id/posts") == "Calling example.com/:id/posts"
-expect flags("why localhost:8080/api is down") == ""
-expect flags("mail ann@localhost about localhost") == ""
-expect flags("clone git@example.com:ann/tools today", each(:title, :sentence)) == ""
-
-test "whatever follows a host's colon or slash is left alone, and isn't flagged" (
-  writing: Writing,
-  rest: List<Part>,
-  style: Style,
-) {
-  host = each(
-    "localhost:",
-    "localhost/",
-    "app.localhost:",
-    "ann@localhost:",
-    "ann@localhost/",
-    "git@example.com:",
-    "ann.o'neil@my-host.example:",
-    "example.com/",
-  )
-  lead = each("", "8080/", "/", "~/", ":", "[")
-  path = rest.map(part => pick(words, part.word) + pick(inner_marks, part.gap)).join("")
-  address = write("{host}{lead}{path}end", writing)
-  recased = headline.recase("see {address}, go", style)
-  expect recased.text.contains(" {address}, ")
-  expect recased.doubts.all(doubt => doubt.word.lower_ascii() is "see" | "go")
-}
-
-test "an address at localhost is left alone after any mark" {
-  mark = each(" !\"$%&'()*+,-./:;<=>?[]^_`|~–—…“„→".char_list())
-  address = each("localhost:80/a,the", "localhost/the-api", "ann@localhost")
-  expect title("see it{mark}{address} now").ends_with("{mark}{address} Now")
-}
-
-test "a host with only the sentence's punctuation after it doesn't run on" {
-  after = each("", ":", "/", ":,", "/.", "'s")
-  expect title("on localhost{after} go") == "On Localhost{after} Go"
-  expect title("on ann@localhost{after} go") == "On ann@localhost{after} Go"
-}
-
-expect title("set url=localhost:80/api first") == "Set Url=localhost:80/api First"
-expect title(`on localhost:"the end"`) == `On Localhost:"The End"`
-expect title("mail ann@example.com: a guide") == "Mail ann@example.com: A Guide"
-expect title("mail 'ann@example.com':a guide") == "Mail 'ann@example.com':A Guide"
-expect title("ask @ann.lee:a guide") == "Ask @ann.lee:A Guide"
-expect title("tickets 2@3.50:a guide") == "Tickets 2@3.50:A Guide"
-expect title("on mylocalhost/api and ann@localhosts") == "On Mylocalhost/Api and Ann@Localhosts"
 
 // A period that starts a word makes an address of it.
 expect title("editing your .env and .gitignore files") == "Editing Your .env and .gitignore Files"

@@ -13,6 +13,11 @@ pub const gaps: List<Text> = [
   "", "\n", ".", "@", "'s ",
 ]
 
+// What can come between the words in the rest of an address.
+pub const inner_marks: List<Text> = [
+  "/", "/:", ":", ",", ";", "(", ")/", "/[", "]/", "--", "-", "?", "#", "=", "&", "!", "@", ".",
+]
+
 pub const names: List<Text> = ["iPhone", "van Gogh", "NASA", "C++", "Yahoo!", "npm", "Node.js"]
 
 // In `scrambled`, each bit says whether a letter is a capital.

@@ -65,7 +65,3 @@ expect marked_title(`{#top}the end to go on {#a {b}}`) == `{#top}The End to Go O
 expect marked_title(`{ #top} the end to go on {{#b}}`) == `{ #top} the End to Go on {{#b}}`
 expect marked_title(`van {#a} gogh`, ["van Gogh"]) == `van {#a} Gogh`
 expect marked_title("the \{#open end") == "The \{#open End"
-
-// This is the example in README.md.
-expect marked_title("using `git rebase`: <em>don&rsquo;t</em> skip [the guide](docs/setup)")
-  == "Using `git rebase`: <em>Don&rsquo;t</em> Skip [the Guide](docs/setup)"

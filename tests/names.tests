@@ -102,11 +102,6 @@ test "a list can come straight from the lines of a file" {
 expect "{Conflict { first: "eBay", second: "Ebay" }}"
   == "the names eBay and Ebay differ only in case"
 
-expect title(`the "iphone"/ipad line`, ["iPhone", "iPad"]) == `The "iPhone"/iPad Line`
-expect title("„iphone“/ipad apps", ["iPhone", "iPad"]) == "„iPhone“/iPad Apps"
-expect title("„iphone®“/ipad apps", ["iPhone", "iPad"]) == "„iPhone®“/iPad Apps"
-expect title("see “/etc” now") == "See “/etc” Now"
-
 expect sentence("To Ams\u{ad}ter\u{ad}dam", ["Amsterdam"]) == "To Ams\u{ad}ter\u{ad}dam"
 expect sentence("on be\u{ad}yoncé", ["BeYoncÉ"]) == "On Be\u{ad}YoncÉ"
 

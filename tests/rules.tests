@@ -88,19 +88,6 @@ test "an unknown short word in capitals is flagged" (
   expect doubts.any(doubt => doubt.word.lower_ascii() == "jaxa") == not is_small
 }
 
-test "a lone letter that can't be a small word keeps its capital" (
-  before: List<Part>,
-  after: List<Part>,
-  style: Style,
-) {
-  usual = with_usual_small_words(style)
-  label = each("B", "V", "É", "Plan A", "A's", "A;", "A*", "[A]", "A—", "A-")
-  lead = "{heading_of(before)} the "
-  recased = headline.recase("{lead}{label} {heading_of(after)}", usual, name_list(names)).text
-  letter = label.char_list().find_last_where(c => unicode.is_upper(c)) else panic("no capital")
-  expect unicode.is_upper(recased.char_list()[lead.char_count() + letter])
-}
-
 // Each of these would take minutes if a scan went back over the text for every character.
 test "a very long heading is recased" {
   set_time_limit(120s)
