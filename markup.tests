@@ -139,7 +139,7 @@ test "markup is found where the model finds it" (choices: List<u8>) {
 }
 
 // Markup takes several fragments in a row, which few generated lists have.
-test "the same holds of many dense headings" {
+test "markup is found where the model finds it, in headings that are dense with it" {
   set_time_limit(120s)
   var rng = random.new(16)
   for _ in 0..20_000 {

@@ -9,7 +9,7 @@ expect title("Appendix B. The Data") == "Appendix B. The Data"
 expect sentence("Appendix B. The Data") == "Appendix B. The data"
 expect title("appendix b. the data") == "Appendix B. the Data"
 
-test "the word after the period is the only one flagged" {
+test "the word after a lone letter's period is the only one flagged" {
   (heading, style, word) = each(
     ("Appendix B. The Data", Style {}, "The"),
     ("Appendix B. The Data", Style { case: :sentence }, "The"),
@@ -28,7 +28,7 @@ expect flags("John F. Kennedy and the Moon", :sentence) == "Kennedy possible_sta
 expect title("Mr. And Mrs. Smith") == "Mr. and Mrs. Smith"
 
 // A comma in the period's place shows how the word would otherwise come out.
-test "a word that would start in lowercase there starts as written, and is flagged" (
+test "after a lone letter's period, a word isn't lowered, and is flagged if it would be" (
   before: List<Part>,
   letter: u8,
   next: Part,

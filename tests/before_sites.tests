@@ -28,7 +28,7 @@ test "a shouted plural before an emoji and a site is lowered and flagged" {
   expect recased.doubts == [Doubt { word: "CEOs", start: 4, end: 8, reason: :lowered_as_shouting }]
 }
 
-test "the same marks may be part of an address" {
+test "an ellipsis, a ? or a ! may be part of an address" {
   address = each("example.com/wait...more?next=https://example.org/b", "ann!bob@example.com")
   expect title("open {address} now") == "Open {address} Now"
   expect flags("open {address} now") == ""
@@ -92,7 +92,7 @@ test "every emoji in Unicode parts a word from a site" {
   }
 }
 
-test "an address among those words is kept too" {
+test "an address among the words before a site is kept" {
   other = each("my-site.com", "read-me.md", ".env")
   gap = each("...", "!", "👉")
   heading = "{other}{gap}then{gap}example.org"
@@ -101,7 +101,7 @@ test "an address among those words is kept too" {
   expect title("go{gap}my-site.com{gap}example.org") == "Go{gap}my-site.com{gap}example.org"
 }
 
-test "no mark ends an address that has begun" {
+test "no ellipsis, ?, ! or emoji ends an address that has begun" {
   start = each(
     "https://a.example/",
     "www.",
@@ -123,7 +123,7 @@ test "no mark ends an address that has begun" {
   expect title("see {address} now").ends_with("{address[1..]} Now")
 }
 
-test "no mark parts a word from an e-mail address or a file's name" {
+test "no ellipsis, ?, ! or emoji parts a word from an e-mail address or a file's name" {
   end = each(
     "bob@example.com",
     "www.bob@example.com",
@@ -138,7 +138,7 @@ test "no mark parts a word from an e-mail address or a file's name" {
 
 expect title("see ann!main.rs:12 now") == "See ann!main.rs:12 Now"
 
-test "nor does any other mark part one from a site" {
+test "only an ellipsis, a ?, a ! or an emoji parts a word from a site" {
   gap = each(".", "..", "-", "+", "=", "/", "→", "!.", "*!", "!a=")
   expect title("see the{gap}example.com now") == "See the{gap}example.com Now"
 }

@@ -21,7 +21,7 @@ expect marked_title("a hy&shy;phen") == "A Hy&shy;phen"
 // An address runs across one.
 expect marked_title("see example.com/?a=1&amp;b=two now") == "See example.com/?a=1&amp;b=two Now"
 
-test "any other entity is a symbol" {
+test "an entity for a symbol, or one that isn't known, is read as a symbol" {
   symbol = each(
     "&copy;",
     "&check;",

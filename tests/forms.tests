@@ -31,7 +31,10 @@ test "a.m. and p.m. are lowercase after a number" (before: Part, writing: Writin
   expect styled(heading, style).ends_with(initials)
 }
 
-test "elsewhere they're capitals, like other initials" (writing: Writing, style: Style) {
+test "a.m. and p.m. are capitals, like other initials, where they aren't a time" (
+  writing: Writing,
+  style: Style,
+) {
   initials = each("A.M.", "P.M.", "U.S.")
   lead =
     each("", "the ", "ex-", "mp3 ", "9 say ", "9 a.m. or ", "on “", "plan B. ", "2020: ", "1. ")

@@ -81,13 +81,13 @@ test "an IP number with more after it is read as a domain would be" (
   expect outcome("{lead}□{after}", host, style) == outcome("{lead}□{after}", "example.org", style)
 }
 
-test "it isn't a number that starts a section, a range or a time" {
+test "an address at an IP number starts no section, range or time" {
   after = each(" and more", ") and more", ". and more", " - 5 of them - a list", " p.m. news")
   style = Style { case: each(:title, :sentence) }
   expect outcome("□:80{after}", "1.1.1.1", style) == outcome("□:80{after}", "example.org", style)
 }
 
-test "it's left alone to its end after any mark" {
+test "an address at an IP number is left alone to its end after any mark" {
   mark = each(" !\"#$%&'()*+,-/:;<=>?@[]^_`|~–—…“„→".char_list())
   lead = each("it", "7", "10.0.0.1")
   address = "192.0.2.1" + each("/the-api", ":80,the", "?a;the", "/a.html,the")
@@ -98,7 +98,7 @@ expect title("set url=192.0.2.1/admin first") == "Set Url=192.0.2.1/admin First"
 expect title("see logs/192.0.2.1/out.txt first") == "See logs/192.0.2.1/out.txt First"
 expect marked_title(`see 192.0.2.1:{port}/docs now`) == `See 192.0.2.1:{port}/docs Now`
 
-test "other numbers start no address" {
+test "a number that isn't an IP number starts no address" {
   number = each(
     "1.2.3",
     "1.2.3.4.5",
@@ -114,7 +114,7 @@ test "other numbers start no address" {
   expect title("on {number}/beta") == "On {number}/Beta"
 }
 
-test "nor does an IP number with no more than a domain would run on to" {
+test "an IP number starts no address without a path, a port or a query" {
   after = each(":", "#", "-", "/ ", "? ", "?(", "/. ")
   expect title("on 192.0.2.1{after}beta") == "On 192.0.2.1{after}Beta"
 }

@@ -6,7 +6,7 @@ import ./helpers { marked_flags, marked_sentence, marked_title, title }
 expect marked_title(`read [the guide](docs/setup_(old)) and [notes][ref] to go on {#go-on}`)
   == `Read [the Guide](docs/setup_(old)) and [Notes][ref] to Go On {#go-on}`
 
-test "a target is read as if it weren't there" {
+test "a link's target is read as if it weren't there" {
   target = each(`(a: WHO "b")`, "((a)(b))", "()", "[]", "[a [b]", "(a ` \{ <b)", "(iphone)")
   expect marked_title("[war]{target} of [and]{target}", ["iPhone"])
     == "[War]{target} of [And]{target}"
@@ -14,7 +14,7 @@ test "a target is read as if it weren't there" {
   expect marked_flags("[war]{target} of [and]{target}") == ""
 }
 
-test "a target is closed, and comes straight after a bracket" {
+test "a link's target has to be closed, and to come straight after a bracket" {
   text = each("[a] (docs)", "[a] [docs]", "(a)(docs)", "[a](docs", "[a][docs", "[a](old (docs)")
   expect marked_title(text) == title(text)
 }

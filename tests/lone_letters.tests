@@ -123,7 +123,7 @@ test "a joined A gets the case and flags that a B would" (
 
 expect marked_title("use `ctrl`+a or n/<b>a</b> now") == "Use `ctrl`+A or N/<b>A</b> Now"
 
-test "a mark joins nothing if there's a space or no word beside it" {
+test "a /, a – or a + joins an A to nothing if there's a space or no word beside it" {
   mark = each("/", "–", "+")
   expect title("cars{mark} A boat") == "Cars{mark} a Boat"
   expect title("(cars){mark}A boat") == "(Cars){mark}a Boat"

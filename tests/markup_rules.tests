@@ -56,7 +56,7 @@ fn without(text: Str, pieces: [Text]) -> Text {
   left
 }
 
-test "a heading with no markup comes out the same with the option on" (
+test "a heading with no markup comes out the same with the markup option on" (
   parts: List<Part>,
   style: Style,
 ) {

@@ -48,7 +48,7 @@ test "names are found as a plain search finds them" (names: List<Name>, heading:
   expect recased.text == "See {wanted.join(gap)}"
 }
 
-test "a list is refused just if two entries differ only in case" (names: List<Name>) {
+test "a list of names is refused just if two entries differ only in case" (names: List<Name>) {
   list = names.map(name => spell(name).join(" "))
   if list.any(a => list.any(b => a != b and is_same_name(a, b))) {
     expect Names.of(list) fails Conflict { .. }

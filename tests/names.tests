@@ -94,7 +94,7 @@ expect title("ab cd efg", ["AB CD", "cd efg"]) == "AB cd efg"
 expect title("the ebay way", ["", " ", " eBay\n", "eBay"]) == "The eBay Way"
 expect Names.of(["eBay", "NASA", "Ebay"]) fails Conflict { first: "eBay", second: "Ebay" }
 
-test "a list can come straight from the lines of a file" {
+test "a list of names can come straight from the lines of a file" {
   names = Names.of("eBay\r\n\r\nvan Gogh\r\n".lines())
   expect headline.recase("van gogh on ebay", headline.Style {}, names).text == "van Gogh on eBay"
 }

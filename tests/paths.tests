@@ -28,7 +28,7 @@ expect title("„iphone“/ipad apps", ["iPhone", "iPad"]) == "„iPhone“/iPad
 expect title("„iphone®“/ipad apps", ["iPhone", "iPad"]) == "„iPhone®“/iPad Apps"
 expect title("see “/etc” now") == "See “/etc” Now"
 
-test "a slash starts no path after a closing bracket and any quote, though other marks do" {
+test "after a closing bracket and any quote, a slash starts no path, though ./, ~/ and \\ do" {
   quote = each("\"'`“”„‘’‚«»‹›".char_list())
   lead = "on cats {each("(2019)", "[2019]")}{quote}"
   expect title("{lead}/ipad apps", ["iPad"]).ends_with("/iPad Apps")

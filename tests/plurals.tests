@@ -23,7 +23,7 @@ test "one entry covers a name and its plural, in title case" {
   expect flags(heading, :title, names) == ""
 }
 
-test "and in sentence case" {
+test "one entry covers a name and its plural, in sentence case" {
   (heading, names, recased): (Text, List<Text>, Text) = each(
     ("Why Americans Hate Mondays", ["American", "Monday"], "Why Americans hate Mondays"),
     (`On "Iphones" and "mondays"`, ["iPhone", "Monday"], `On "iPhones" and "Mondays"`),
@@ -215,7 +215,10 @@ test "among plurals, however they're written, only case changes and a result is 
   _ = checked(heading, with_usual_small_words(style), name_list(singulars))
 }
 
-test "any name is safe with an s after it" (name: Text, style: Style) {
+test "for any name with an s after it, only case changes and a result is stable" (
+  name: Text,
+  style: Style,
+) {
   heading = unicode.upper(name) + each("s", "S")
   _ = checked(heading, with_usual_small_words(style), name_list([name]))
 }

@@ -10,7 +10,12 @@ test "only case changes, and a result is stable" (parts: List<Part>, style: Styl
   _ = checked(heading_of(parts), each(style, usual), name_list(names))
 }
 
-test "the same holds of any text and any name" (a: Text, name: Text, b: Text, style: Style) {
+test "only case changes, and a result is stable, for any text and any name" (
+  a: Text,
+  name: Text,
+  b: Text,
+  style: Style,
+) {
   _ = checked(a + unicode.upper(name) + b, style, name_list([name]))
 }
 
