@@ -1,7 +1,7 @@
 // Finds web and e-mail addresses, handles, paths and file names, whose case may matter.
 
 import unicode
-import ./gaps
+import ./spacers
 import ./letters
 import ./vocabulary
 
@@ -38,8 +38,8 @@ pub fn stretch_at(chars: [Char], start: Size) -> Stretch {
   Stretch { end: start + trimmed_size(chars[start..end]), is_address }
 }
 
-// Returns where the last site starts that only a gap parts from a word, in the run that begins at
-// `start`. A site is a URL or a domain name, as in "wait...example.com".
+// Returns where the last site starts that only a spacer parts from a word, in the run that begins
+// at `start`. A site is a URL or a domain name, as in "wait...example.com".
 pub fn site_after_words(chars: [Char], start: Size) -> Size? {
   proved require start < chars.size
   claim never panics
@@ -52,7 +52,7 @@ pub fn site_after_words(chars: [Char], start: Size) -> Size? {
     decreases chars.size - from
 
     end = part_end(chars, from)
-    next = gaps.end_of(chars, end)
+    next = spacers.end_of(chars, end)
     is_last = next == end or next == chars.size or is_separator(chars, next)
     if is_last and from == start { return none }
 
@@ -63,7 +63,7 @@ pub fn site_after_words(chars: [Char], start: Size) -> Size? {
       site = from
     }
 
-    if is_last or runs_past_gap(chars, from, end) { return site }
+    if is_last or runs_past_spacer(chars, from, end) { return site }
     follows_word = end > from
       and can_end_word(chars[end - 1])
       and not is_other_address(trimmed(chars[from..end]))
@@ -71,22 +71,22 @@ pub fn site_after_words(chars: [Char], start: Size) -> Size? {
   }
 }
 
-// Returns the end of the gap that begins at `start`, or else of the part that does.
+// Returns the end of the spacer that begins at `start`, or else of the part that does.
 pub fn next_cut(chars: [Char], start: Size) -> Size {
   proved require start < chars.size
   claim start < result <= chars.size
 
-  gap_end = gaps.end_of(chars, start)
-  if gap_end > start { gap_end } else { part_end(chars, start + 1) }
+  spacer_end = spacers.end_of(chars, start)
+  if spacer_end > start { spacer_end } else { part_end(chars, start + 1) }
 }
 
-// A part is as much of a run as lies between two gaps.
+// A part is as much of a run as lies between two spacers.
 fn part_end(chars: [Char], start: Size) -> Size {
   proved require start <= chars.size
   claim start <= result <= chars.size
 
   var end = start
-  while end < chars.size and not is_separator(chars, end) and not gaps.starts_at(chars, end) {
+  while end < chars.size and not is_separator(chars, end) and not spacers.starts_at(chars, end) {
     end += 1
   }
 
@@ -105,9 +105,9 @@ fn starts_site(chars: [Char], start: Size, end: Size) -> Bool {
       or is_url(Text.from_chars(chars[start..end]), chars, start, end))
 }
 
-// Returns true if an address starts in the part from `start` to `end`, and takes in the gap after
-// it. That gap may be what makes it a link, as in "example.com?a".
-fn runs_past_gap(chars: [Char], start: Size, end: Size) -> Bool {
+// Returns true if an address starts in the part from `start` to `end`, and takes in the spacer
+// after it. That spacer may be what makes it a link, as in "example.com?a".
+fn runs_past_spacer(chars: [Char], start: Size, end: Size) -> Bool {
   proved require start <= end < chars.size - 1
 
   head_end = end + 2
@@ -218,8 +218,9 @@ fn is_ip_number(text: Str) -> Bool {
 // Returns true if a number after `before` would be part of something longer, as in "v1" and "a.1".
 fn is_inside_name(before: [Char]) -> Bool {
   name = if before.last() == '.' { before[..before.size - 1] } else { before }
-  last =
-    name.last_where(c => c == gaps.keycap or not (letters.is_accent(c) or letters.is_invisible(c)))
+  last = name.last_where(
+    c => c == spacers.keycap or not (letters.is_accent(c) or letters.is_invisible(c))
+  )
   last is some(c) and is_alphanumeric(c)
 }
 

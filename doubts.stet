@@ -57,32 +57,32 @@ pub spec fn is_unflagged(start: Int, end: Int, recased: [Char], doubts: [Doubt])
   }
 }
 
-// `pieces` are those of the text that was `seen`, and `output` is the result with its markup.
+// `pieces` are those of `text`, and `output` is the result with its markup.
 pub fn find(
   pieces: [Piece],
   verdicts: [Verdict],
-  seen: Reading,
+  text: Reading,
   output: [Char],
   case: Case,
 ) -> List<Doubt> {
-  proved require covers(pieces, seen.units.size), verdicts.size == pieces.size
-  proved require seen.chars.size == seen.units.size, are_in_order(seen.units, output.size)
+  proved require covers(pieces, text.units.size), verdicts.size == pieces.size
+  proved require text.chars.size == text.units.size, are_in_order(text.units, output.size)
   proved require every piece in pieces { piece.start < piece.end }
   claim never panics
   claim every at, piece in pieces {
     if is_guess(piece, verdicts[at]) {
-      is_flagged(seen.units[piece.start].start, seen.units[piece.end - 1].end, output, result)
+      is_flagged(text.units[piece.start].start, text.units[piece.end - 1].end, output, result)
     }
   }
 
   claim every at, piece in pieces {
     if is_settled(piece, verdicts[at]) {
-      is_unflagged(seen.units[piece.start].start, seen.units[piece.end - 1].end, output, result)
+      is_unflagged(text.units[piece.start].start, text.units[piece.end - 1].end, output, result)
     }
   }
 
-  units = seen.units
-  written = seen.chars
+  units = text.units
+  written = text.chars
   recased = reading.chars_of(units, output)
   capitals_stand_out = pieces.any(piece => is_lowercase_major_word(piece, written))
   var doubts = List<Doubt>(), reached = 0, offset = 0

@@ -38,12 +38,12 @@ pub fn recase(heading: Str, style: Style, names: Names = Names.empty()) -> Recas
   }
 
   input = heading.char_list()
-  seen = reading.of(input, style.markup)
-  pieces = plan.pieces(seen.plain, style, names)
-  verdicts = shouting.judge(pieces, seen.chars, seen.units)
-  output = reading.write_back(seen.units, casing.apply(pieces, verdicts, seen.chars), input)
+  text = reading.of(input, style.markup)
+  pieces = plan.pieces(text.plain, style, names)
+  verdicts = shouting.judge(pieces, text.chars, text.units)
+  output = reading.write_back(text.units, casing.apply(pieces, verdicts, text.chars), input)
   Recased {
     text: Text.from_chars(output),
-    doubts: doubts.find(pieces, verdicts, seen, output, style.case),
+    doubts: doubts.find(pieces, verdicts, text, output, style.case),
   }
 }

@@ -46,7 +46,7 @@ pub fn split(plain: [Char]) -> List<Unit> {
     }
 
     (kind, end) = found else (Kind.text, start + 1)
-    if kind is some(seen) { units.push(Unit { kind: seen, start, end }) }
+    if kind is some(known) { units.push(Unit { kind: known, start, end }) }
     follows_bracket = plain[start] == ']'  // The one that ends a target isn't at a start.
     start = end
   }

@@ -117,7 +117,7 @@ fn slow_split(chars: [Char]) -> List<Unit> {
     follows_bracket = units.last() == Unit { kind: :text, start: max(start - 1, 0), end: start }
       and chars[start - 1] == ']'
     (kind, end) = slow_markup(chars, start, follows_bracket) else (Kind.text, start + 1)
-    if kind is some(seen) { units.push(Unit { kind: seen, start, end }) }
+    if kind is some(known) { units.push(Unit { kind: known, start, end }) }
     is_target = kind is none and chars[start] is '(' | '['
     if is_target and slow_link_start(chars, units) is some(open) {
       link_brackets.extend([open, start - 1])

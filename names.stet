@@ -4,7 +4,7 @@ part proofs/trie
 
 import unicode
 import ./letters
-import ./tokens { Token, seen }
+import ./tokens { Token, visible_chars }
 
 // A trie of keys (see key_of), so that the time to search a heading doesn't depend on how many
 // names there are. Nodes are numbered, and the root is 0.
@@ -88,7 +88,7 @@ pub fn key_of(token: Token) -> List<Char> {
   claim if token.kind is :space {
     result == [' ']
   } else if tokens.visible(token.text).is_ascii() {
-    result == seen(token.text.char_list())
+    result == visible_chars(token.text.char_list())
   }
 
   if token.kind is :space { return [' '] }
@@ -180,7 +180,7 @@ pub spec fn beats(found: Match?, size: Int, first: Int) -> Bool {
 // of `name` from `offset` on, in order.
 pub spec fn is_spelled(spelling: [Char], chars: [Char], name: [Char], offset: Int) -> Bool {
   spelling.size == chars.size and every at, c in chars {
-    letters.is_invisible(c) or name.get(offset + seen(chars[..at]).size) == spelling[at]
+    letters.is_invisible(c) or name.get(offset + visible_chars(chars[..at]).size) == spelling[at]
   }
 }
 
@@ -192,7 +192,8 @@ pub fn spellings(names: Names, all: [Token]) -> List<List<Char>?> {
   claim result.size == all.size
   claim every at, spelling in result { (spelling is none) == (winners[at] is none) }
   claim every at, token in all {
-    if winners[at] is some(best) and key_of(token).size == seen(token.text.char_list()).size {
+    if winners[at] is some(best)
+        and key_of(token).size == visible_chars(token.text.char_list()).size {
       result[at] is some(spelling)
         and is_spelled(spelling, token.text.char_list(), best.name, best.offset)
     }
@@ -223,7 +224,7 @@ pub spec fn is_stem(stem: [Char], chars: [Char], name: [Char]) -> Bool {
   chars.get(stem.size) == 's'
     and (every at in stem.size + 1..chars.size { letters.is_invisible(chars[at]) })
     and every at in 0..stem.size {
-      letters.is_invisible(chars[at]) or name.get(seen(chars[..at]).size) == stem[at]
+      letters.is_invisible(chars[at]) or name.get(visible_chars(chars[..at]).size) == stem[at]
     }
 }
 
@@ -237,7 +238,7 @@ pub fn stem_of(names: Names, word: Token) -> Stem? {
   claim every name: List<Char> {
     if names.has(name)
         and is_plural_of(key_of(word), name)
-        and key_of(word) == seen(word.text.char_list()) {
+        and key_of(word) == visible_chars(word.text.char_list()) {
       result is some(stem) and is_stem(stem, word.text.char_list(), name)
     }
   }
@@ -253,19 +254,20 @@ pub fn stem_of(names: Names, word: Token) -> Stem? {
   spelling = fit(name.chars + ['s'], word)
   chars = word.text.char_list()
   ending = try chars.find_last_where(c => not letters.is_invisible(c))
-  proof last_seen(chars, ending)
+  proof last_visible(chars, ending)
   Stem.of(copy spelling[..ending])
 }
 
-proof fn last_seen(chars: [Char], at: Int) {
+proof fn last_visible(chars: [Char], at: Int) {
   require 0 <= at < chars.size, not letters.is_invisible(chars[at])
   require every after in at + 1..chars.size { letters.is_invisible(chars[after]) }
-  claim seen(chars) == seen(chars[..at]) + [chars[at]]
+  claim visible_chars(chars) == visible_chars(chars[..at]) + [chars[at]]
   claim every before in 0..at {
-    letters.is_invisible(chars[before]) or seen(chars[..before]).size < seen(chars[..at]).size
+    letters.is_invisible(chars[before])
+      or visible_chars(chars[..before]).size < visible_chars(chars[..at]).size
   }
 
-  if at + 1 < chars.size { last_seen(chars[..chars.size - 1], at) }
+  if at + 1 < chars.size { last_visible(chars[..chars.size - 1], at) }
 }
 
 fn has_plural(key: [Char]) -> Bool {
@@ -396,7 +398,7 @@ fn follow(children: Edges, start: Size, key: [Char]) -> Size? {
 // Returns a token's part of a name, with its accents and invisible characters as the token has
 // them.
 fn fit(part: [Char], token: Token) -> List<Char> {
-  claim if part.size == seen(token.text.char_list()).size {
+  claim if part.size == visible_chars(token.text.char_list()).size {
     is_spelled(result, token.text.char_list(), part, 0)
   }
 
@@ -408,13 +410,13 @@ fn fit(part: [Char], token: Token) -> List<Char> {
 
 // Returns `chars` with each one that can be seen replaced by the next of `part`.
 fn with_invisible(part: [Char], chars: [Char]) -> List<Char> {
-  proved require part.size == seen(chars).size
+  proved require part.size == visible_chars(chars).size
   claim never panics
   claim is_spelled(result, chars, part, 0)
 
   var spelling = List<Char>(), offset = 0
   for at, c in chars {
-    invariant spelling.size == at and offset == seen(chars[..at]).size
+    invariant spelling.size == at and offset == visible_chars(chars[..at]).size
 
     if letters.is_invisible(c) {
       spelling.push(c)

@@ -17,7 +17,7 @@ import ./reading { Reading }
 import ./shouting { Shape, Verdict, judge, judge_shapes, shape_of, shapes_of }
 import ./structure { Place }
 import ./style { small_word_set }
-import ./tokens { Token, seen }
+import ./tokens { Token, visible_chars }
 
 // Wherever whole tokens spell an entry of the list, each of them gets that entry's capitals, unless
 // it's also in a longer name, or in an earlier one that's as long.
@@ -47,7 +47,7 @@ pub proof fn listed_name_gets_its_spelling(
   }
 
   // The token has no accent that's part of its letter.
-  require keys[at] == seen(all[at].text.char_list())
+  require keys[at] == visible_chars(all[at].text.char_list())
 
   spec token = all[at]
   spec chars = token.text.char_list()
@@ -59,15 +59,16 @@ pub proof fn listed_name_gets_its_spelling(
     if text.units[i].kind is :text
         and tokens.standard(text.plain[i]) == text.plain[i]
         and not letters.is_invisible(text.plain[i]) {
-      name.get(offset + seen(chars[..i - token.start]).size) == recased[text.units[i].start]
+      name.get(offset + visible_chars(chars[..i - token.start]).size)
+        == recased[text.units[i].start]
     }
   }
 
   prove tokens.is_cut_from(token, text.plain)
   prove every i, c in chars {
-    letters.is_invisible(c) or keys[at].get(seen(chars[..i]).size) == c
+    letters.is_invisible(c) or keys[at].get(visible_chars(chars[..i]).size) == c
   } by {
-    place_among_seen(chars, i)
+    place_among_visible(chars, i)
   }
 
   // A token in which nothing can be seen has nothing to spell.
@@ -91,9 +92,10 @@ pub proof fn listed_name_gets_its_spelling(
   prove every i, c in chars { letters.is_invisible(c) or letters.plain(spelling[i]) == c }
 }
 
-proof fn place_among_seen(chars: [Char], at: Int) {
+proof fn place_among_visible(chars: [Char], at: Int) {
   require 0 <= at < chars.size
-  claim letters.is_invisible(chars[at]) or seen(chars).get(seen(chars[..at]).size) == chars[at]
+  claim letters.is_invisible(chars[at])
+    or visible_chars(chars).get(visible_chars(chars[..at]).size) == chars[at]
 }
 
 // Wherever `other` covers the token at `at`, it's shorter than `size`, or as long and no earlier
@@ -142,13 +144,13 @@ pub proof fn plural_gets_its_spelling(
   require text.chars.get(token.start + ending) == 's'
 
   // The token has no accent that's part of its letter.
-  require key_of(token) == seen(chars)
+  require key_of(token) == visible_chars(chars)
 
   claim every i in token.start..token.start + ending {
     if text.units[i].kind is :text
         and tokens.standard(text.plain[i]) == text.plain[i]
         and not letters.is_invisible(text.plain[i]) {
-      name.get(seen(chars[..i - token.start]).size) == output[text.units[i].start]
+      name.get(visible_chars(chars[..i - token.start]).size) == output[text.units[i].start]
     }
   }
 
@@ -182,9 +184,9 @@ pub proof fn plural_gets_its_spelling(
     found,
   )
   prove every i, c in chars {
-    letters.is_invisible(c) or key_of(token).get(seen(chars[..i]).size) == c
+    letters.is_invisible(c) or key_of(token).get(visible_chars(chars[..i]).size) == c
   } by {
-    place_among_seen(chars, i)
+    place_among_visible(chars, i)
   }
 
   prove every i in 0..ending {
@@ -196,7 +198,7 @@ pub proof fn plural_gets_its_spelling(
     if text.units[i].kind is :text
         and tokens.standard(text.plain[i]) == text.plain[i]
         and not letters.is_invisible(text.plain[i]) {
-      name.get(seen(chars[..i - token.start]).size) == honored[i]
+      name.get(visible_chars(chars[..i - token.start]).size) == honored[i]
     }
   } by {
     prove chars[i - token.start] == text.plain[i]

@@ -253,10 +253,10 @@ fn quote_sign(tokens: [Token], at: Size) -> Sign {
 
   before = tokens[..at].find_last_where(token => not is_emphasis(token)) else -1
   if has_quote_at(tokens, before) { return :nothing }
-  is_after_gap = is_first(tokens, before + 1)
+  may_open = is_first(tokens, before + 1)
     or is_space(tokens, before)
     or mark_at(tokens, before) is some('(' | '[' | ':' | '—' | '–' | '-')
-  if not is_after_gap { return :closing_quote }
+  if not may_open { return :closing_quote }
 
   var after = at + 1
   while after < tokens.size and (is_emphasis(tokens[after]) or has_quote_at(tokens, after)) {
@@ -309,10 +309,11 @@ fn suits_label(tokens: [Token], at: Size) -> Bool {
 fn is_joined_a(tokens: [Token], at: Size) -> Bool {
   proved require at < tokens.size
 
-  (joins_words(tokens, at - 1) or joins_words(tokens, at + 1)) and visible(tokens[at].text) == "a"
+  (is_joining_mark(tokens, at - 1) or is_joining_mark(tokens, at + 1))
+    and visible(tokens[at].text) == "a"
 }
 
-fn joins_words(tokens: [Token], at: Int) -> Bool {
+fn is_joining_mark(tokens: [Token], at: Int) -> Bool {
   mark_at(tokens, at) is some('/' | '–' | '+')
     and tokens.get(at - 1)?.kind is some(:word | :address | :ending)
     and tokens.get(at + 1)?.kind is some(:word | :address)
@@ -322,12 +323,12 @@ fn joins_words(tokens: [Token], at: Int) -> Bool {
 fn follows_initial(tokens: [Token], is_named: [Bool], at: Size) -> Bool {
   proved require at < tokens.size, is_named.size == tokens.size
 
-  gap = tokens[..at].find_last_where(token => token.kind is not :mark(_)) else return false
-  letter = tokens.get(gap - 2) else return false
-  is_space(tokens, gap)
-    and mark_at(tokens, gap - 1) == '.'
+  space = tokens[..at].find_last_where(token => token.kind is not :mark(_)) else return false
+  letter = tokens.get(space - 2) else return false
+  is_space(tokens, space)
+    and mark_at(tokens, space - 1) == '.'
     and is_one_letter(letter)
-    and not is_named[gap - 1]
+    and not is_named[space - 1]
 }
 
 // This is true of the A in "Q and A" and "B vs. A", but not in "You and I and a Dog".

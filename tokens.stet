@@ -47,7 +47,7 @@ pub fn split(plain: [Char]) -> List<Token> {
 
     // Each stretch is looked at once, or a long one would take quadratic time.
     if first >= checked_to {
-      // Up to the site in "wait...example.com", what's between two gaps is read by itself.
+      // Up to the site in "wait...example.com", what's between two spacers is read by itself.
       if first >= site { site = addresses.site_after_words(chars, first) else first }
       if first >= cut and first < site { cut = addresses.next_cut(chars, first) }
       stretch = addresses.stretch_at(if first < cut { chars[..cut] } else { chars }, first)
@@ -70,11 +70,13 @@ pub fn split(plain: [Char]) -> List<Token> {
 }
 
 // The characters that a reader sees.
-pub spec fn seen(chars: [Char]) -> [Char] { chars.filter(c => not letters.is_invisible(c)) }
+pub spec fn visible_chars(chars: [Char]) -> [Char] {
+  chars.filter(c => not letters.is_invisible(c))
+}
 
 // Returns `text` without its soft hyphens and joiners, as a list of words would have it.
 pub fn visible(text: Str) -> Text {
-  claim result.char_list() == seen(text.char_list())
+  claim result.char_list() == visible_chars(text.char_list())
 
   if text.is_ascii() { return text }
   Text.from_chars(text.char_list().filter(c => not letters.is_invisible(c)))
@@ -119,7 +121,7 @@ fn word_end(chars: [Char], start: Size) -> Size {
   claim start < result <= chars.size
 
   var end = run_end(chars, start, continues_word)
-  while joins_word(chars, start, end) {
+  while is_inside_word(chars, start, end) {
     decreases chars.size - end
 
     if chars[end] == '*' { end = run_end(chars, end, c => c == '*') - 1 }
@@ -131,7 +133,7 @@ fn word_end(chars: [Char], start: Size) -> Size {
 
 // Returns true if the punctuation at `at` is inside the word that begins at `start`, as in
 // "o'clock", "u.s", "max_size", "d**n" and "at&t", but not "rock&roll".
-fn joins_word(chars: [Char], start: Size, at: Size) -> Bool {
+fn is_inside_word(chars: [Char], start: Size, at: Size) -> Bool {
   if at >= chars.size { return false }
   next = if chars[at] == '*' { run_end(chars, at, c => c == '*') } else { at + 1 }
   if next >= chars.size or not starts_word(chars[next]) { return false }

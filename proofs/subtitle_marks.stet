@@ -60,21 +60,21 @@ spec fn has_stop(tokens: [Token], at: Int) -> Bool {
   }
 
   if has_mark(tokens, at, '?') or has_mark(tokens, at, '!') {
-    return has_gap(tokens, at + 1) or (at + 1 < tokens.size and tokens[at + 1].kind is :word)
+    return has_space(tokens, at + 1) or (at + 1 < tokens.size and tokens[at + 1].kind is :word)
   }
 
   has_mark(tokens, at, '.')
     and at > 0
     and not has_ellipsis(tokens, at)
     and not has_abbreviation(tokens, at - 1)
-    and (has_gap(tokens, at + 1) or (has_quote(tokens, at + 1) and has_gap(tokens, at + 2)))
+    and (has_space(tokens, at + 1) or (has_quote(tokens, at + 1) and has_space(tokens, at + 2)))
 }
 
 // The period at `at` follows another, or has one that stands alone a space after it.
 spec fn has_ellipsis(tokens: [Token], at: Int) -> Bool {
   has_mark(tokens, at - 1, '.')
-    or (has_gap(tokens, at - 1) and has_mark(tokens, at - 2, '.'))
-    or (has_gap(tokens, at + 1) and has_mark(tokens, at + 2, '.') and has_gap(tokens, at + 3))
+    or (has_space(tokens, at - 1) and has_mark(tokens, at - 2, '.'))
+    or (has_space(tokens, at + 1) and has_mark(tokens, at + 2, '.') and has_space(tokens, at + 3))
 }
 
 // Of a run of marks such as "--", only the last is a dash.
@@ -84,15 +84,15 @@ spec fn has_dash(tokens: [Token], at: Int) -> Bool {
   :mark(mark) = tokens[at].kind else return false
   if has_mark(tokens, at + 1, mark) { return false }
 
-  is_spaced = has_gap(tokens, at - 1) and has_gap(tokens, at + 1)
+  is_spaced = has_space(tokens, at - 1) and has_space(tokens, at + 1)
   is_doubled = has_mark(tokens, at - 1, '-')
     and not opens_heading(tokens, at - 1)
-    and has_gap(tokens, at - 2) == has_gap(tokens, at + 1)
+    and has_space(tokens, at - 2) == has_space(tokens, at + 1)
   mark is '—' | '―' or (mark is '–' | '-' and is_spaced) or (mark == '-' and is_doubled)
 }
 
 spec fn joins_numbers(tokens: [Token], at: Int) -> Bool {
-  if has_gap(tokens, at - 1) and has_gap(tokens, at + 1) {
+  if has_space(tokens, at - 1) and has_space(tokens, at + 1) {
     has_number(tokens, at - 2) and has_number(tokens, at + 2)
   } else {
     has_number(tokens, at - 1) and has_number(tokens, at + 1)
@@ -119,7 +119,7 @@ spec fn has_mark(tokens: [Token], at: Int, mark: Char) -> Bool {
 }
 
 // There's a space here, and it isn't at either end of the heading.
-spec fn has_gap(tokens: [Token], at: Int) -> Bool {
+spec fn has_space(tokens: [Token], at: Int) -> Bool {
   0 < at < tokens.size - 1 and tokens[at].kind is :space
 }
 

@@ -93,7 +93,7 @@ test "every kind of address that can go on is left alone to its end" (
   )
   address = start
     + rest
-      .map(part => pick(inner_marks, part.gap) + write(pick(words, part.word), part.writing))
+      .map(part => pick(inner_marks, part.separator) + write(pick(words, part.word), part.writing))
       .join("")
     + "/end"
   expect styled("see {address}, now", style).contains(" {address}, ")

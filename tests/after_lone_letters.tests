@@ -35,12 +35,12 @@ test "after a lone letter's period, a word isn't lowered, and is flagged if it w
   style: Style,
 ) {
   lead = heading_of(before) + " see " + pick(["B", "v", "E\u{301}"], letter)
-  gap = pick([" ", " ("], next.gap)
+  separator = pick([" ", " ("], next.separator)
   word = write(each(words + names + ["21st", "x"]), next.writing)
-  usual = headline.recase("{lead},{gap}{word} go", style, name_list(names))
-  recased = headline.recase("{lead}.{gap}{word} go", style, name_list(names))
+  usual = headline.recase("{lead},{separator}{word} go", style, name_list(names))
+  recased = headline.recase("{lead}.{separator}{word} go", style, name_list(names))
 
-  at = lead.char_count() + 1 + gap.char_count()
+  at = lead.char_count() + 1 + separator.char_count()
   var wanted = usual.text.char_list()
   is_listed = names.any(name => name.lower_ascii() == word.lower_ascii())
   is_unsure = unicode.is_lower(wanted[at]) and not is_listed

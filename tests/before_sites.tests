@@ -34,7 +34,8 @@ test "an ellipsis, a ? or a ! may be part of an address" {
   expect flags("open {address} now") == ""
 }
 
-const gaps: List<Text> = [
+// See spacers.stet.
+const spacers: List<Text> = [
   "...",
   "....",
   "?",
@@ -73,7 +74,9 @@ test "the words before a site are recased as they would be before code, and the 
   lead = heading_of(before)
     + " "
     + (stuck + [last])
-      .map(part => write(pick(words + names, part.word), part.writing) + pick(gaps, part.gap))
+      .map(
+        part => write(pick(words + names, part.word), part.writing) + pick(spacers, part.separator)
+      )
       .join("")
   marked = Style { ..style, markup: true }
   expect outcome("{lead}□, go", each(sites), marked) == outcome("{lead}□, go", "`code`", marked)
@@ -94,11 +97,12 @@ test "every emoji in Unicode parts a word from a site" {
 
 test "an address among the words before a site is kept" {
   other = each("my-site.com", "read-me.md", ".env")
-  gap = each("...", "!", "👉")
-  heading = "{other}{gap}then{gap}example.org"
-  expect title(heading) == "{other}{gap}Then{gap}example.org"
+  spacer = each("...", "!", "👉")
+  heading = "{other}{spacer}then{spacer}example.org"
+  expect title(heading) == "{other}{spacer}Then{spacer}example.org"
   expect flags(heading) == ""
-  expect title("go{gap}my-site.com{gap}example.org") == "Go{gap}my-site.com{gap}example.org"
+  expect title("go{spacer}my-site.com{spacer}example.org")
+    == "Go{spacer}my-site.com{spacer}example.org"
 }
 
 test "no ellipsis, ?, ! or emoji ends an address that has begun" {
@@ -119,7 +123,7 @@ test "no ellipsis, ?, ! or emoji ends an address that has begun" {
     "a=192.0.2.1/",
     "a-#",
   )
-  address = "{start}the{each(gaps)}end{each("!", "...")}example.org"
+  address = "{start}the{each(spacers)}end{each("!", "...")}example.org"
   expect title("see {address} now").ends_with("{address[1..]} Now")
 }
 
@@ -132,15 +136,15 @@ test "no ellipsis, ?, ! or emoji parts a word from an e-mail address or a file's
     "notes.md",
     "docs/index.html",
   )
-  address = "ann{each(gaps)}{end}"
+  address = "ann{each(spacers)}{end}"
   expect title("see {address} now") == "See {address} Now"
 }
 
 expect title("see ann!main.rs:12 now") == "See ann!main.rs:12 Now"
 
 test "only an ellipsis, a ?, a ! or an emoji parts a word from a site" {
-  gap = each(".", "..", "-", "+", "=", "/", "→", "!.", "*!", "!a=")
-  expect title("see the{gap}example.com now") == "See the{gap}example.com Now"
+  mark = each(".", "..", "-", "+", "=", "/", "→", "!.", "*!", "!a=")
+  expect title("see the{mark}example.com now") == "See the{mark}example.com Now"
 }
 
 expect title("the dog's/cat's...example.com") == "The Dog's/Cat's...example.com"

@@ -8,7 +8,7 @@ pub const words: List<Text> = [
   "owl's", "mp3", "u.s", "e.g", "q&a", "ph.d", "x_y", "élan", "straße", "οδός", "ǆem", "plan",
 ]
 
-pub const gaps: List<Text> = [
+pub const separators: List<Text> = [
   " ", " ", " ", "-", ", ", ": ", ". ", "? ", " \"", "\" ", " '", "' ", "—", " - ", " (", ") ", "/",
   "", "\n", ".", "@", "'s ",
 ]
@@ -22,7 +22,7 @@ pub const names: List<Text> = ["iPhone", "van Gogh", "NASA", "C++", "Yahoo!", "n
 
 // In `scrambled`, each bit says whether a letter is a capital.
 pub type Writing = lower | upper | capitalized | scrambled(u16)
-pub data Part { word: u8, writing: Writing, gap: u8 }
+pub data Part { word: u8, writing: Writing, separator: u8 }
 
 pub fn pick(choices: [Text], choice: u8) -> Text { choices[Int(choice) % choices.size] }
 
@@ -45,7 +45,9 @@ pub fn write(word: Str, writing: Writing) -> Text {
 pub fn heading_of(parts: [Part]) -> Text { heading_from(words + names, parts) }
 
 pub fn heading_from(choices: [Text], parts: [Part]) -> Text {
-  parts.map(part => write(pick(choices, part.word), part.writing) + pick(gaps, part.gap)).join("")
+  parts
+    .map(part => write(pick(choices, part.word), part.writing) + pick(separators, part.separator))
+    .join("")
 }
 
 pub fn name_list(list: [Text]) -> Names {

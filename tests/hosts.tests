@@ -30,7 +30,7 @@ test "whatever follows a host's colon or slash is left alone, and isn't flagged"
     "example.com/",
   )
   lead = each("", "8080/", "/", "~/", ":", "[")
-  path = rest.map(part => pick(words, part.word) + pick(inner_marks, part.gap)).join("")
+  path = rest.map(part => pick(words, part.word) + pick(inner_marks, part.separator)).join("")
   address = write("{host}{lead}{path}end", writing)
   recased = headline.recase("see {address}, go", style)
   expect recased.text.contains(" {address}, ")

@@ -112,8 +112,8 @@ test "a joined A gets the case and flags that a B would" (
   usual = with_usual_small_words(style)
   mark = each("/", "–", "+")
   word = write(pick(words + ["10", "cat(s)", "example.com"], neighbor.word), neighbor.writing)
-  gap = pick([" ", " ", "-", ", ", ". "], neighbor.gap)
-  (left, right) = each((" {word}{mark}", gap), (gap, "{mark}{word} "))
+  separator = pick([" ", " ", "-", ", ", ". "], neighbor.separator)
+  (left, right) = each((" {word}{mark}", separator), (separator, "{mark}{word} "))
   (a, b) = each(("a", "b"), ("A", "B"))
   (lead, rest) = (heading_of(before) + left, right + heading_of(after))
   with_a = headline.recase(lead + a + rest, usual, name_list(names))

@@ -124,15 +124,15 @@ test "emphasis around words changes the case of nothing, even amid other markup 
 ) {
   // Nothing closes these, so each word is text.
   openers: List<Text> = [" <b ", " < ", " [", "] ", "](", " & ", " <code>", " <i x=", "\{"]
-  gaps = codes + others + openers + [" ", " ", " ", " ", "-", ": ", ". ", "'", "/", ""]
+  separators = codes + others + openers + [" ", " ", " ", " ", "-", ": ", ". ", "'", "/", ""]
   var bare = "", marked = ""
   for part in parts {
     word = write(pick(words + names, part.word), part.writing)
-    gap = pick(gaps, part.between)
+    separator = pick(separators, part.between)
 
-    bare.add(word + gap)
+    bare.add(word + separator)
     marked.add(if part.opens { "<em>{word}" } else { word })
-    marked.add(if part.closes { "</em>{gap}" } else { gap })
+    marked.add(if part.closes { "</em>{separator}" } else { separator })
   }
 
   expect without(recase(marked, style).text, ["<em>", "</em>"]) == recase(bare, style).text
@@ -161,8 +161,8 @@ test "an entity is read as its character, and a letter that's one keeps its case
 // Returns true if there's a small letter between the last space and the character at `at`.
 fn follows_small(heading: Str, at: Size) -> Bool {
   before = heading.char_list()[..at]
-  gap = before.find_last_where(c => c == ' ') else -1
-  before[gap + 1..].any(c => unicode.is_lower(c))
+  space = before.find_last_where(c => c == ' ') else -1
+  before[space + 1..].any(c => unicode.is_lower(c))
 }
 
 test "code is treated as an address is" (before: List<Part>, after: List<Part>, style: Style) {

@@ -43,9 +43,9 @@ test "names are found as a plain search finds them" (names: List<Name>, heading:
   wanted = List.filled_by(written.size, at => plain_search(list, written, at))
   entries = list.map(name => name.join(" "))
   listed = Names.of(entries)
-  gap = each(" ", " \u{a0}\n")
-  recased = headline.recase("see {written.join(gap)}", Style { case: :sentence }, listed)
-  expect recased.text == "See {wanted.join(gap)}"
+  space = each(" ", " \u{a0}\n")
+  recased = headline.recase("see {written.join(space)}", Style { case: :sentence }, listed)
+  expect recased.text == "See {wanted.join(space)}"
 }
 
 test "a list of names is refused just if two entries differ only in case" (names: List<Name>) {

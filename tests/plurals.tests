@@ -2,7 +2,7 @@
 
 import headline { Recased, Style }
 import unicode
-import ./generated { Part, gaps, heading_from, heading_of, name_list, pick, words, write }
+import ./generated { Part, heading_from, heading_of, name_list, pick, separators, words, write }
 import ./helpers {
   checked, flags, marked_flags, marked_sentence, marked_title, sentence, styled, title,
   with_usual_small_words,
@@ -156,7 +156,7 @@ test "a plural comes out and is flagged as if it were listed too" (
   for step in steps {
     heading.add(heading_of(step.others.first_items(2)))
     heading.add(write(pick(singulars, step.plural.word), step.plural.writing) + "s")
-    heading.add(pick(gaps, step.plural.gap))
+    heading.add(pick(separators, step.plural.separator))
   }
 
   both = singulars + singulars.map(name => name + "s")

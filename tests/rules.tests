@@ -54,7 +54,7 @@ test "the first word after each kind of subtitle's mark is capitalized" (
   // The colons keep a dash from pairing up with one of the generated ones.
   mark =
     each(":", " | ", "|", "? ", "! ", "?! ", ". ", ".” ", " - ", " – ", "—", " ― ", "--", " -- ")
-  opener = pick(["", "(", "“", "¿", "* "], first.gap)
+  opener = pick(["", "(", "“", "¿", "* "], first.separator)
   word = pick(words.filter(known => known != "nasa"), first.word)
   lead = "{heading_of(before)} news: the end{mark}{opener}"
   heading = "{lead}{write(word, first.writing)} : {heading_of(after)}"

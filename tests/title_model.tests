@@ -9,7 +9,7 @@ import ./generated { Writing, pick, write }
 const words: List<Text> = ["of", "the", "and", "in", "with", "road", "dog's", "don't", "go"]
 
 const hyphens: List<Text> = ["-", "\u{2010}", "\u{2011}"]
-const gaps: List<Text> = [" ", " ", " ", ", ", "; ", "\n", " / ", "... ", " & "]
+const separators: List<Text> = [" ", " ", " ", ", ", "; ", "\n", " / ", "... ", " & "]
 const dividers: List<Text> = [": ", "? ", "! ", ". ", " | "]
 const quotes: List<(Text, Text)> = [("\"", "\""), ("“", "”"), ("«", "»"), ("‘", "’")]
 
@@ -59,7 +59,7 @@ fn gets_capital(written: Str, position: Position, style: Style) -> Bool {
 fn Example.add_phrase(edit self, phrase: Phrase, is_first: Bool, is_last: Bool, style: Style) {
   is_quoted = phrase.quote is not none
   for at, compound in phrase.compounds {
-    if at > 0 { @add(pick(gaps, compound.mark)) }
+    if at > 0 { @add(pick(separators, compound.mark)) }
     for part, word in compound.words {
       if part > 0 { @add(pick(hyphens, word.mark)) }
       starts_phrase = at == 0 and part == 0

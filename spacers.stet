@@ -1,5 +1,5 @@
-// Finds gaps: runs of `...`, `?`, `!` and emoji, which a writer may use in place of a space. It's
-// given plain characters (see letters.plain).
+// Finds spacers. A spacer is any row of `...`, `?`, `!` and emoji, which a writer may use in place
+// of a space. It's given plain characters (see letters.plain).
 
 import unicode
 import ./letters
@@ -10,7 +10,7 @@ const emoji: Set<Char> = plain_emoji()
 // This ends a keycap. Unicode counts it as an accent.
 pub const keycap = '\u{20e3}'
 
-// Returns the end of the gap that begins at `start`, or `start` itself if none does.
+// Returns the end of the spacer that begins at `start`, or `start` itself if none does.
 pub fn end_of(chars: [Char], start: Size) -> Size {
   proved require start <= chars.size
   claim start <= result <= chars.size
