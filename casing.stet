@@ -44,21 +44,21 @@ pub fn recase_char(rule: Rule, verdict: Verdict, c: Char, at: Int, size: Int) ->
     :fixed(first, rest) => if at == 0 { first } else { rest }
     :word(word) if verdict.is_plural and word.stem is some(stem) => {
       if at < stem.size { return as_listed(stem[at], c) }
-      LetterCase.small
+      LetterCase.lowercase
     }
     :word(word) => case_in_word(word, verdict.keeps_capitals, at == 0)
   }
 
   match case {
     :capital => letters.capital(c)
-    :small => letters.small(c, ends_word: at > 0 and at == size - 1)
+    :lowercase => letters.lowercase(c, ends_word: at > 0 and at == size - 1)
     :as_written | :unsure => c
   }
 }
 
 fn case_in_word(word: Word, keeps_capitals: Bool, is_first: Bool) -> LetterCase {
   if is_first and word.opens { return :capital }
-  if keeps_capitals { :as_written } else if is_first { word.first } else { :small }
+  if keeps_capitals { :as_written } else if is_first { word.first } else { :lowercase }
 }
 
 // The heading keeps its own kind of apostrophe, hyphen or space.

@@ -142,7 +142,9 @@ pub fn find(
 fn is_lowercase_major_word(piece: Piece, written: [Char]) -> Bool {
   :word(word) = piece.rule else return false
   is_major = word.look is not :common or piece.end - piece.start > longest_minor_word
-  is_major and word.stem is none and written[piece.start..piece.end].all(c => letters.is_small(c))
+  is_major
+    and word.stem is none
+    and written[piece.start..piece.end].all(c => letters.is_lowercase(c))
 }
 
 // Many styles of title case leave "with" and "from" in lowercase.
@@ -169,7 +171,7 @@ fn about_capitals(word: Word, verdict: Verdict, change: Change) -> Reason? {
 }
 
 fn is_plural_acronym(chars: [Char]) -> Bool {
-  chars.size > 2 and chars.last() == 's' and chars.count(c => letters.is_small(c)) == 1
+  chars.size > 2 and chars.last() == 's' and chars.count(c => letters.is_lowercase(c)) == 1
 }
 
 fn about_first_letter(word: Word, change: Change, case: Case, capitals_stand_out: Bool) -> Reason? {
@@ -184,7 +186,7 @@ fn about_form(piece: Piece, is_left_alone: Bool, change: Change) -> Reason? {
   match try piece.form {
     :letter if piece.is_joined_a => none
     :letter => if is_left_alone and change.written[0] is 'A' | 'V' { :possible_label } else { none }
-    :code if change.written.has('.') and change.written.any(c => letters.is_small(c)) =>
+    :code if change.written.has('.') and change.written.any(c => letters.is_lowercase(c)) =>
       :possible_address
     :code => if change.gained_capital() { :possible_name } else { none }
     :ordinary | :initials | :lowercase_initials | :ordinal => none
@@ -195,7 +197,7 @@ fn about_form(piece: Piece, is_left_alone: Bool, change: Change) -> Reason? {
 fn about_start(piece: Piece, is_spared: Bool, change: Change) -> Reason? {
   if not piece.follows_initial { return none }
   first = change.recased[0]
-  if letters.is_small(first) or (is_spared and letters.is_capital(first)) {
+  if letters.is_lowercase(first) or (is_spared and letters.is_capital(first)) {
     :possible_start
   } else {
     none
@@ -203,9 +205,9 @@ fn about_start(piece: Piece, is_spared: Bool, change: Change) -> Reason? {
 }
 
 fn Change.gained_capital(self) -> Bool {
-  letters.is_small(@written[0]) and letters.is_capital(@recased[0])
+  letters.is_lowercase(@written[0]) and letters.is_capital(@recased[0])
 }
 
 fn Change.lost_capital(self) -> Bool {
-  letters.is_capital(@written[0]) and letters.is_small(@recased[0])
+  letters.is_capital(@written[0]) and letters.is_lowercase(@recased[0])
 }

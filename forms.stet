@@ -42,13 +42,13 @@ pub fn of(word: Str) -> Form {
     }
   }
 
-  if word.has('_') or not word.chars.any(c => letters.is_small(c)) { return :code }
+  if word.has('_') or not word.chars.any(c => letters.is_lowercase(c)) { return :code }
   if letter_count(word) == 1 { :letter } else { :ordinary }
 }
 
-pub fn look(word: Str, is_small: Bool) -> Look {
+pub fn look(word: Str, is_small_word: Bool) -> Look {
   if vocabulary.acronym_twins.has(word) { return :twin }
-  if is_small or vocabulary.common_words.has(word) or word.ends_with("n't") { return :common }
+  if is_small_word or vocabulary.common_words.has(word) or word.ends_with("n't") { return :common }
   if vocabulary.acronyms.has(word) or is_numeral(word) { return :acronym }
   if is_common_plural(word) { return :common }
 
@@ -75,7 +75,7 @@ pub fn is_numeral(word: Str) -> Bool {
   ["", "i", "ii", "iii", "iv", "v", "vi", "vii", "viii", "ix"].any(known => units == known)
 }
 
-fn letter_count(word: Str) -> Int { word.chars.filter(c => unicode.is_letter(c)).size }
+fn letter_count(word: Str) -> Int { word.chars.filter(c => letters.is_letter(c)).size }
 
 fn is_ordinal(word: Str) -> Bool {
   (digits, ending) = unicode.split_prefix_where(word, c => unicode.is_digit(c))

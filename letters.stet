@@ -23,7 +23,7 @@ pub const stand_in: Char = 'X'
 pub fn is_capital(c: Char) -> Bool { plain(c) != c and c != 'ς' }
 
 // Returns true if `c` isn't a capital, but has one.
-pub fn is_small(c: Char) -> Bool { capital(c) != c }
+pub fn is_lowercase(c: Char) -> Bool { capital(c) != c }
 
 // Returns the capital of `c`, or `c` itself if it has none.
 pub fn capital(c: Char) -> Char {
@@ -35,8 +35,8 @@ pub fn capital(c: Char) -> Char {
   if is_capital(upper) and plain(upper) == plain(c) { upper } else { c }
 }
 
-// Returns the small form of `c`. Greek has a second small sigma, for the end of a word.
-pub fn small(c: Char, ends_word: Bool = false) -> Char {
+// Returns `c` in lowercase. Greek has a second lowercase sigma, for the end of a word.
+pub fn lowercase(c: Char, ends_word: Bool = false) -> Char {
   claim plain(result) == plain(c) and not is_capital(result)
   claim if c is 'a'..='z' | 'A'..='Z' { result is 'a'..='z' }
 

@@ -10,8 +10,8 @@ import ./style { Style, small_word_set }
 import ./tokens { Token }
 import ./vocabulary
 
-// An `unsure` letter would be small, but may start a sentence, so it's left as written.
-pub type LetterCase = capital | small | as_written | unsure
+// An `unsure` letter would be lowercase, but may start a sentence, so it's left as written.
+pub type LetterCase = capital | lowercase | as_written | unsure
 
 pub type Rule =
   // The case of the first character, and that of the rest.
@@ -108,7 +108,7 @@ pub fn pieces(plain: [Char], style: Style, names: Names) -> List<Piece> {
     } else if form is some(known) {
       word_rule(token, known, places[at], style, small_words, names)
     } else if token.kind is :ending {
-      :fixed(:small, :small)
+      :fixed(:lowercase, :lowercase)
     } else {
       :fixed(:as_written, :as_written)
     }
@@ -143,12 +143,12 @@ fn word_rule(
   }
 
   text = tokens.visible(token.text)
-  is_small = small_words.has(text)
+  is_small_word = small_words.has(text)
   opens = place.start is :certain
   (first, rest): (LetterCase, LetterCase) = match form {
     :ordinary => {
-      look = forms.look(text, is_small)
-      usual = spared(first_letter(place, style, is_small), place)
+      look = forms.look(text, is_small_word)
+      usual = spared(first_letter(place, style, is_small_word), place)
       stem: Stem? = if text.ends_with("s") and look is not :common {
         stem_of(names, token)
       } else {
@@ -157,13 +157,13 @@ fn word_rule(
 
       return :word(Word { look, first: usual, opens, stem })
     }
-    :letter => (lone_letter(text, place, style, is_small), :as_written)
+    :letter => (lone_letter(text, place, style, is_small_word), :as_written)
     :initials => (:capital, :capital)
     // A first word has no time before it, so "2020: P.M. Resigns" keeps both capitals.
     :lowercase_initials
       if vocabulary.times_of_day.has(text) and (opens or not place.follows_number) =>
         (:capital, :capital)
-    :lowercase_initials | :ordinal => (:small, :small)
+    :lowercase_initials | :ordinal => (:lowercase, :lowercase)
     :code => (:as_written, :as_written)
   }
 
@@ -172,17 +172,17 @@ fn word_rule(
 
 // Nothing tells an initial's period from the one in "Part I. The Basics", so the writer decides.
 fn spared(first: LetterCase, place: Place) -> LetterCase {
-  if first is :small and place.follows_initial { :unsure } else { first }
+  if first is :lowercase and place.follows_initial { :unsure } else { first }
 }
 
 // A letter's case often has a meaning, as in "Plan B" and "the x axis", so sentence case keeps it.
-fn lone_letter(letter: Str, place: Place, style: Style, is_small: Bool) -> LetterCase {
-  usual = first_letter(place, style, is_small and not place.is_joined_a)
+fn lone_letter(letter: Str, place: Place, style: Style, is_small_word: Bool) -> LetterCase {
+  usual = first_letter(place, style, is_small_word and not place.is_joined_a)
   if letter == "i" or usual is :capital { return :capital }
-  if place.is_clipped { return :small }
+  if place.is_clipped { return :lowercase }
 
   // A capital V is more often a numeral or an initial than it is "versus".
-  may_be_word = if letter == "a" { not place.is_joined_a } else { is_small and letter != "v" }
+  may_be_word = if letter == "a" { not place.is_joined_a } else { is_small_word and letter != "v" }
   is_word = may_be_word
     and not place.suits_label
     and not place.is_last
@@ -191,12 +191,16 @@ fn lone_letter(letter: Str, place: Place, style: Style, is_small: Bool) -> Lette
 }
 
 // Returns the case that an ordinary word starts with, unless it opens a heading or subtitle.
-fn first_letter(place: Place, style: Style, is_small: Bool) -> LetterCase {
-  if place.is_clipped { return :small }
-  if place.follows_hyphen and not style.capitalize_after_hyphen { return :small }
+fn first_letter(place: Place, style: Style, is_small_word: Bool) -> LetterCase {
+  if place.is_clipped { return :lowercase }
+  if place.follows_hyphen and not style.capitalize_after_hyphen { return :lowercase }
   match style.case {
-    :sentence => if place.start is :possible { :as_written } else { :small }
-    :title => if is_small and not lifts_small_word(place, style) { :small } else { :capital }
+    :sentence => if place.start is :possible { :as_written } else { :lowercase }
+    :title => if is_small_word and not lifts_small_word(place, style) {
+      :lowercase
+    } else {
+      :capital
+    }
   }
 }
 

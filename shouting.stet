@@ -98,10 +98,14 @@ pub fn shape_of(rule: Rule, chars: [Char], units: [Unit]) -> Shape {
   // A first word is about to get a capital, so "iOS" is judged there as "IOS" would be.
   // So is a common word whose other capitals can't all be lowered, or "g&#79;" would only start to
   // shout once it had become "G&#79;".
-  starts_small = letters.is_small(chars[0])
+  starts_lowercase = letters.is_lowercase(chars[0])
     and not word.opens
     and not (word.look is :common and has_lasting_capital(chars[1..], units[1..]))
-  if starts_small or chars[1..].any(c => letters.is_small(c)) { :mixed } else { :all_capitals }
+  if starts_lowercase or chars[1..].any(c => letters.is_lowercase(c)) {
+    :mixed
+  } else {
+    :all_capitals
+  }
 }
 
 // Returns true if one of `chars` is a capital that's written as markup, and so is never lowered.

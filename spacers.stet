@@ -4,7 +4,7 @@
 import unicode
 import ./letters
 
-// The digits, # and * are left out, since they're only emoji on a keycap. Ⓜ has a small form.
+// The digits, # and * are left out, since they're only emoji on a keycap. Ⓜ has a lowercase ⓜ.
 const emoji: Set<Char> = plain_emoji()
 
 // This ends a keycap. Unicode counts it as an accent.

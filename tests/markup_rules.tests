@@ -150,7 +150,7 @@ test "an entity is read as its character, and a letter that's one keeps its case
   for at, c in heading.char_list() {
     // The one difference that a capital entity makes has its examples in entities.tests.
     is_entity =
-      (encoded >> (at % 16)) & 1 == 1 and not (c is 'A'..='Z' and follows_small(heading, at))
+      (encoded >> (at % 16)) & 1 == 1 and not (c is 'A'..='Z' and follows_lowercase(heading, at))
     written.add(if is_entity { "&#{Int(c)};" } else { "{c}" })
     wanted.add(if is_entity { "&#{Int(c)};" } else { "{bare[at]}" })
   }
@@ -158,8 +158,8 @@ test "an entity is read as its character, and a letter that's one keeps its case
   expect recase(written, usual).text == wanted
 }
 
-// Returns true if there's a small letter between the last space and the character at `at`.
-fn follows_small(heading: Str, at: Size) -> Bool {
+// Returns true if there's a lowercase letter between the last space and the character at `at`.
+fn follows_lowercase(heading: Str, at: Size) -> Bool {
   before = heading.char_list()[..at]
   space = before.find_last_where(c => c == ' ') else -1
   before[space + 1..].any(c => unicode.is_lower(c))

@@ -71,8 +71,8 @@ test "a name is found around any character that has two encodings" {
     if apart == "{c}" or not unicode.is_letter(c) { continue }
 
     lower = unicode.lower_char(c)
-    small = if unicode.title_char(lower) == c { lower } else { c }
-    expect sentence("x{small}x{apart}x", ["x{apart}X{c}X"]) == "x{c}X{apart}X"
+    written = if unicode.title_char(lower) == c { lower } else { c }
+    expect sentence("x{written}x{apart}x", ["x{apart}X{c}X"]) == "x{c}X{apart}X"
   }
 }
 

@@ -89,8 +89,9 @@ test "an unknown short word in capitals is flagged" (
   doubts = headline.recase(heading, style, name_list(names)).doubts
 
   // A style can make the word known.
-  is_small = style.small_words.any(word => word.trim().trim_suffix(".").lower_ascii() == "jaxa")
-  expect doubts.any(doubt => doubt.word.lower_ascii() == "jaxa") == not is_small
+  is_small_word =
+    style.small_words.any(word => word.trim().trim_suffix(".").lower_ascii() == "jaxa")
+  expect doubts.any(doubt => doubt.word.lower_ascii() == "jaxa") == not is_small_word
 }
 
 // Each of these would take minutes if a scan went back over the text for every character.

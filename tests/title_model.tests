@@ -47,10 +47,10 @@ fn gets_capital(written: Str, position: Position, style: Style) -> Bool {
     return position.starts_quotation and unicode.is_upper(Char(written[0]))
   }
 
-  is_small = style.small_words.has(written.lower_ascii().trim_suffix("'s"))
+  is_small_word = style.small_words.has(written.lower_ascii().trim_suffix("'s"))
   is_compound_end =
     position.part_count > 1 and (position.part == 0 or position.part == position.part_count - 1)
-  not is_small
+  not is_small_word
     or is_compound_end
     or position.starts_quotation
     or (position.is_last and style.capitalize_last_word)
