@@ -10,6 +10,7 @@ import ./plan
 import ./reading
 import ./shouting
 import ./style as styles
+import ./fitting
 
 pub type Case = styles.Case
 pub type Style = styles.Style
@@ -27,7 +28,7 @@ pub data Recased { text: Text, doubts: List<Doubt> }
 // Returns `heading` in the given style. Only the case of its letters changes.
 pub fn recase(heading: Str, style: Style, names: Names = Names.empty()) -> Recased {
   // fit_accents relies on how Unicode takes letters apart, which is only tested.
-  claim never panics except [name_lists.fit_accents]
+  claim never panics except [fitting.fit_accents]
   claim terminates
   claim letters.same_letters(result.text.char_list(), heading.char_list())
 

@@ -5,6 +5,7 @@ part proofs/trie
 import unicode
 import ./letters
 import ./tokens { Token, visible_chars }
+import ./fitting
 
 // A trie of keys (see key_of), so that the time to search a heading doesn't depend on how many
 // names there are. Nodes are numbered, and the root is 0.
@@ -176,26 +177,18 @@ pub spec fn beats(found: Match?, size: Int, first: Int) -> Bool {
     and (best.name.size > size or (best.name.size == size and best.first <= first))
 }
 
-// `spelling` has a character for each of `chars`. For those that can be seen, it has the characters
-// of `name` from `offset` on, in order.
-pub spec fn is_spelled(spelling: [Char], chars: [Char], name: [Char], offset: Int) -> Bool {
-  spelling.size == chars.size and every at, c in chars {
-    letters.is_invisible(c) or name.get(offset + visible_chars(chars[..at]).size) == spelling[at]
-  }
-}
-
 // Returns, for each token that's part of a name, how the name spells it.
 pub fn spellings(names: Names, all: [Token]) -> List<List<Char>?> {
   spec winners = matches(names, all.map(token => key_of(token)))
 
-  claim never panics except [fit_accents]
+  claim never panics except [fitting.fit_accents]
   claim result.size == all.size
   claim every at, spelling in result { (spelling is none) == (winners[at] is none) }
   claim every at, token in all {
     if winners[at] is some(best)
         and key_of(token).size == visible_chars(token.text.char_list()).size {
       result[at] is some(spelling)
-        and is_spelled(spelling, token.text.char_list(), best.name, best.offset)
+        and fitting.is_spelled(spelling, token.text.char_list(), best.name, best.offset)
     }
   }
 
@@ -204,7 +197,7 @@ pub fn spellings(names: Names, all: [Token]) -> List<List<Char>?> {
   List.filled_by(all.size, at => {
     best = try found[at]
     proof part_of_joined(keys, best.first, at, best.end)
-    fit(best.name[best.offset..best.offset + keys[at].size], all[at])
+    fitting.fit(best.name[best.offset..best.offset + keys[at].size], all[at])
   })
 }
 
@@ -230,7 +223,7 @@ pub spec fn is_stem(stem: [Char], chars: [Char], name: [Char]) -> Bool {
 
 // Returns the stem of a word that's a listed name and then an s, if that name has a plural.
 pub fn stem_of(names: Names, word: Token) -> Stem? {
-  claim never panics except [fit_accents]
+  claim never panics except [fitting.fit_accents]
   claim if result is not none {
     any name: List<Char> { names.has(name) and is_plural_of(key_of(word), name) }
   }
@@ -251,7 +244,7 @@ pub fn stem_of(names: Names, word: Token) -> Stem? {
   proof one_path_to_a_node(names.children, folded(name.chars), singular)
   if not has_plural(singular) { return none }
 
-  spelling = fit(name.chars + ['s'], word)
+  spelling = fitting.fit(name.chars + ['s'], word)
   chars = word.text.char_list()
   ending = try chars.find_last_where(c => not letters.is_invisible(c))
   proof last_visible(chars, ending)
@@ -393,55 +386,4 @@ fn follow(children: Edges, start: Size, key: [Char]) -> Size? {
   }
 
   node
-}
-
-// Returns a token's part of a name, with its accents and invisible characters as the token has
-// them.
-fn fit(part: [Char], token: Token) -> List<Char> {
-  claim if part.size == visible_chars(token.text.char_list()).size {
-    is_spelled(result, token.text.char_list(), part, 0)
-  }
-
-  chars = token.text.char_list()
-  visible = chars.filter(c => not letters.is_invisible(c))
-  if part.size == visible.size { return with_invisible(part, chars) }
-  if token.kind is :space { copy part } else { with_invisible(fit_accents(part, visible), chars) }
-}
-
-// Returns `chars` with each one that can be seen replaced by the next of `part`.
-fn with_invisible(part: [Char], chars: [Char]) -> List<Char> {
-  proved require part.size == visible_chars(chars).size
-  claim never panics
-  claim is_spelled(result, chars, part, 0)
-
-  var spelling = List<Char>(), offset = 0
-  for at, c in chars {
-    invariant spelling.size == at and offset == visible_chars(chars[..at]).size
-
-    if letters.is_invisible(c) {
-      spelling.push(c)
-    } else {
-      spelling.push(part[offset])
-      offset += 1
-    }
-  }
-
-  spelling
-}
-
-// Returns `part` with its accents encoded as those of `chars` are.
-fn fit_accents(part: [Char], chars: [Char]) -> List<Char> {
-  claim result.size == chars.size
-
-  var fitted = List<Char>(), offset = 0
-  for c in chars {
-    size = unicode.nfd("{c}").char_count()
-    listed = part[offset]
-    fitted.push(
-      if size == 1 { listed } else if letters.is_capital(listed) { letters.capital(c) } else { c }
-    )
-    offset += size
-  }
-
-  fitted
 }

@@ -18,6 +18,7 @@ import ./shouting { Shape, Verdict, judge, judge_shapes, shape_of, shapes_of }
 import ./structure { Place }
 import ./style { small_word_set }
 import ./tokens { Token, visible_chars }
+import ./fitting
 
 // Wherever whole tokens spell an entry of the list, each of them gets that entry's capitals, unless
 // it's also in a longer name, or in an earlier one that's as long.
@@ -87,8 +88,7 @@ pub proof fn listed_name_gets_its_spelling(
   prove every i in 0..keys[at].size { letters.plain(name[offset + i]) == keys[at][i] }
 
   spec spelling = spellings(names, all)[at] else []
-  prove spellings(names, all)[at] == spelling
-    and name_lists.is_spelled(spelling, chars, name, offset)
+  prove spellings(names, all)[at] == spelling and fitting.is_spelled(spelling, chars, name, offset)
   prove every i, c in chars { letters.is_invisible(c) or letters.plain(spelling[i]) == c }
 }
 
