@@ -201,74 +201,6 @@ pub fn spellings(names: Names, all: [Token]) -> List<List<Char>?> {
   })
 }
 
-// What comes before the s of a plural, as the name spells it.
-pub type Stem = List<Char> where it.size > 0
-
-// Apart from case, `key` is `name` and then an s, and that name is one that has a plural.
-pub spec fn is_plural_of(key: [Char], name: [Char]) -> Bool {
-  key == folded(name) + ['s']
-    and (every c in folded(name) { unicode.is_letter(c) or letters.is_accent(c) })
-    and folded(name).count(c => unicode.is_letter(c)) >= 2
-    and folded(name).last() != 's'
-}
-
-// `stem` is how `name` spells what's before the s that `chars` are seen to end in.
-pub spec fn is_stem(stem: [Char], chars: [Char], name: [Char]) -> Bool {
-  chars.get(stem.size) == 's'
-    and (every at in stem.size + 1..chars.size { letters.is_invisible(chars[at]) })
-    and every at in 0..stem.size {
-      letters.is_invisible(chars[at]) or name.get(visible_chars(chars[..at]).size) == stem[at]
-    }
-}
-
-// Returns the stem of a word that's a listed name and then an s, if that name has a plural.
-pub fn stem_of(names: Names, word: Token) -> Stem? {
-  claim never panics except [fitting.fit_accents]
-  claim if result is not none {
-    any name: List<Char> { names.has(name) and is_plural_of(key_of(word), name) }
-  }
-
-  claim every name: List<Char> {
-    if names.has(name)
-        and is_plural_of(key_of(word), name)
-        and key_of(word) == visible_chars(word.text.char_list()) {
-      result is some(stem) and is_stem(stem, word.text.char_list(), name)
-    }
-  }
-
-  key = key_of(word)
-  if key.last() != 's' { return none }
-  singular = key[..key.size - 1]
-  node = try follow(names.children, 0, singular)
-  name = try names.spellings.get(node)
-  proof one_path_to_a_node(names.children, folded(name.chars), singular)
-  if not has_plural(singular) { return none }
-
-  spelling = fitting.fit(name.chars + ['s'], word)
-  chars = word.text.char_list()
-  ending = try chars.find_last_where(c => not letters.is_invisible(c))
-  proof last_visible(chars, ending)
-  Stem.of(copy spelling[..ending])
-}
-
-proof fn last_visible(chars: [Char], at: Int) {
-  require 0 <= at < chars.size, not letters.is_invisible(chars[at])
-  require every after in at + 1..chars.size { letters.is_invisible(chars[after]) }
-  claim visible_chars(chars) == visible_chars(chars[..at]) + [chars[at]]
-  claim every before in 0..at {
-    letters.is_invisible(chars[before])
-      or visible_chars(chars[..before]).size < visible_chars(chars[..at]).size
-  }
-
-  if at + 1 < chars.size { last_visible(chars[..chars.size - 1], at) }
-}
-
-fn has_plural(key: [Char]) -> Bool {
-  key.all(c => unicode.is_letter(c) or letters.is_accent(c))
-    and key.count(c => unicode.is_letter(c)) >= 2
-    and key.last() != 's'
-}
-
 // Returns the name that each token is part of. A name has to cover whole tokens. Where names
 // overlap, the longest decides, and then the earliest.
 pub fn matches(names: Names, keys: [List<Char>]) -> List<Match?> {
@@ -322,6 +254,20 @@ pub fn matches(names: Names, keys: [List<Char>]) -> List<Match?> {
   }
 
   found
+}
+
+// Returns the name that `key` spells, apart from case.
+pub fn look_up(names: Names, key: [Char]) -> [Char]? {
+  from names
+  claim if result is some(name) { names.has(name) and folded(name) == key }
+  claim every name: List<Char> {
+    if names.has(name) and folded(name) == key { result is some(found) and found == name }
+  }
+
+  node = try follow(names.children, 0, key)
+  spelling = try names.spellings.get(node)
+  proof one_path_to_a_node(names.children, folded(spelling.chars), key)
+  spelling.chars[..]
 }
 
 // Returns the end of the longest name that starts at the token `first`, and that name.

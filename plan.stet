@@ -4,7 +4,8 @@
 // half of why recasing a result changes nothing, and shouting.stet has the other half.
 
 import ./forms { Form, Look }
-import ./names { Names, Stem, spellings, stem_of }
+import ./names { Names, spellings }
+import ./plurals { Stem, stem_of }
 import ./structure { Place }
 import ./style { Style, small_word_set }
 import ./tokens { Token }

@@ -9,10 +9,9 @@ import ./forms
 import ./headline { Names, Style }
 import ./letters
 import ./markup { Unit, are_in_order }
-import ./names as name_lists {
-  appears, is_plural_of, joined, key_of, matches, spellings, standard_form, stem_of,
-}
+import ./names as name_lists { appears, joined, key_of, matches, spellings, standard_form }
 import ./plan { Piece, Rule, covers }
+import ./plurals { is_plural_of, is_stem, stem_of }
 import ./reading { Reading }
 import ./shouting { Shape, Verdict, judge, judge_shapes, shape_of, shapes_of }
 import ./structure { Place }
@@ -172,7 +171,7 @@ pub proof fn plural_gets_its_spelling(
   spec stem = stem_of(names, token) else []
   prove tokens.is_cut_from(token, text.plain)
   prove names.has(name)
-  prove stem.size == ending and name_lists.is_stem(stem, chars, name)
+  prove stem.size == ending and is_stem(stem, chars, name)
   prove piece.start == token.start and piece.end == token.end
   prove piece.rule is :word(word) and word.stem == stem
   prove verdicts[at].is_plural and verdicts[at].shape is :not_judged
