@@ -1,11 +1,10 @@
-// Names with fixed spellings, and where they appear in a heading.
+// The list of names with fixed spellings, and the two ways to look one up in it.
 
 part proofs/trie
 
 import unicode
 import ./letters
 import ./tokens { Token, visible_chars }
-import ./fitting
 
 // A trie of keys (see key_of), so that the time to search a heading doesn't depend on how many
 // names there are. Nodes are numbered, and the root is 0.
@@ -83,24 +82,6 @@ pub fn standard_form(listed: Str) -> List<Char> {
     .map(c => tokens.standard(c))
 }
 
-// Returns what a name has to have in a token's place, apart from case. An accent can be part of its
-// letter or follow it, and one heading may have both kinds.
-pub fn key_of(token: Token) -> List<Char> {
-  claim if token.kind is :space {
-    result == [' ']
-  } else if tokens.visible(token.text).is_ascii() {
-    result == visible_chars(token.text.char_list())
-  }
-
-  if token.kind is :space { return [' '] }
-  text = tokens.visible(token.text)
-  if text.is_ascii() { return text.char_list() }
-
-  // A stand-in has to stay a capital, so that it matches no name.
-  if text.chars.has(letters.stand_in) { return text.char_list() }
-  letters.plain_chars(unicode.nfd(text))
-}
-
 spec fn clash(a: [Char], b: [Char]) -> Bool { a != b and folded(a) == folded(b) }
 
 fn Names.add(edit self, listed: Str, chars: [Char]) {
@@ -145,115 +126,22 @@ fn add_path(edit children: Edges, name: [Char]) -> Size {
   node
 }
 
-// The keys from `first` to just before `end`, as one list.
-pub spec fn joined(keys: [List<Char>], first: Int, end: Int) -> [Char] {
-  if first < end and 0 < end <= keys.size {
-    joined(keys, first, end - 1) + keys[end - 1]
-  } else {
-    []
-  }
-}
-
-// Apart from case, the tokens from `first` to just before `end` spell `name`.
-pub spec fn appears(name: [Char], keys: [List<Char>], first: Int, end: Int) -> Bool {
-  0 <= first < end <= keys.size and folded(name) == joined(keys, first, end)
-}
-
-// A name that's on the tokens from `first` to just before `end`. One of those tokens has the part
-// of it that starts at `offset`.
-pub data Match { name: [Char], first: Size, end: Size, offset: Size }
-
-// `found` is a listed name that really appears in a run of tokens with the one at `at`.
-pub spec fn is_real(found: Match, names: Names, keys: [List<Char>], at: Int) -> Bool {
-  names.has(found.name)
-    and appears(found.name, keys, found.first, found.end)
-    and found.first <= at < found.end
-    and found.offset == joined(keys, found.first, at).size
-}
-
-// `found` is longer than a name of this size that starts at `first`, or as long and no later.
-pub spec fn beats(found: Match?, size: Int, first: Int) -> Bool {
-  found is some(best)
-    and (best.name.size > size or (best.name.size == size and best.first <= first))
-}
-
-// Returns, for each token that's part of a name, how the name spells it.
-pub fn spellings(names: Names, all: [Token]) -> List<List<Char>?> {
-  spec winners = matches(names, all.map(token => key_of(token)))
-
-  claim never panics except [fitting.fit_accents]
-  claim result.size == all.size
-  claim every at, spelling in result { (spelling is none) == (winners[at] is none) }
-  claim every at, token in all {
-    if winners[at] is some(best)
-        and key_of(token).size == visible_chars(token.text.char_list()).size {
-      result[at] is some(spelling)
-        and fitting.is_spelled(spelling, token.text.char_list(), best.name, best.offset)
-    }
+// Returns what a name has to have in a token's place, apart from case. An accent can be part of its
+// letter or follow it, and one heading may have both kinds.
+pub fn key_of(token: Token) -> List<Char> {
+  claim if token.kind is :space {
+    result == [' ']
+  } else if tokens.visible(token.text).is_ascii() {
+    result == visible_chars(token.text.char_list())
   }
 
-  keys = all.map(token => key_of(token))
-  found = matches(names, keys)
-  List.filled_by(all.size, at => {
-    best = try found[at]
-    proof part_of_joined(keys, best.first, at, best.end)
-    fitting.fit(best.name[best.offset..best.offset + keys[at].size], all[at])
-  })
-}
+  if token.kind is :space { return [' '] }
+  text = tokens.visible(token.text)
+  if text.is_ascii() { return text.char_list() }
 
-// Returns the name that each token is part of. A name has to cover whole tokens. Where names
-// overlap, the longest decides, and then the earliest.
-pub fn matches(names: Names, keys: [List<Char>]) -> List<Match?> {
-  claim never panics
-  claim result.size == keys.size
-  claim every at, found in result {
-    if found is some(best) { is_real(best, names, keys, at) }
-  }
-
-  // No name is missed.
-  claim every name: List<Char> {
-    every first in 0..keys.size {
-      every end in 0..=keys.size {
-        if names.has(name) and appears(name, keys, first, end) {
-          every at in first..end { beats(result[at], name.size, first) }
-        }
-      }
-    }
-  }
-
-  var found: List<Match?> = List.filled(keys.size, none)
-  for first in 0..keys.size {
-    invariant every at, known in found {
-      if known is some(best) { is_real(best, names, keys, at) and best.first < first }
-    }
-
-    (end, name) = longest_name(names, keys, first) else continue
-    spec before = found
-    var offset = 0
-    for at in first..end {
-      invariant found.size == keys.size and offset == joined(keys, first, at).size
-      invariant every i in 0..keys.size {
-        if first <= i < at and name.size > (before[i]?.name.size else 0) {
-          found[i] is some(best)
-            and best.name == name
-            and best.first == first
-            and best.end == end
-            and best.offset == joined(keys, first, i).size
-        } else {
-          found[i] == before[i]
-        }
-      }
-
-      if name.size > (found[at]?.name.size else 0) {
-        found[at] = Match { name, first, end, offset }
-      }
-
-      proof part_of_joined(keys, first, at, end)
-      offset += keys[at].size
-    }
-  }
-
-  found
+  // A stand-in has to stay a capital, so that it matches no name.
+  if text.chars.has(letters.stand_in) { return text.char_list() }
+  letters.plain_chars(unicode.nfd(text))
 }
 
 // Returns the name that `key` spells, apart from case.
@@ -270,8 +158,22 @@ pub fn look_up(names: Names, key: [Char]) -> [Char]? {
   spelling.chars[..]
 }
 
+// The keys from `first` to just before `end`, as one list.
+pub spec fn joined(keys: [List<Char>], first: Int, end: Int) -> [Char] {
+  if first < end and 0 < end <= keys.size {
+    joined(keys, first, end - 1) + keys[end - 1]
+  } else {
+    []
+  }
+}
+
+// Apart from case, the tokens from `first` to just before `end` spell `name`.
+pub spec fn appears(name: [Char], keys: [List<Char>], first: Int, end: Int) -> Bool {
+  0 <= first < end <= keys.size and folded(name) == joined(keys, first, end)
+}
+
 // Returns the end of the longest name that starts at the token `first`, and that name.
-fn longest_name(names: Names, keys: [List<Char>], first: Size) -> (Size, [Char])? {
+pub fn longest_name(names: Names, keys: [List<Char>], first: Size) -> (Size, [Char])? {
   from names
   claim if result is some((end, name)) {
     names.has(name) and appears(name, keys, first, end) and name.size > 0

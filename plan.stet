@@ -4,7 +4,8 @@
 // half of why recasing a result changes nothing, and shouting.stet has the other half.
 
 import ./forms { Form, Look }
-import ./names { Names, spellings }
+import ./name_search { spellings }
+import ./names { Names }
 import ./plurals { Stem, stem_of }
 import ./structure { Place }
 import ./style { Style, small_word_set }

@@ -9,7 +9,8 @@ import ./forms
 import ./headline { Names, Style }
 import ./letters
 import ./markup { Unit, are_in_order }
-import ./names as name_lists { appears, joined, key_of, matches, spellings, standard_form }
+import ./name_search { beats, is_real, matches, spellings }
+import ./names as name_lists { appears, joined, key_of, standard_form }
 import ./plan { Piece, Rule, covers }
 import ./plurals { is_plural_of, is_stem, stem_of }
 import ./reading { Reading }
@@ -77,9 +78,9 @@ pub proof fn listed_name_gets_its_spelling(
   findings_are_honored(heading, style, names)
   name_lists.part_of_joined(keys, first, at, end)
 
-  prove name_lists.beats(matches(names, keys)[at], name.size, first)
+  prove beats(matches(names, keys)[at], name.size, first)
   if matches(names, keys)[at] is some(best) {
-    prove name_lists.is_real(best, names, keys, at)
+    prove is_real(best, names, keys, at)
     prove is_no_rival(best.name, keys, at, name.size, first)
     name_lists.same_place_same_name(names, keys, first, name, end, best.name, best.end)
   }
