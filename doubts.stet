@@ -184,12 +184,11 @@ fn about_first_letter(word: Word, change: Change, case: Case, capitals_stand_out
 
 fn about_form(piece: Piece, is_left_alone: Bool, change: Change) -> Reason? {
   match try piece.form {
-    :letter if piece.is_joined_a => none
     :letter => if is_left_alone and change.written[0] is 'A' | 'V' { :possible_label } else { none }
     :code if change.written.has('.') and change.written.any(c => letters.is_lowercase(c)) =>
       :possible_address
     :code => if change.gained_capital() { :possible_name } else { none }
-    :ordinary | :initials | :lowercase_initials | :ordinal => none
+    :ordinary | :label | :initials | :lowercase_initials | :ordinal => none
   }
 }
 

@@ -7,6 +7,7 @@ import ./vocabulary
 pub type Form =
   | ordinary
   | letter
+  | label               // The A of n/a, which only its place shows (see plan.form_of)
   | initials            // u.s, q&a
   | lowercase_initials  // e.g
   | ordinal             // 21st, 1990s

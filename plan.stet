@@ -37,14 +37,7 @@ pub data Word {
 }
 
 // A stretch of a heading, counted in characters. Only a word has a `form`.
-pub data Piece {
-  start: Size,
-  end: Size,
-  form: Form?,
-  rule: Rule,
-  follows_initial: Bool,
-  is_joined_a: Bool,
-}
+pub data Piece { start: Size, end: Size, form: Form?, rule: Rule, follows_initial: Bool }
 
 // The pieces follow each other, with no gaps, from 0 to `size`.
 pub spec fn covers(all: [Piece], size: Int) -> Bool {
@@ -104,7 +97,7 @@ pub fn pieces(plain: [Char], style: Style, names: Names) -> List<Piece> {
     invariant found.size == at
     invariant every done in 0..at { suits(found[done], all[done], listed[done], places[done]) }
 
-    form: Form? = if token.kind is :word { forms.of(token.text) } else { none }
+    form: Form? = if token.kind is :word { form_of(token.text, places[at]) } else { none }
     rule: Rule = if listed[at] is some(spelling) {
       :listed(spelling)
     } else if form is some(known) {
@@ -116,17 +109,18 @@ pub fn pieces(plain: [Char], style: Style, names: Names) -> List<Piece> {
     }
 
     follows_initial = form is not none and places[at].follows_initial
-    found.push(Piece {
-      start: token.start,
-      end: token.end,
-      form,
-      rule,
-      follows_initial,
-      is_joined_a: places[at].is_joined_a,
-    })
+    found.push(Piece { start: token.start, end: token.end, form, rule, follows_initial })
   }
 
   found
+}
+
+// An A that's joined to another word is the letter, and never the article.
+fn form_of(word: Str, place: Place) -> Form {
+  claim (result is :ordinary) == (forms.of(word) is :ordinary)
+
+  form = forms.of(word)
+  if form is :letter and place.is_joined and tokens.visible(word) == "a" { :label } else { form }
 }
 
 fn word_rule(
@@ -160,6 +154,7 @@ fn word_rule(
       return :word(Word { look, first: usual, opens, stem })
     }
     :letter => (lone_letter(text, place, style, is_small_word), :as_written)
+    :label => (label_case(place, style), :as_written)
     :initials => (:capital, :capital)
     // A first word has no time before it, so "2020: P.M. Resigns" keeps both capitals.
     :lowercase_initials
@@ -179,17 +174,23 @@ fn spared(first: LetterCase, place: Place) -> LetterCase {
 
 // A letter's case often has a meaning, as in "Plan B" and "the x axis", so sentence case keeps it.
 fn lone_letter(letter: Str, place: Place, style: Style, is_small_word: Bool) -> LetterCase {
-  usual = first_letter(place, style, is_small_word and not place.is_joined_a)
+  usual = first_letter(place, style, is_small_word)
   if letter == "i" or usual is :capital { return :capital }
   if place.is_clipped { return :lowercase }
 
   // A capital V is more often a numeral or an initial than it is "versus".
-  may_be_word = if letter == "a" { not place.is_joined_a } else { is_small_word and letter != "v" }
+  may_be_word = letter == "a" or (is_small_word and letter != "v")
   is_word = may_be_word
     and not place.suits_label
     and not place.is_last
     and place.follows_hyphen == place.precedes_hyphen
   if is_word { usual } else { :as_written }
+}
+
+// A label may gain a capital, as any word may, but never loses one.
+fn label_case(place: Place, style: Style) -> LetterCase {
+  usual = first_letter(place, style, is_small_word: false)
+  if usual is :capital { :capital } else { :as_written }
 }
 
 // Returns the case that an ordinary word starts with, unless it opens a heading or subtitle.

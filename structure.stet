@@ -30,8 +30,8 @@ pub data Place {
   // A lone letter here may be a label or an initial, as in "Plan A" and "A. Smith".
   suits_label: Bool = false,
 
-  // The word is a lone A that's taken for the letter and never the article, as in "N/A".
-  is_joined_a: Bool = false,
+  // A slash, an en dash or a plus sign joins the word to another, as in "N/A".
+  is_joined: Bool = false,
 
   // All that suggests a start is a lone letter's period, as in "Part I. The" and "John F. Kennedy".
   follows_initial: Bool = false,
@@ -87,7 +87,7 @@ pub fn places(tokens: [Token], is_named: [Bool]) -> List<Place> {
         precedes_hyphen: is_hyphen(tokens, after_endings(tokens, at)),
         is_clipped: is_clipped(tokens, at),
         suits_label: suits_label(tokens, at),
-        is_joined_a: is_joined_a(tokens, at),
+        is_joined: is_joining_mark(tokens, at - 1) or is_joining_mark(tokens, at + 1),
         follows_initial: next_start is :no and follows_initial(tokens, is_named, at),
         follows_number: last_word is some(word) and is_number(tokens[word]),
       }
@@ -304,13 +304,6 @@ fn suits_label(tokens: [Token], at: Size) -> Bool {
 
   is_space(tokens, at - 1)
     and (is_among(tokens, at - 2, vocabulary.before_label) or follows_paired_letter(tokens, at))
-}
-
-fn is_joined_a(tokens: [Token], at: Size) -> Bool {
-  proved require at < tokens.size
-
-  (is_joining_mark(tokens, at - 1) or is_joining_mark(tokens, at + 1))
-    and visible(tokens[at].text) == "a"
 }
 
 fn is_joining_mark(tokens: [Token], at: Int) -> Bool {
