@@ -40,12 +40,12 @@ pub spec fn is_flagged(start: Int, end: Int, recased: [Char], doubts: [Doubt]) -
   }
 }
 
-// The piece is part of a listed name, or is written as its plural. Or it's initials or an ordinal,
-// and isn't where a sentence may start after a lone letter.
+// The piece is part of a listed name, or is written as its plural. Or it's initials, a time of day
+// or an ordinal, and isn't where a sentence may start after a lone letter.
 spec fn is_settled(piece: Piece, verdict: Verdict) -> Bool {
   if piece.rule is :word(_) { return verdict.is_plural and verdict.shape is :not_judged }
-  has_own_rule =
-    piece.rule is :fixed(_, _) and piece.form is some(:initials | :lowercase_initials | :ordinal)
+  has_own_rule = piece.rule is :fixed(_, _)
+    and piece.form is some(:initials | :lowercase_initials | :time_of_day | :ordinal)
   piece.rule is :listed(_) or (has_own_rule and not piece.follows_initial)
 }
 
@@ -188,7 +188,7 @@ fn about_form(piece: Piece, is_left_alone: Bool, change: Change) -> Reason? {
     :code if change.written.has('.') and change.written.any(c => letters.is_lowercase(c)) =>
       :possible_address
     :code => if change.gained_capital() { :possible_name } else { none }
-    :ordinary | :label | :initials | :lowercase_initials | :ordinal => none
+    :ordinary | :label | :initials | :lowercase_initials | :time_of_day | :ordinal => none
   }
 }
 

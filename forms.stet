@@ -10,6 +10,7 @@ pub type Form =
   | label               // The A of n/a, which only its place shows (see plan.form_of)
   | initials            // u.s, q&a
   | lowercase_initials  // e.g
+  | time_of_day         // a.m, p.m
   | ordinal             // 21st, 1990s
   | code                // mp3, max_size, ph.d, or a word in a script that has no capitals
 
@@ -36,6 +37,7 @@ pub fn of(word: Str) -> Form {
 
   if word.find_in(joiners) is not none {
     if vocabulary.lowercase_initials.has(word) { return :lowercase_initials }
+    if vocabulary.times_of_day.has(word) { return :time_of_day }
     return if word.split_in(joiners).all(part => letter_count(part) == 1) {
       :initials
     } else {

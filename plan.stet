@@ -10,7 +10,6 @@ import ./plurals { Stem, stem_of }
 import ./structure { Place }
 import ./style { Style, small_word_set }
 import ./tokens { Token }
-import ./vocabulary
 
 // An `unsure` letter would be lowercase, but may start a sentence, so it's left as written.
 pub type LetterCase = capital | lowercase | as_written | unsure
@@ -157,9 +156,11 @@ fn word_rule(
     :label => (label_case(place, style), :as_written)
     :initials => (:capital, :capital)
     // A first word has no time before it, so "2020: P.M. Resigns" keeps both capitals.
-    :lowercase_initials
-      if vocabulary.times_of_day.has(text) and (opens or not place.follows_number) =>
-        (:capital, :capital)
+    :time_of_day => if place.follows_number and not opens {
+      (:lowercase, :lowercase)
+    } else {
+      (:capital, :capital)
+    }
     :lowercase_initials | :ordinal => (:lowercase, :lowercase)
     :code => (:as_written, :as_written)
   }

@@ -10,10 +10,8 @@ pub const abbreviations: Set<Text> = words("""
 // An apostrophe before one of these stands for missing letters, and doesn't open a quotation.
 pub const clipped_words: Set<Text> = words("bout em n til tis twas")
 
-// Other letters with periods between them are initials, and are written in capitals.
-pub const lowercase_initials: Set<Text> = words("a.k.a a.m e.g i.e p.m")
-
-// These two of them are only lowercase after a number.
+// Any other letters with periods between them are initials, and are written in capitals.
+pub const lowercase_initials: Set<Text> = words("a.k.a e.g i.e")
 pub const times_of_day: Set<Text> = words("a.m p.m")
 
 // A number with one of these after it is an ordinal or a decade.
