@@ -349,10 +349,7 @@ fn may_number_heading(tokens: [Token], at: Size) -> Bool {
   if not is_first(tokens, at) and not is_bracketed { return false }
 
   label = tokens[at]
-  if addresses.is_at_ip_number(label.text) { return false }
-  (head, tail) = label.text.cut('.')
-  is_section = tail is some(rest)
-    and (is_number(label) or (head.size == 1 and rest.chars.any(c => unicode.is_digit(c))))
+  is_section = is_section_number(label)
   if is_space(tokens, at + 1) { return is_section and not is_bracketed }
 
   (is_section or is_number(label) or is_one_letter(label) or forms.is_numeral(label.text))
@@ -361,10 +358,20 @@ fn may_number_heading(tokens: [Token], at: Size) -> Bool {
     and not is_among(tokens, at + 3, vocabulary.letter_links)
 }
 
+// This is true of "2.1" and "A.1".
+fn is_section_number(token: Token) -> Bool {
+  (head, tail) = token.text.cut('.')
+  rest = tail else return false
+  is_lettered = head.size == 1 and not head[0].is_digit()
+  is_number(token) or (is_lettered and rest.chars.any(c => unicode.is_digit(c)))
+}
+
 fn is_leading_number(tokens: [Token], at: Int) -> Bool {
   is_first(tokens, at) and is_number(tokens[at])
 }
 
+// An address such as "192.0.2.1/admin" starts with a digit too, but has to be read as one at a
+// domain is. As a number, it would be taken for a section's, or for part of a range or a time.
 fn is_number(token: Token) -> Bool {
   token.text.chars.first() is some(c)
     and unicode.is_digit(c)
