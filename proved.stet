@@ -14,7 +14,7 @@ import ./names as name_lists { appears, joined, key_of, standard_form }
 import ./plan { Piece, Rule, covers }
 import ./plurals { is_plural_of, is_stem, stem_of }
 import ./reading { Reading }
-import ./shouting { Shape, Verdict, judge, judge_shapes, shape_of, shapes_of }
+import ./shouting { Shape, Verdict, find_shouting, judge, shape_of, shapes_of }
 import ./structure { Place }
 import ./style { small_word_set }
 import ./tokens { Token, visible_chars }
@@ -511,14 +511,22 @@ proof fn shape_after_recasing(
 // A second pass finds no more shouting than the first, so a word that kept its capitals does again.
 proof fn verdicts_stand(pieces: [Piece], before: [Shape], after: [Shape]) {
   require before.size == pieces.size, after.size == pieces.size
-  require judge_shapes(pieces, before) returns _, judge_shapes(pieces, after) returns _
-  require every at in 0..pieces.size {
-    is_no_louder(after[at], before[at], judge_shapes(pieces, before)[at].keeps_capitals)
+  require find_shouting(pieces, before) returns _, find_shouting(pieces, after) returns _
+
+  spec was_amid = find_shouting(pieces, before)
+  spec is_amid = find_shouting(pieces, after)
+
+  require every at, piece in pieces {
+    is_no_louder(
+      after[at],
+      before[at],
+      shouting.keeps_capitals(piece.rule, before[at], was_amid[at]),
+    )
   }
 
-  claim every at in 0..pieces.size {
-    if judge_shapes(pieces, before)[at].keeps_capitals {
-      judge_shapes(pieces, after)[at].keeps_capitals
+  claim every at, piece in pieces {
+    if shouting.keeps_capitals(piece.rule, before[at], was_amid[at]) {
+      shouting.keeps_capitals(piece.rule, after[at], is_amid[at])
     }
   }
 }

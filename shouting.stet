@@ -18,7 +18,7 @@ pub data Verdict {
   keeps_capitals: Bool,
 
   // The word comes out as the plural of a listed name.
-  is_plural: Bool = false,
+  is_plural: Bool,
 }
 
 // Returns a verdict for each piece. `units` says how each of `chars` was written.
@@ -26,11 +26,16 @@ pub fn judge(pieces: [Piece], chars: [Char], units: [Unit]) -> List<Verdict> {
   proved require covers(pieces, chars.size), units.size == chars.size
   claim never panics
 
-  verdicts = judge_shapes(pieces, shapes_of(pieces, chars, units))
+  shapes = shapes_of(pieces, chars, units)
+  is_amid_shouting = find_shouting(pieces, shapes)
   List.filled_by(pieces.size, at => {
-    verdict = verdicts[at]
-    is_plural = comes_out_as_plural(pieces[at], verdict.keeps_capitals, chars, units)
-    Verdict { ..verdict, is_plural }
+    keeps = keeps_capitals(pieces[at].rule, shapes[at], is_amid_shouting[at])
+    Verdict {
+      shape: shapes[at],
+      is_amid_shouting: is_amid_shouting[at],
+      keeps_capitals: keeps,
+      is_plural: comes_out_as_plural(pieces[at], keeps, chars, units),
+    }
   })
 }
 
@@ -66,20 +71,20 @@ pub fn shapes_of(pieces: [Piece], chars: [Char], units: [Unit]) -> List<Shape> {
   })
 }
 
-pub fn judge_shapes(pieces: [Piece], shapes: [Shape]) -> List<Verdict> {
+// Returns, for each piece, whether it's amid shouting.
+pub fn find_shouting(pieces: [Piece], shapes: [Shape]) -> List<Bool> {
   proved require shapes.size == pieces.size
   claim never panics
 
   is_all_shouted = is_shouted(pieces, shapes)
-  List.filled_by(pieces.size, at => {
-    shape = shapes[at]
-    is_amid_shouting = is_all_shouted or is_beside_shouting(pieces, shapes, at)
-    keeps = pieces[at].rule is :word(word) and keeps_capitals(shape, word.look, is_amid_shouting)
-    Verdict { shape, is_amid_shouting, keeps_capitals: keeps }
-  })
+  List.filled_by(pieces.size, at => is_all_shouted or is_beside_shouting(pieces, shapes, at))
 }
 
-table keeps_capitals(shape: Shape, look: Look, is_amid_shouting: Bool) -> Bool {
+pub fn keeps_capitals(rule: Rule, shape: Shape, is_amid_shouting: Bool) -> Bool {
+  rule is :word(word) and has_own_capitals(shape, word.look, is_amid_shouting)
+}
+
+table has_own_capitals(shape: Shape, look: Look, is_amid_shouting: Bool) -> Bool {
   :not_judged or :quiet | _                            | _     => false
   _                     | :common                      | _     => false
   :mixed                | _                            | _     => true
