@@ -1,8 +1,7 @@
 // Finds web and e-mail addresses, handles, paths and file names, whose case may matter.
 
-import unicode
 import ./spacers
-import ./letters
+import ./letters { starts_word }
 import ./vocabulary
 
 // A run of characters that is an address as a whole or not at all. It counts characters.
@@ -16,7 +15,7 @@ pub fn stretch_at(chars: [Char], start: Size) -> Stretch {
   claim result.end <= chars.size
   claim if result.is_address { start < result.end }
 
-  if not is_alphanumeric(chars[start]) and not has_lead(chars, start) {
+  if not starts_word(chars[start]) and not has_lead(chars, start) {
     return Stretch { end: start, is_address: false }
   }
 
@@ -45,7 +44,7 @@ pub fn site_after_words(chars: [Char], start: Size) -> Size? {
   claim never panics
   claim terminates
 
-  if not is_alphanumeric(chars[start]) { return none }
+  if not starts_word(chars[start]) { return none }
 
   var site: Size? = none, from = start, follows_word = false
   loop {
@@ -99,7 +98,7 @@ fn starts_site(chars: [Char], start: Size, end: Size) -> Bool {
 
   text = trimmed(chars[start..end])
   name = text[..text.find_in(after_host) else text.size]
-  is_alphanumeric(chars[start])
+  starts_word(chars[start])
     and name.chars.all(c => letters.continues_word(c) or c is '.' | '-' | '_' | '+')
     and (has_suffix(name, vocabulary.top_level_domains)
       or is_url(Text.from_chars(chars[start..end]), chars, start, end))
@@ -221,20 +220,25 @@ fn is_inside_name(before: [Char]) -> Bool {
   last = name.last_where(
     c => c == spacers.keycap or not (letters.is_accent(c) or letters.is_invisible(c))
   )
-  last is some(c) and is_alphanumeric(c)
+  last is some(c) and starts_word(c)
 }
 
 // Returns true if the marks that begin a handle, a tag or a path are at `at`.
 fn has_lead(chars: [Char], at: Size) -> Bool {
-  if is_alphanumeric(chars.get(at - 1) else ' ') { return false }
+  if starts_word(chars.get(at - 1) else ' ') { return false }
   if chars[at] is '@' | '#' { return true }
   if chars[at] == '/' and chars[..at].last_items(2) is [')' | ']', mark] and is_quote(mark) {
     return false
   }
 
-  ahead = Text.from_chars(chars[at..].first_items(3))
-  ["/", "\\", "~/", "./", "../"].any(lead => ahead.starts_with(lead))
-    and not closes_phrase(chars, at - 1)
+  ahead = Text.from_chars(chars[at..].first_items(longest_path_lead))
+  has_path_lead(ahead) and not closes_phrase(chars, at - 1)
+}
+
+const longest_path_lead = 3
+
+fn has_path_lead(text: Str) -> Bool {
+  ["/", "\\", "~/", "./", "../"].any(lead => text.starts_with(lead))
 }
 
 // The same quote may open or close, so this goes by what's before it.
@@ -281,7 +285,7 @@ fn trimmed_size(chars: [Char]) -> Size {
   claim min(1, chars.size) <= result <= chars.size
 
   var size = chars.size
-  while size > 1 and not is_alphanumeric(chars[size - 1]) and chars[size - 1] != '/' { size -= 1 }
+  while size > 1 and not starts_word(chars[size - 1]) and chars[size - 1] != '/' { size -= 1 }
   if size > 2 and chars[size - 2] == '\'' and chars[size - 1] == 's' { size - 2 } else { size }
 }
 
@@ -338,23 +342,20 @@ fn ties_names(c: Char) -> Bool { c is '.' | '@' | '_' | '\'' | '*' | '&' }
 
 // Returns true if a link that ran on into `rest` would get more than the sentence's punctuation.
 fn has_more(rest: [Char]) -> Bool {
-  rest.first_where(c => is_alphanumeric(c) or c == '/' or ends_link(c)) is some(c)
-    and not ends_link(c)
+  rest.first_where(c => starts_word(c) or c == '/' or ends_link(c)) is some(c) and not ends_link(c)
 }
 
 fn is_email(text: Str) -> Bool {
   (user, after) = text.cut_last('@')
   host = after else return false
-  is_local = host.strip_prefix("localhost") is some(rest)
-    and not is_alphanumeric(rest.chars.first() else ' ')
+  is_local =
+    host.strip_prefix("localhost") is some(rest) and not starts_word(rest.chars.first() else ' ')
   (is_local or host.has('.') or host.chars.has(letters.stand_in))
     and not user.is_empty()
     and text.chars.any(c => letters.is_letter(c))
 }
 
-fn is_path(text: Str) -> Bool {
-  text.has('\\') or ["/", "~/", "./", "../"].any(lead => text.starts_with(lead))
-}
+fn is_path(text: Str) -> Bool { has_path_lead(text) or text.has('\\') }
 
 fn is_other_address(text: Str) -> Bool {
   if not text.chars.any(c => letters.is_letter(c)) { return false }
@@ -371,7 +372,7 @@ fn is_other_address(text: Str) -> Bool {
 fn has_suffix(text: Str, suffixes: Set<Text>) -> Bool {
   (name, suffix) = text.cut_last('.')
   name.chars.last() is some(c)
-    and (is_alphanumeric(c) or letters.is_accent(c))
+    and (starts_word(c) or letters.is_accent(c))
     and suffix is some(found)
     and is_suffix(found, suffixes)
 }
@@ -382,5 +383,3 @@ fn is_suffix(text: Str, suffixes: Set<Text>) -> Bool {
   more = rest else return suffixes.has(text)
   more.chars.all(c => c == letters.stand_in) and (known.is_empty() or suffixes.has(known))
 }
-
-fn is_alphanumeric(c: Char) -> Bool { letters.is_letter(c) or unicode.is_digit(c) }
