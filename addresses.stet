@@ -20,20 +20,18 @@ pub fn stretch_at(chars: [Char], start: Size) -> Stretch {
   }
 
   var end = start
-  while end < chars.size and not is_separator(chars, end) { end += 1 }
+  while end < chars.size and not ends_run(chars, end) { end += 1 }
 
-  // A path or a query can hold commas, brackets and the like.
-  head = Text.from_chars(chars[start..end])
-  has_link = is_url(head, chars, start, end) or is_file_link(head)
-  if has_link or is_path(head) { end = link_end(chars, end) }
+  link = link_at(chars, start, end)
+  if link is not none { end = link_end(chars, end) }
 
-  is_address = has_link or is_other_address(trimmed(chars[start..end]))
+  is_address = link is some(:url | :file) or is_bare_address(chars[start..end])
   if not is_address {
     return Stretch { end: inner_start(chars, start, end) else end, is_address }
   }
 
   // An address of another kind may lead up to an IP number, as in "root@192.0.2.1/a,b".
-  if has_ip_link(chars, start, end) { end = link_end(chars, end) }
+  if link is none and has_ip_link(chars, start, end) { end = link_end(chars, end) }
   Stretch { end: start + trimmed_size(chars[start..end]), is_address }
 }
 
@@ -52,7 +50,7 @@ pub fn site_after_words(chars: [Char], start: Size) -> Size? {
 
     end = part_end(chars, from)
     next = spacers.end_of(chars, end)
-    is_last = next == end or next == chars.size or is_separator(chars, next)
+    is_last = next == end or next == chars.size or ends_run(chars, next)
     if is_last and from == start { return none }
 
     if not starts_site(chars, from, end) {
@@ -63,9 +61,8 @@ pub fn site_after_words(chars: [Char], start: Size) -> Size? {
     }
 
     if is_last or runs_past_spacer(chars, from, end) { return site }
-    follows_word = end > from
-      and can_end_word(chars[end - 1])
-      and not is_other_address(trimmed(chars[from..end]))
+    follows_word =
+      end > from and can_end_word(chars[end - 1]) and not is_bare_address(chars[from..end])
     from = next
   }
 }
@@ -85,7 +82,7 @@ fn part_end(chars: [Char], start: Size) -> Size {
   claim start <= result <= chars.size
 
   var end = start
-  while end < chars.size and not is_separator(chars, end) and not spacers.starts_at(chars, end) {
+  while end < chars.size and not ends_run(chars, end) and not spacers.starts_at(chars, end) {
     end += 1
   }
 
@@ -100,23 +97,22 @@ fn starts_site(chars: [Char], start: Size, end: Size) -> Bool {
   name = text[..text.find_in(after_host) else text.size]
   starts_word(chars[start])
     and name.chars.all(c => letters.continues_word(c) or c is '.' | '-' | '_' | '+')
-    and (has_suffix(name, vocabulary.top_level_domains)
-      or is_url(Text.from_chars(chars[start..end]), chars, start, end))
+    and (is_domain(name) or link_at(chars, start, end) is some(:url))
 }
 
 // Returns true if an address starts in the part from `start` to `end`, and takes in the spacer
-// after it. That spacer may be what makes it a link, as in "example.com?a".
+// after it.
 fn runs_past_spacer(chars: [Char], start: Size, end: Size) -> Bool {
-  proved require start <= end < chars.size - 1
+  proved require start <= end <= chars.size - shortest_query
 
-  head_end = end + 2
-  head = Text.from_chars(chars[start..head_end])
-  is_url(head, chars, start, head_end)
-    or is_file_link(head)
-    or is_path(head)
+  // The spacer may itself be what makes a link of the part.
+  link_at(chars, start, end + shortest_query) is not none
     or has_lead(chars, start)
     or inner_start(chars, start, end) is not none
 }
+
+// A mark and one more character, as in "example.com?a".
+const shortest_query = 2
 
 // Returns true if a token's `text` is an address that starts with an IP number.
 pub fn is_at_ip_number(text: Str) -> Bool {
@@ -193,10 +189,7 @@ fn starts_ip_link(chars: [Char], at: Size) -> Bool {
   if not chars[at].is_digit() or is_inside_name(chars[..at]) { return false }
   ahead = chars[at..].first_items(longest_ip_number + 1)
   size = ahead.find_where(c => not c.is_digit() and c != '.') else return false
-  mark = at + size
-  is_at_ip_number(Text.from_chars(ahead[..size + 1]))
-    and has_more(chars[mark + 1..])
-    and (chars[mark] == '/' or not (is_separator(chars, mark) or is_separator(chars, mark + 1)))
+  linked_host(ip_forms, chars, at, at + size) is not none
 }
 
 fn has_ip_link(chars: [Char], start: Size, end: Size) -> Bool {
@@ -231,14 +224,11 @@ fn has_lead(chars: [Char], at: Size) -> Bool {
     return false
   }
 
-  ahead = Text.from_chars(chars[at..].first_items(longest_path_lead))
-  has_path_lead(ahead) and not closes_phrase(chars, at - 1)
+  has_path_lead(chars[at..]) and not closes_phrase(chars, at - 1)
 }
 
-const longest_path_lead = 3
-
-fn has_path_lead(text: Str) -> Bool {
-  ["/", "\\", "~/", "./", "../"].any(lead => text.starts_with(lead))
+fn has_path_lead(chars: [Char]) -> Bool {
+  chars is ['/' | '\\', ..] | ['~' | '.', '/', ..] | ['.', '.', '/', ..]
 }
 
 // The same quote may open or close, so this goes by what's before it.
@@ -252,18 +242,18 @@ fn can_end_word(c: Char) -> Bool {
   letters.continues_word(c) or c is '.' | '?' | '!' | '+' | '#' | '®' | '™'
 }
 
-fn is_separator(chars: [Char], at: Size) -> Bool {
+fn ends_run(chars: [Char], at: Size) -> Bool {
   next = chars.get(at + 1) else ' '
   match chars[at] {
     ',' | ';' | '(' | ')' | '[' | ']' | '…' | '–' => true
     '-' => next == '-' and not chars[..at].last_items(2).starts_with(['x', 'n'])  // Punycode
     ':' if next == '/' => chars.get(at + 2) != '/'  // A path follows, and not the rest of a URL.
-    ':' => not (next is '\\' | '0'..='9' or next == letters.stand_in or is_mailto(chars[..at]))
+    ':' => not (next is '\\' | '0'..='9'
+      or next == letters.stand_in
+      or chars[..at + 1].ends_with(mailto))
     else => ends_link(chars[at])
   }
 }
-
-fn is_mailto(before: [Char]) -> Bool { Text.from_chars(before.last_items(6)) == "mailto" }
 
 fn ends_link(c: Char) -> Bool {
   c is ' ' | '"' | '“' | '”' | '«' | '»' | '<' | '>' | '|' | '`' | '—'
@@ -289,59 +279,106 @@ fn trimmed_size(chars: [Char]) -> Size {
   if size > 2 and chars[size - 2] == '\'' and chars[size - 1] == 's' { size - 2 } else { size }
 }
 
-// `text` is the run from `start` to `end`.
-fn is_url(text: Str, chars: [Char], start: Size, end: Size) -> Bool {
+// A link goes on past the marks that end a run, since a path or a query can hold commas, brackets
+// and the like. A `file` has a line or a query after its name, as in "main.rs:12".
+type Link = url | file | path
+
+// Returns the kind of link that the run from `start` to `end` begins, if any.
+fn link_at(chars: [Char], start: Size, end: Size) -> Link? {
   proved require start < chars.size, start <= end <= chars.size
 
-  text.contains("://")
-    or text.starts_with("www.")
-    or text.starts_with("mailto:")
-    or goes_on(text, after_host, vocabulary.top_level_domains)
-    or goes_on_from_host(chars, start, end)
-    or starts_ip_link(chars, start)
-}
-
-fn is_file_link(text: Str) -> Bool { goes_on(text, after_file, vocabulary.file_extensions) }
-
-const after_host = ascii_set("/:?#")
-const after_file = ascii_set(":?#")
-
-// Returns true if `text` has a name with one of `suffixes`, then one of `marks`, and then more.
-fn goes_on(text: Str, marks: AsciiSet, suffixes: Set<Text>) -> Bool {
-  name_end = text.find_in(marks) else return false
-  has_suffix(text[..name_end], suffixes) and name_end + 1 < text.size
-}
-
-// Returns true if the run from `start` to `end` has a host, a colon or a slash, and then more. The
-// run may have ended at that colon, or at the first mark after it or after the slash.
-fn goes_on_from_host(chars: [Char], start: Size, end: Size) -> Bool {
-  proved require start <= end <= chars.size
-
-  rest = chars[start..]
-  run = rest.first_items(end - start + 1)
-  [':', '/'].any(mark => {
-    at = run.find(mark) else return false
-    is_host(run[..at], mark) and has_more(rest[at + 1..])
-  })
-}
-
-// A colon after a bare domain is more likely to start a subtitle.
-fn is_host(chars: [Char], mark: Char) -> Bool {
-  name = Text.from_chars(chars)
-  if name.strip_suffix("localhost") is some(before)
-      and (before.is_empty() or (before.chars.last() is some(c) and ties_names(c))) {
-    return true
+  run = chars[start..end]
+  if has_scheme(run) or starts_ip_link(chars, start) { return :url }
+  if linked_host(named_forms, chars, start, end) is some(host) {
+    return if host is :file { :file } else { :url }
   }
 
-  if mark == '/' { return has_suffix(name, vocabulary.top_level_domains) }
-  is_email(name) and trimmed_size(chars) == chars.size
+  if is_path(run) { :path } else { none }
+}
+
+const www: List<Char> = "www.".char_list()
+const mailto: List<Char> = "mailto:".char_list()
+
+fn has_scheme(run: [Char]) -> Bool {
+  for at, c in run {
+    if c == ':' and run[at + 1..] is ['/', '/', ..] { return true }
+  }
+
+  run.starts_with(www) or run.starts_with(mailto)
+}
+
+type Host = domain | localhost | email | ip_number | file
+
+const after_host = ascii_set("/:?#")
+
+// The ways in which a host, a mark and more make a link. The host is all that comes before the
+// first of `marks`.
+// - With `is_unbroken`, neither the mark nor the character after it may end a run. So a colon needs
+//   a port, since after a bare domain it's more likely to start a subtitle.
+// - With `needs_text`, the sentence's punctuation doesn't count as more.
+table LinkForm   | host: Host | marks: AsciiSet  | is_unbroken: Bool | needs_text: Bool {
+  domain_query   | :domain    | after_host       | true              | false
+  domain_path    | :domain    | ascii_set("/")   | false             | true
+  localhost_port | :localhost | ascii_set(":")   | false             | true
+  localhost_path | :localhost | ascii_set("/")   | false             | true
+  email_path     | :email     | ascii_set(":")   | false             | true
+  ip_query       | :ip_number | ascii_set(":?")  | true              | true
+  ip_path        | :ip_number | ascii_set("/")   | false             | true
+  file_query     | :file      | ascii_set(":?#") | true              | false
+}
+
+const ip_forms: List<LinkForm> = LinkForm.all.filter(form => form.host is :ip_number)
+const named_forms: List<LinkForm> = LinkForm.all.filter(form => form.host is not :ip_number)
+
+// Returns the host of the first of `forms` that the run from `start` to `end` has. Its mark may be
+// the one that ended the run.
+fn linked_host(forms: [LinkForm], chars: [Char], start: Size, end: Size) -> Host? {
+  proved require start <= end <= chars.size
+
+  run = chars[start..].first_items(end - start + 1)
+  if not run.any(c => c is '/' | ':' | '?' | '#') { return none }
+
+  text = Text.from_chars(run)
+  for form in forms {
+    name = text[..text.find_in(form.marks) else continue]
+    if not is_host(form.host, name) { continue }
+
+    mark = start + name.char_count()
+    if form.is_unbroken and not is_unbroken(chars, mark) { continue }
+    if not form.needs_text or has_text(chars[mark + 1..]) { return form.host }
+  }
+
+  none
+}
+
+fn is_host(host: Host, name: Str) -> Bool {
+  match host {
+    :domain => is_domain(name)
+    :localhost => is_localhost(name)
+    :email => is_email(name) and trimmed(name.char_list()) == name
+    :ip_number => is_ip_number(name)
+    :file => is_file_name(name)
+  }
+}
+
+fn is_unbroken(chars: [Char], mark: Size) -> Bool {
+  mark + 1 < chars.size and not ends_run(chars, mark) and not ends_run(chars, mark + 1)
+}
+
+fn is_domain(text: Str) -> Bool { has_suffix(text, vocabulary.top_level_domains) }
+
+fn is_file_name(text: Str) -> Bool { has_suffix(text, vocabulary.file_extensions) }
+
+fn is_localhost(text: Str) -> Bool {
+  before = text.strip_suffix("localhost") else return false
+  before.is_empty() or (before.chars.last() is some(c) and ties_names(c))
 }
 
 // These can make one word or address of two names, as in "app.localhost" and "ann@localhost".
 fn ties_names(c: Char) -> Bool { c is '.' | '@' | '_' | '\'' | '*' | '&' }
 
 // Returns true if a link that ran on into `rest` would get more than the sentence's punctuation.
-fn has_more(rest: [Char]) -> Bool {
+fn has_text(rest: [Char]) -> Bool {
   rest.first_where(c => starts_word(c) or c == '/' or ends_link(c)) is some(c) and not ends_link(c)
 }
 
@@ -355,17 +392,20 @@ fn is_email(text: Str) -> Bool {
     and text.chars.any(c => letters.is_letter(c))
 }
 
-fn is_path(text: Str) -> Bool { has_path_lead(text) or text.has('\\') }
+fn is_path(run: [Char]) -> Bool { has_path_lead(run) or run.has('\\') }
 
-fn is_other_address(text: Str) -> Bool {
-  if not text.chars.any(c => letters.is_letter(c)) { return false }
+// Returns true if `run`, less the punctuation at its end, is an address that needn't be a link.
+fn is_bare_address(run: [Char]) -> Bool {
+  // Each has a letter and a mark.
+  chars = run[..trimmed_size(run)]
+  if chars.all(starts_word) or not chars.any(letters.is_letter) { return false }
 
-  is_email(text)
-    or text.starts_with("@")
-    or is_path(text)
-    or text.starts_with("#")
-    or has_suffix(text.trim_suffix("/"), vocabulary.top_level_domains)
-    or has_suffix(text, vocabulary.file_extensions)
+  text = Text.from_chars(chars)
+  chars[0] is '@' | '#'
+    or is_path(chars)
+    or is_email(text)
+    or is_domain(text.trim_suffix("/"))
+    or is_file_name(text)
 }
 
 // Returns true if `text` ends with a name, a period and one of `suffixes`.
