@@ -4,19 +4,60 @@ import ./spacers
 import ./letters { starts_word }
 import ./vocabulary
 
-// A run of characters that is an address as a whole or not at all. It counts characters.
-pub data Stretch { end: Size, is_address: Bool }
+// What a token's first character begins.
+pub type Found =
+  // An address, and its end.
+  | address(Size)
+  // A period and one word, such as ".env".
+  | dotted_name
+  // Any other token. It has to stop at this position, where an address may start.
+  | no_address(Size)
 
-// Returns the stretch that begins at `start`, which may be empty. `chars` are plain and standard,
-// as in tokens.split.
-pub fn stretch_at(chars: [Char], start: Size) -> Stretch {
+// A finder goes through one heading from left to right. It remembers how far it has looked, or a
+// long run would take quadratic time.
+pub type Finder { checked_to: Size, sites: Sites }
+
+pub fn Finder.new() -> Finder { Finder { checked_to: 0, sites: Sites {} } }
+
+// Call this at the start of each token. `chars` are plain and standard, as in tokens.split.
+pub fn Finder.at(edit self, chars: [Char], start: Size) -> Found {
+  proved require start < chars.size, @is_within(chars.size)
+  claim never panics
+  claim @is_within(chars.size)
+  claim match result {
+    :address(end) | :no_address(end) => start < end <= chars.size
+    :dotted_name => start + 1 < chars.size
+  }
+
+  // A longer address may start after the period.
+  is_dotted = starts_dotted_name(chars, start)
+  first = if is_dotted { start + 1 } else { start }
+  if first >= @checked_to {
+    run = run_at(chars[..@sites.limit_at(chars, first)], first)
+    @checked_to = run.end
+    if run.is_address { return :address(run.end) }
+  }
+
+  if is_dotted { return :dotted_name }
+  :no_address(if start < @checked_to { @checked_to } else { chars.size })
+}
+
+pub spec fn Finder.is_within(self, size: Int) -> Bool {
+  @checked_to <= size and @sites.limit <= size
+}
+
+// What a run turned out to be. `end` is the end of its address, or else where the next may start.
+data Run { end: Size, is_address: Bool }
+
+// Returns the run that begins at `start`, which is empty if no address could.
+fn run_at(chars: [Char], start: Size) -> Run {
   proved require start < chars.size
   claim never panics
   claim result.end <= chars.size
   claim if result.is_address { start < result.end }
 
   if not starts_word(chars[start]) and not has_lead(chars, start) {
-    return Stretch { end: start, is_address: false }
+    return Run { end: start, is_address: false }
   }
 
   var end = start
@@ -27,17 +68,36 @@ pub fn stretch_at(chars: [Char], start: Size) -> Stretch {
 
   is_address = link is some(:url | :file) or is_bare_address(chars[start..end])
   if not is_address {
-    return Stretch { end: inner_start(chars, start, end) else end, is_address }
+    return Run { end: inner_start(chars, start, end) else end, is_address }
   }
 
   // An address of another kind may lead up to an IP number, as in "root@192.0.2.1/a,b".
   if link is none and has_ip_link(chars, start, end) { end = link_end(chars, end) }
-  Stretch { end: start + trimmed_size(chars[start..end]), is_address }
+  Run { end: start + trimmed_size(chars[start..end]), is_address }
+}
+
+// `next` is the start of the site that's ahead, if one is. `limit` is the end of the spacer, or of
+// the text between two spacers, that's being read on the way to it.
+data Sites { next: Size = 0, limit: Size = 0 }
+
+// Returns how far a run that begins at `start` may reach. Up to a site, no run crosses the edge of
+// a spacer, so the site can't take in the words before it.
+fn Sites.limit_at(edit self, chars: [Char], start: Size) -> Size {
+  proved require start < chars.size, @limit <= chars.size
+  claim start < result <= chars.size and @limit <= chars.size
+
+  if start >= @next { @next = site_after_words(chars, start) else start }
+  if start >= @limit and start < @next {
+    spacer_end = spacers.end_of(chars, start)
+    @limit = if spacer_end > start { spacer_end } else { next_spacer(chars, start + 1) }
+  }
+
+  if start < @limit { @limit } else { chars.size }
 }
 
 // Returns where the last site starts that only a spacer parts from a word, in the run that begins
 // at `start`. A site is a URL or a domain name, as in "wait...example.com".
-pub fn site_after_words(chars: [Char], start: Size) -> Size? {
+fn site_after_words(chars: [Char], start: Size) -> Size? {
   proved require start < chars.size
   claim never panics
   claim terminates
@@ -48,7 +108,7 @@ pub fn site_after_words(chars: [Char], start: Size) -> Size? {
   loop {
     decreases chars.size - from
 
-    end = part_end(chars, from)
+    end = next_spacer(chars, from)
     next = spacers.end_of(chars, end)
     is_last = next == end or next == chars.size or ends_run(chars, next)
     if is_last and from == start { return none }
@@ -67,17 +127,8 @@ pub fn site_after_words(chars: [Char], start: Size) -> Size? {
   }
 }
 
-// Returns the end of the spacer that begins at `start`, or else of the part that does.
-pub fn next_cut(chars: [Char], start: Size) -> Size {
-  proved require start < chars.size
-  claim start < result <= chars.size
-
-  spacer_end = spacers.end_of(chars, start)
-  if spacer_end > start { spacer_end } else { part_end(chars, start + 1) }
-}
-
-// A part is as much of a run as lies between two spacers.
-fn part_end(chars: [Char], start: Size) -> Size {
+// Returns where the next spacer starts, or where the run ends if that comes first.
+fn next_spacer(chars: [Char], start: Size) -> Size {
   proved require start <= chars.size
   claim start <= result <= chars.size
 
@@ -89,7 +140,7 @@ fn part_end(chars: [Char], start: Size) -> Size {
   end
 }
 
-// Returns true if the part from `start` to `end` has a host or a scheme from its first character.
+// Returns true if the text from `start` to `end` has a host or a scheme from its first character.
 fn starts_site(chars: [Char], start: Size, end: Size) -> Bool {
   proved require start < chars.size, start <= end <= chars.size
 
@@ -100,12 +151,12 @@ fn starts_site(chars: [Char], start: Size, end: Size) -> Bool {
     and (is_domain(name) or link_at(chars, start, end) is some(:url))
 }
 
-// Returns true if an address starts in the part from `start` to `end`, and takes in the spacer
+// Returns true if an address starts in the text from `start` to `end`, and takes in the spacer
 // after it.
 fn runs_past_spacer(chars: [Char], start: Size, end: Size) -> Bool {
   proved require start <= end <= chars.size - shortest_query
 
-  // The spacer may itself be what makes a link of the part.
+  // The spacer may itself be what makes a link of that text.
   link_at(chars, start, end + shortest_query) is not none
     or has_lead(chars, start)
     or inner_start(chars, start, end) is not none
@@ -120,7 +171,7 @@ pub fn is_at_ip_number(text: Str) -> Bool {
 }
 
 // Returns true if the character at `at` is the period that begins a name such as ".env".
-pub fn starts_dotted_name(chars: [Char], at: Size) -> Bool {
+fn starts_dotted_name(chars: [Char], at: Size) -> Bool {
   proved require at < chars.size
   claim never panics
   claim if result { at + 1 < chars.size }
@@ -151,7 +202,7 @@ fn ends_with_opening_quote(chars: [Char]) -> Bool {
 
 fn is_quote(c: Char) -> Bool { letters.is_quote(c) or c == '`' }
 
-// Returns where an address may start inside a stretch that isn't one, as in "post-#metoo",
+// Returns where an address may start inside a run that isn't one, as in "post-#metoo",
 // "prefix=/usr" and "url=localhost:80". A slash after any other mark joins words, as in "C++/CLI".
 fn inner_start(chars: [Char], start: Size, end: Size) -> Size? {
   proved require start <= end <= chars.size
@@ -243,6 +294,8 @@ fn can_end_word(c: Char) -> Bool {
 }
 
 fn ends_run(chars: [Char], at: Size) -> Bool {
+  proved require at < chars.size
+
   next = chars.get(at + 1) else ' '
   match chars[at] {
     ',' | ';' | '(' | ')' | '[' | ']' | '…' | '–' => true
@@ -344,6 +397,7 @@ fn linked_host(forms: [LinkForm], chars: [Char], start: Size, end: Size) -> Host
     if not is_host(form.host, name) { continue }
 
     mark = start + name.char_count()
+    prove name.char_list().size < text.char_list().size
     if form.is_unbroken and not is_unbroken(chars, mark) { continue }
     if not form.needs_text or has_text(chars[mark + 1..]) { return form.host }
   }

@@ -36,30 +36,14 @@ pub fn split(plain: [Char]) -> List<Token> {
   claim every token in result { is_cut_from(token, plain) }
 
   chars = plain.map(c => standard(c))
-  var tokens = List<Token>(), start = 0, checked_to = 0, site = 0, cut = 0
+  var tokens = List<Token>(), finder = addresses.Finder.new(), start = 0
   while start < chars.size {
     decreases chars.size - start
 
-    // An address such as ".env" is one word, unless a longer one starts after its period.
-    is_dotted = addresses.starts_dotted_name(chars, start)
-    first = if is_dotted { start + 1 } else { start }
-    var address_end: Size? = if is_dotted { word_end(chars, first) } else { none }
-
-    // Each stretch is looked at once, or a long one would take quadratic time.
-    if first >= checked_to {
-      // Up to the site in "wait...example.com", what's between two spacers is read by itself.
-      if first >= site { site = addresses.site_after_words(chars, first) else first }
-      if first >= cut and first < site { cut = addresses.next_cut(chars, first) }
-      stretch = addresses.stretch_at(if first < cut { chars[..cut] } else { chars }, first)
-      checked_to = stretch.end
-      if stretch.is_address { address_end = stretch.end }
-    }
-
-    (kind, end) = if address_end is some(at) {
-      (Kind.address, at)
-    } else {
-      // A word stops where an address may start, even in "max_192.0.2.1/a".
-      next_token(if start < checked_to { chars[..checked_to] } else { chars }, start)
+    (kind, end) = match finder.at(chars, start) {
+      :address(address_end) => (Kind.address, address_end)
+      :dotted_name => (Kind.address, word_end(chars, start + 1))
+      :no_address(limit) => next_token(chars[..limit], start)
     }
 
     tokens.push(Token { kind, start, end, text: Text.from_chars(chars[start..end]) })
