@@ -64,15 +64,22 @@ fn is_quote(c: Char) -> Bool { letters.is_quote(c) or c == '`' }
 fn ends_run(chars: [Char], at: Size) -> Bool {
   proved require at < chars.size
 
-  next = chars.get(at + 1) else ' '
   match chars[at] {
     ',' | ';' | '(' | ')' | '[' | ']' | '…' | '–' => true
-    '-' => next == '-' and not chars[..at].last_items(2).starts_with(['x', 'n'])  // Punycode
-    ':' if next == '/' => chars.get(at + 2) != '/'  // A path follows, and not the rest of a URL.
-    ':' => not (next is '\\' | '0'..='9'
-      or next == letters.stand_in
-      or chars[..at + 1].ends_with(mailto))
+    '-' => chars.get(at + 1) == '-' and not chars[..at].ends_with(['x', 'n'])  // Punycode
+    ':' => colon_ends_run(chars, at)
     else => ends_link(chars[at])
+  }
+}
+
+// A colon is part of a run before a port or a backslash, and in a scheme.
+fn colon_ends_run(chars: [Char], at: Size) -> Bool {
+  proved require at < chars.size
+
+  match chars.get(at + 1) else ' ' {
+    '/' => chars.get(at + 2) != '/'  // A path follows, and not the rest of a URL.
+    '\\' | '0'..='9' => false
+    next => next != letters.stand_in and not chars[..at + 1].ends_with(mailto)
   }
 }
 
