@@ -1,9 +1,13 @@
 # headline
-Puts English headings into title or sentence case under a house style. It handles small words,
-hyphenated compounds, subtitles, quotations, addresses and names with fixed capitals, tells acronyms
-from shouting, and flags the words that it wasn't sure about.
+This Stet package puts English headings into title or sentence case, so that headings from many
+writers follow one house style. You give it a heading, a style and a list of names with fixed
+spellings. It handles small words, hyphenated compounds, subtitles and quotations, leaves web and
+e-mail addresses alone, and tells acronyms from shouting. It returns the recased heading, and flags
+the words that it wasn't sure about, for an editor to check.
 
-Add it to your program with `stet add PATH_TO_THIS_FOLDER house/headline`, and then:
+## Recasing a heading
+In your program's folder, run `stet add PATH_TO_THIS_FOLDER house/headline`. Then put this in
+src/main.stet:
 
 ```stet
 import house/headline { Names, Style }
@@ -17,6 +21,8 @@ fn main() {
   for doubt in recased.doubts { Console.print("{doubt.word}: {doubt.reason.message}") }
 }
 ```
+
+`stet run` then prints the heading, and the one word that was flagged:
 
 ```text
 van Gogh on the iPhone: A Very Short WHO Report
@@ -37,7 +43,8 @@ demo/main.stet is a longer example, which recases its arguments. NOTES.md has th
 To add to the usual list, write `Style { small_words: headline.usual_small_words + ["with"] }`.
 
 ## Markup
-Turn `markup` on for headings from web pages, Markdown or message templates:
+Turn `markup` on for headings from web pages, Markdown or message templates. These two lines can go
+in the `main` above:
 
 ```stet
 heading = "using `git rebase`: <em>don&rsquo;t</em> skip [the guide](docs/setup)"
@@ -71,9 +78,9 @@ A common word such as `bills` is never taken for a plural. Nor is a word with a 
 `HTTPS`, unless it's lowered as shouting: `WHY CEOS QUIT` gives `Why CEOs Quit`, with a flag.
 
 ## Doubts
-Each doubt has the `word`, its `start` and `end` as byte offsets in the result, and a `reason`.
-Listing a word as a name settles it. The offsets count any markup, and `word` takes in its entities
-and any other markup in its middle, as in `W</b>HO`.
+The flagged words are in the result's `doubts`. Each has the `word`, its `start` and `end` as byte
+offsets in the result, and a `reason`. Listing a word as a name settles it. The offsets count any
+markup, and `word` takes in its entities and any other markup in its middle, as in `W</b>HO`.
 
 | Reason | Example, in the result |
 |-|-|
@@ -89,6 +96,7 @@ and any other markup in its middle, as in `W</b>HO`.
 These are the known kinds of wrong answer. Each is in title case and comes with no flag, unless it
 says otherwise. Where the wrong word is a name, such as `DR Congo` or `NASA`, listing it mends it.
 
+### Starts
 The start of a heading, a subtitle or a sentence can be missed or made up:
 
 | Heading | Result | Why |
@@ -100,7 +108,8 @@ The start of a heading, a subtitle or a sentence can be missed or made up:
 | `## 2.1 The Basics`, `1.) The Basics` | `## 2.1 the Basics`, `1.) the Basics` | These two ways to number a heading aren't known |
 | `½ cup of flour`, in sentence case | `½ Cup of flour` | A fraction isn't taken for a number, so the next word comes first |
 
-A word can be misread:
+### Misread words
+A word can be taken for something that it isn't:
 
 | Heading | Result | Why |
 |-|-|-|
@@ -116,6 +125,7 @@ A word can be misread:
 | `&amp;` | `&Amp;` | Markup is taken for words unless `markup` is on, and unmarked code such as `std::vector` always is |
 | `international news`, with a zero-width space (U+200B) after `inter` | `InterNational News` | That space ends a word |
 
+### Capitals
 Capitals can be misjudged:
 
 | Heading | Result | Why |
@@ -127,6 +137,7 @@ Capitals can be misjudged:
 | `YouTube SEO ROI` | `YouTube Seo Roi`, with all three words flagged | A word with capitals inside it doesn't show that a heading isn't shouted |
 | `Get 'Em Now`, in sentence case | `Get 'em now`, with `em` flagged | The case is right, but it's flagged as a lost capital |
 
+### Addresses
 An address can be missed, or take in too much:
 
 | Heading | Result | Why |
@@ -137,6 +148,7 @@ An address can be missed, or take in too much:
 | `Mail ann@myhost` | `Mail Ann@Myhost` | The only known host with no period is `localhost` |
 | `Open [::1]:8000/docs` | `Open [::1]:8000/Docs` | The only known IP numbers are those like `192.0.2.1` |
 
+### Markup
 With `markup` on, there are these too:
 
 | Heading | Result | Why |
@@ -146,79 +158,74 @@ With `markup` on, there are these too:
 | `See {base}/docs` | `See {base}/Docs` | A slash after a placeholder starts no path, as in `{price}/Month` |
 | `Found %s Files`, `The End[^note]`, `The End <!-- omit in toc -->` | `Found %S Files`, `The End[^Note]`, `The End <!-- Omit in Toc -->` | Format codes, footnotes and comments aren't known as markup |
 
+### Time
 One kind of heading is slow. A long run of `#` or `@` before `'s` takes quadratic time: about a
 second for 20,000 of them, and two minutes for 200,000.
 
 ## What's proved
-These hold for every heading, style and list of names, whenever `recase` returns:
+Stet's prover has checked these for every heading, style and list of names:
 - Only the case of letters changes.
 - Recasing a result, with the same style and names, gives the same text.
-- Whatever was found to be markup comes back exactly as it was written.
+- Whatever the package recognizes as markup comes back exactly as it was written.
+- `recase` always ends, given the time and memory, and it can't panic. The one exception is the step
+  that matches a name to a word with accented letters, which is checked at run time instead.
+- `Names.of` keeps every entry that isn't blank, and makes none up. It only refuses a list in which
+  two entries differ in nothing but case, once their spaces, apostrophes, hyphens and accents have
+  been made alike.
 
-`recase` always ends, given the time and memory. It can't panic either, except in the one step that
-fits a name to a word whose accents are part of their letters. That step's index is checked at run
-time.
-
-`Names.of` keeps every entry that isn't blank, and makes none up. It only refuses a list in which
-two entries differ in nothing but case, once their spaces, apostrophes, hyphens and accents have
-been made alike.
-
-The rules below have these gaps in common:
-- They start from the words, addresses and marks that the heading was cut into, and that cutting is
-  only tested. A word that's mistaken for part of an address gets no capital and no listed spelling,
-  and an address that's mistaken for words may be recased.
-- A name's or a plural's spelling is proved for words in ASCII, even with a soft hyphen in them. For
-  a word such as `Beyoncé` or `Москва`, it's only tested.
-- With `markup` on, a letter that's written as an entity keeps its case, whatever the rule says.
-
-With those gaps, these are proved:
+The package first divides a heading into words, addresses and punctuation, and that step is only
+tested. So a word that it mistakes for part of an address gets no capital and no listed spelling,
+and an address that it mistakes for words may be recased. Given the words and addresses that it
+found, these are proved too:
 - **Names.** A listed name gets its listed spelling and no flag, unless it's inside a longer word or
   address. Where names overlap, the longest wins, and then the earliest. Nothing else is taken for a
   name.
-- **Plurals.** A word that spells a name with a plural, and then a lowercase `s`, gets the listed
-  spelling and no flag, unless it's common or part of a name itself. Nothing else comes out as a
-  plural, except such a word whose capital `S` is lowered as shouting. Telling which words are
-  ordinary and uncommon, and so can be plurals, is only tested.
+- **Plurals.** A word that spells a listed name and then a lowercase `s` gets the listed spelling
+  and no flag, if that name has a plural (see Names, above). The word has to be an ordinary one that
+  isn't common or part of a name itself. Nothing else comes out as a plural, except such a word
+  whose capital `S` is lowered as shouting.
 - **First words.** The first word of the heading, and of each subtitle, starts with a capital if its
   first character has one, unless it's an address, part of a name or a plural. A number counts as a
   word, so `10 ways to save` needs no capital. NOTES.md says which marks start a subtitle.
 - **Addresses.** An address is unchanged, unless all of it is part of a name.
-- **Guesses.** A word that's judged to be a guess between an acronym and shouting is flagged. That's
-  a short unknown word in capitals, one that goes both ways like `WHO`, or a long unknown one with
-  no shouting around it.
-- **Initials and ordinals.** A word that's taken for one (`a.m.`, `U.S.`, `21st`) isn't flagged,
-  unless it follows a lone letter's period.
+- **Guesses.** When the package judges that a word in capitals could be either an acronym or
+  shouting, it flags the word. Such a word is short and unknown, or is known as both, like `WHO`, or
+  is long and unknown with no shouting around it.
+- **Initials and ordinals.** A word that's taken for the likes of `U.S.`, `a.m.` or `21st` isn't
+  flagged, unless it comes straight after a single letter and a period, as in
+  `Plan B. 21st Century`, where a new sentence may start.
 
-The case that any other word gets is only tested. That includes keeping small words lowercase in
-title case, and lowering words in sentence case.
+Those proofs have three more bounds. The spelling of a name or a plural is proved for words in
+ASCII, even with a soft hyphen in them, and is only tested for a word such as `Beyoncé` or `Москва`.
+With `markup` on, a letter that's written as an entity keeps its case, whatever the rule says. And
+the proofs take the word lists in vocabulary.stet as they are, such as the common words and the
+abbreviations. Those were written by hand, and only some of their words are tested.
 
 ## What's only tested
-- **Finding markup,** on examples and against a slow model. So markup that isn't recognized has no
-  protection from the proofs.
-- **How the text around markup is read,** on examples and generated headings: that tags such as
-  `<em>` change no case, that a link is read as an `<a>` tag is, that code is treated as an address
-  is, and that an entity is read as its character. The named entities are checked against Stet's
-  html library.
-- **That time stays in step with length,** on repetitive headings. Those with markup, or with openers
-  that never close, are two megabytes long.
-- **Cutting a heading into words, addresses and marks,** on examples and generated headings. Those
-  hold an address at an IP number to what one at a domain gets, and try words that run up to a URL
-  or a domain. Every emoji in Unicode is tried as a mark, and between a word and an address.
-- **Small words, compounds and quotations,** on examples, and on generated headings against a model
-  that gives each word's case. Lone letters, numbers, initials and a heading's numbering (`I.`,
-  `(1)`) mostly have examples. The `A` of `N/A` is compared with a `B` on generated headings.
-- **The word after a lone letter's period,** the case of `a.m.` and `p.m.`, and which words are
-  initials or ordinals, on examples and generated headings.
-- **Which words are ordinary or common,** and so can or can't be plurals, on examples. That a plural
-  is no evidence about shouting, and what becomes of a word with a capital `S`, are also tried on
-  generated headings.
-- **Judging a word in capitals,** and the doubts other than those above, mostly on examples.
-- **Which spaces, hyphens, apostrophes and accents count as the same** in a name or an entry of the
-  list, and which characters are ignored.
-- **Names and plurals that aren't in ASCII.** A name is tried around each letter that has two
-  encodings, which also tests the step that could panic. Hangul's syllables are only sampled.
-- **The pairing of each letter with its capital,** for every character in Unicode. For A to Z it's
+The tests use examples, and most also use generated headings. These things are tested and not
+proved:
+- **The case of every other word.** That includes keeping small words lowercase in title case, and
+  lowering words in sentence case. Small words, compounds and quotations are compared with a simple
+  model that gives each word's case. Single letters, numbers, initials, `a.m.` and `p.m.`, the word
+  after `Plan B.` and a heading's numbering mostly have examples.
+- **Telling words, addresses and punctuation apart.** An address at an IP number has to come out as
+  one at a domain does. Every emoji in Unicode is tried as punctuation, and between a word and an
+  address.
+- **Telling what kind of word each is.** That decides which are initials or ordinals, and which are
+  ordinary and uncommon, and so can be plurals.
+- **Deciding whether a word in capitals is an acronym or shouting,** and raising any flag other than
+  a guess. These mostly have examples. Generated headings show that a plural is no evidence of
+  shouting, and what becomes of a word such as `CEOS`.
+- **Recognizing markup.** It's compared with a slow, simple search. Markup that isn't recognized has
+  no protection from the proofs.
+- **Reading the text around markup.** Tags such as `<em>` change no case, a link is read as an `<a>`
+  tag is, code is treated as an address is, and an entity is read as its character. The named
+  entities are checked against Stet's html library.
+- **Matching names that are typed differently.** That covers which spaces, hyphens, apostrophes and
+  accents count as the same, and which characters are ignored. A name is tried around each letter
+  that has two encodings, which also tests the step that could panic. Hangul's syllables are only
+  sampled.
+- **Pairing each letter with its capital.** Every character in Unicode is tried, and for A to Z it's
   proved.
-
-The proofs take the word lists in vocabulary.stet as they are, such as the abbreviations whose
-period ends no sentence. Those were written by hand, and only some of their words are tested.
+- **Speed.** Long, repetitive headings take time in step with their length, apart from the slow kind
+  under Limits. Those with markup, or with openers that never close, are two megabytes long.
