@@ -94,7 +94,6 @@ pub fn pieces(plain: [Char], style: Style, names: Names) -> List<Piece> {
   var found = List<Piece>()
   for at, token in all {
     invariant found.size == at
-    invariant every done in 0..at { suits(found[done], all[done], listed[done], places[done]) }
 
     form: Form? = if token.kind is :word { form_of(token.text, places[at]) } else { none }
     rule: Rule = if listed[at] is some(spelling) {

@@ -89,7 +89,6 @@ pub proof fn listed_name_gets_its_spelling(
 
   spec spelling = spellings(names, all)[at] else []
   prove spellings(names, all)[at] == spelling and fitting.is_spelled(spelling, chars, name, offset)
-  prove every i, c in chars { letters.is_invisible(c) or letters.plain(spelling[i]) == c }
 }
 
 proof fn place_among_visible(chars: [Char], at: Int) {

@@ -85,7 +85,7 @@ fn linked_host(forms: [LinkForm], chars: [Char], start: Size, end: Size) -> Host
     if not is_host(form.host, name) { continue }
 
     mark = start + name.char_count()
-    prove name.char_list().size < text.char_list().size
+    prove name.char_list().size < text.char_list().size  // So the mark is one of `chars`.
     if form.is_unbroken and not is_unbroken(chars, mark) { continue }
     if not form.needs_text or has_text(chars[mark + 1..]) { return form.host }
   }
